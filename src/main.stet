@@ -1,0 +1,45 @@
+// Recomputes crew diagrams after timetable amendments, and emails the crew whose rest shrinks below
+// the minimum. Any number of copies can share the database. NOTES.md has the rules.
+
+import cores
+import settings
+import system
+import server/account
+import server/config
+import server/db { Db }
+import server/http
+import server/session { Sessions }
+import server/session_sql
+import ./crew
+import ./database
+import ./planners
+
+fn add_routes(edit router: http.Router<Text>) {
+  planners.add_routes(edit router)
+  crew.add_routes(edit router)
+  router.health("/healthz", () => true)
+}
+
+fn main() {
+  system.private_file_modes()
+  host = settings.host("HOST") else "127.0.0.1"
+  port = settings.port("PORT") else 8080
+  http_config = http.Config { max_body: 65_536, staff_role: planners.admin_role }
+
+  // Check the settings first, since a migration can't be undone.
+  http_config.validate(host)
+  session.bearer_only()
+  account.reserve_hash_memory()
+
+  // Under serializable, a transaction could go by what it saw before an amendment was superseded.
+  // Here it takes a lock, and then sees the latest rows.
+  var opened = db.open_from_settings(db.all_read_committed())
+  opened.migrate<database.Migrations>()
+
+  with Db = opened, Sessions = session_sql.in_db() {
+    planners.add_first_admin()
+    cores.each(config.core_count(port), _ => {
+      http.serve(host, port, http_config, planners.identify, http.json_errors, add_routes)
+    })
+  }
+}
