@@ -23,3 +23,10 @@ pub fn signed_in(name: Str) -> TestClient {
 pub fn save_crew(planner: TestClient, id: Str, email: Str) -> Reply {
   planner.put("/crew/{id}", json.object().put("name", "Driver {id}").put("email", email).finish())
 }
+
+pub fn add_planner(by: TestClient, name: Str) -> Reply {
+  by.post(
+    "/planners",
+    json.object().put("name", name).put("password", "the password of {name}").finish(),
+  )
+}

@@ -1,6 +1,9 @@
 // Planners' accounts and sessions. Nobody signs themselves up.
+import json { Json }
+import server/account { Password }
 import server/auth
-import server/http { Anyone, NoLimit, Request }
+import server/db { Tx }
+import server/http { Anyone, NoLimit, Request, SignedIn, Staff }
 import server/members
 import server/members_sql
 import server/verbs { Verbs }
@@ -10,7 +13,15 @@ pub const admin_role = 1
 const accounts = members_sql.Accounts {}
 
 pub fn add_routes(edit router: http.Router<Text>) {
-  router.with(members.slow, group => group.write("POST /login", log_in))
+  router.with(members.slow, group => {
+    group.write("POST /login", log_in)
+    group.write("POST /password", change_password)
+    group.write("POST /planners", add_planner)
+  })
+
+  router.write("POST /logout", log_out)
+  router.read("GET /planners", list_planners)
+  router.change("DELETE /planners/:id", disable_planner)
 }
 
 pub fn add_first_admin() {
@@ -24,4 +35,46 @@ pub fn identify(request: http.SignInRequest) -> auth.SignIn<Text> {
 // The library limits how fast passwords can be guessed.
 fn log_in(_: Anyone<NoLimit>, request: Request) -> http.Response {
   members.log_in_by_name(request, accounts)
+}
+
+fn log_out(planner: SignedIn<Text>, request: Request) -> http.Response {
+  members.log_out(request, planner, accounts)
+}
+
+data PasswordChange is Json { old_password: Password, new_password: Password }
+
+// All of the planner's sessions end, and the reply has a new token.
+fn change_password(
+  planner: SignedIn<Text>,
+  request: Request,
+  change: PasswordChange,
+) -> http.Response {
+  members.new_password(
+    request,
+    planner,
+    change.old_password,
+    change.new_password,
+    accounts,
+    (_, member) => member.to_response(),
+  )
+}
+
+data NewPlanner is Json { name: Text, password: Password }
+
+fn add_planner(_: Staff<Text>, request: Request, new: NewPlanner) -> http.Response {
+  members.sign_up(
+    request,
+    members.Login(new.name, new.password),
+    accounts,
+    (_, member) => member.to_member().to_response(201),
+  )
+}
+
+data Planners is Json { items: List<members.Member> }
+
+fn list_planners(_: Staff<Text>) -> Planners { Planners { items: members_sql.list().items } }
+
+// The account is kept, since amendments say who loaded them.
+fn disable_planner(admin: Staff<Text>, edit tx: Tx, id: Str) {
+  members.disable(edit tx, id, members.as_staff(admin), accounts)
 }

@@ -1,0 +1,47 @@
+import server/scenarios { anonymous, kill, start }
+import ./helpers { save_crew, signed_in, with_server }
+
+with scenarios
+
+test "only the admin adds planners" {
+  with_server(() => {
+    expect helpers.add_planner(anonymous(), "pat").status() == 401
+    expect helpers.add_planner(signed_in("admin"), "pat").status() == 201
+    expect helpers.add_planner(signed_in("admin"), "pat").status() == 409
+    expect helpers.add_planner(signed_in("pat"), "sam").status() == 403
+    expect signed_in("admin").get("/planners").int_at("items.size") == 2
+  })
+}
+
+test "a session outlasts a restart, and ends when the planner logs out" {
+  with_server(() => {
+    planner = signed_in("admin")
+    kill()
+    start([])
+    expect planner.post("/logout", "").status() == 204
+    expect save_crew(planner, "ann", "ann@example.com").status() == 401
+  })
+}
+
+test "a new password ends the old one and its sessions" {
+  with_server(() => {
+    planner = signed_in("admin")
+    change = `{"old_password":"the password of admin","new_password":"another long password"}`
+    expect planner.post("/password", change).status() == 200
+    expect planner.get("/planners").status() == 401
+    expect helpers.log_in("admin", "the password of admin").status() == 401
+    expect helpers.log_in("admin", "another long password").status() == 200
+  })
+}
+
+test "a planner who has been disabled is shut out" {
+  with_server(() => {
+    admin = signed_in("admin")
+    id = helpers.add_planner(admin, "pat").text_at("id")
+    pat = signed_in("pat")
+    expect save_crew(pat, "ann", "ann@example.com").status() == 204
+    expect admin.delete("/planners/{id}").status() == 204
+    expect save_crew(pat, "ann", "ann@example.com").status() == 401
+    expect helpers.log_in("pat", "the password of pat").status() == 403
+  })
+}
