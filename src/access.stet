@@ -1,9 +1,35 @@
 // How a statement reaches each table. All planners work on the same timetable, so no row has an
 // owner.
 import sql
+import server/db { Tx }
+import server/row
 import server/tables
 
 pub type Crew {}
 Crew is tables.Shared { name = "crew" }
 
 pub fn crew() -> sql.Writable<Crew, sql.Everyone> { Crew.rows() }
+
+pub type Duties {}
+
+Duties is tables.Shared {
+  name = "duty"
+  fixed = ["crew_id"]
+}
+
+pub fn duties() -> sql.Rows<Duties> { Duties.rows().read_only() }
+
+// Its one row is only there to be locked.
+type Timetable {}
+Timetable is tables.Shared { name = "timetable" }
+
+// Changes to the timetable take turns, across all copies of the server, so that a diagram which
+// one has checked is still valid when it commits. Take the turn before reading any diagram.
+pub check Turn {}
+
+pub fn take_turn(edit tx: Tx) -> Turn {
+  _ = row.required(tx.one<Int>("select id from {Timetable.rows()} for update"))
+  Turn {}
+}
+
+pub fn Turn.duties(self) -> sql.Writable<Duties, sql.Everyone> { Duties.rows() }

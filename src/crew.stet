@@ -1,13 +1,29 @@
-// The routes for drivers and guards.
+// The routes for drivers and guards, and their diagrams.
+import error
 import json { Json }
 import smtp
-import server/db { Tx }
+import sql { Row }
+import server/db { Page, Tx }
 import server/http { SignedIn }
+import server/owned
 import server/verbs { Verbs }
 import ./access
+import ./diagram { Duty }
+import ./duty_times { WrittenTimes }
 import ./fields { Code, Line }
+import ./policy
+import ./timetable
 
-pub fn add_routes(edit router: http.Router<Text>) { router.change("PUT /crew/:id", save_member) }
+pub fn add_routes(edit router: http.Router<Text>) {
+  router.change("PUT /crew/:id", save_member)
+  router.read("GET /crew", list_members)
+  router.query("GET /crew/:id", show_diagram)
+  router.with(
+    http.Options { max_body: 1 << 20 },
+    group => group.change("POST /crew/:id/duties", add_duties),
+  )
+  router.change("DELETE /duties/:id", remove_duty)
+}
 
 type Email = Text where smtp.Address.parse_international(it) is not none, "must be an email address"
 
@@ -18,4 +34,67 @@ fn save_member(_: SignedIn<Text>, edit tx: Tx, id: Code, details: Details) {
     insert into {access.crew()} (id, name, email) values ({id}, {details.name}, {details.email})
     on conflict (id) do update set name = excluded.name, email = excluded.email
     """)
+}
+
+data Member is Json, Row { id: Text, name: Text, email: Text }
+
+fn list_members(_: SignedIn<Text>, paging: owned.Wanted<100>) -> Page<Member> {
+  db.page<Member>(access.crew(), "id", paging.page())
+}
+
+data DutyView {
+  id: Text,
+  sign_on: Text,
+  sign_off: Text,
+  minutes_of_rest_before: Int?,
+  is_rest_short: Bool,
+}
+
+DutyView is Json { writes_null = true }
+
+data DiagramView is Json { id: Text, name: Text, email: Text, duties: List<DutyView> }
+
+fn show_diagram(_: SignedIn<Text>, edit tx: Tx, id: Code) -> DiagramView {
+  member = error.found(tx.find<Member>(access.crew(), id))
+  current = timetable.diagram_of(edit tx, id)
+  var duties = List<DutyView>()
+  for at, duty in current.duties {
+    WrittenTimes { sign_on, sign_off } = duty_times.write(duty.times)
+    rest = current.rest_before(at)
+    duties.push(DutyView {
+      id: duty.id,
+      sign_on,
+      sign_off,
+      minutes_of_rest_before: rest.map(length => length / 1m),
+      is_rest_short: rest is some(length) and length < policy.current().minimum_rest,
+    })
+  }
+
+  DiagramView { id, name: member.name, email: member.email, duties }
+}
+
+data NewDuty is Json { id: Code, sign_on: Text, sign_off: Text }
+data NewDuties is Json { duties: List<NewDuty> }
+
+fn add_duties(_: SignedIn<Text>, edit tx: Tx, id: Code, new: NewDuties) {
+  _ = error.found(tx.find<Member>(access.crew(), id))
+  var duties = List<Duty>(), ids = Set<Text>()
+  for at, duty in new.duties {
+    if not ids.add(duty.id) {
+      fail error.with_field(error.bad_request("is listed twice"), "duties[{at}].id")
+    }
+
+    duties.push(Duty {
+      id: duty.id,
+      times: duty_times.read("duties[{at}]", duty.sign_on, duty.sign_off),
+    })
+  }
+
+  turn = access.take_turn(edit tx)
+  timetable.add_duties(edit tx, turn, id, duties)
+}
+
+fn remove_duty(_: SignedIn<Text>, edit tx: Tx, id: Code) {
+  turn = access.take_turn(edit tx)
+  timetable.remove_duty(edit tx, turn, id)
 }

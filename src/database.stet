@@ -18,5 +18,18 @@ pub Migrations is db.Schema {
       "create_crew",
       "create table crew (id text primary key, name text not null, email text not null)",
     ),
+    db.step(
+      "create_duty",
+      """
+        create table duty (
+          id text primary key,
+          crew_id text not null references crew,
+          sign_on timestamptz not null,
+          sign_off timestamptz not null check (sign_off > sign_on));
+        create index duty_by_crew on duty (crew_id);
+        create table timetable (id integer primary key check (id = 1));
+        insert into timetable values (1)
+        """,
+    ),
   ]
 }

@@ -30,3 +30,31 @@ pub fn add_planner(by: TestClient, name: Str) -> Reply {
     json.object().put("name", name).put("password", "the password of {name}").finish(),
   )
 }
+
+// A duty's id, sign-on and sign-off.
+pub type Timed = (Str, Str, Str)
+
+fn times_json(id_field: Str, duties: [Timed]) -> Text {
+  objects = duties.map(
+    ((id, on, off)) => json.object()
+      .put(id_field, id)
+      .put("sign_on", on)
+      .put("sign_off", off)
+      .finish()
+  )
+  "[{objects.join(",")}]"
+}
+
+pub fn add_duties(planner: TestClient, crew_id: Str, duties: [Timed]) -> Reply {
+  planner.post("/crew/{crew_id}/duties", "\{\"duties\":{times_json("id", duties)}}")
+}
+
+// Adds a crew member with the duties ID-1 and ID-2, and 14 hours of rest between them.
+pub fn add_driver(planner: TestClient, id: Str) {
+  expect save_crew(planner, id, "{id}@example.com").status() == 204
+  (first, second) = ("{id}-1", "{id}-2")
+  expect add_duties(planner, id, [
+    (first, "2027-03-02T12:00", "2027-03-02T20:00"),
+    (second, "2027-03-03T10:00", "2027-03-03T18:00"),
+  ]).status() == 204
+}

@@ -13,6 +13,8 @@ import server/session_sql
 import ./crew
 import ./database
 import ./planners
+import ./policy
+import ./refusals
 
 fn add_routes(edit router: http.Router<Text>) {
   planners.add_routes(edit router)
@@ -28,6 +30,7 @@ fn main() {
 
   // Check the settings first, since a migration can't be undone.
   http_config.validate(host)
+  operator = policy.from_settings()
   session.bearer_only()
   account.reserve_hash_memory()
 
@@ -36,10 +39,10 @@ fn main() {
   var opened = db.open_from_settings(db.all_read_committed())
   opened.migrate<database.Migrations>()
 
-  with Db = opened, Sessions = session_sql.in_db() {
+  with Db = opened, Sessions = session_sql.in_db(), settings.Given = settings.give(operator) {
     planners.add_first_admin()
     cores.each(config.core_count(port), _ => {
-      http.serve(host, port, http_config, planners.identify, http.json_errors, add_routes)
+      http.serve(host, port, http_config, planners.identify, refusals.respond, add_routes)
     })
   }
 }

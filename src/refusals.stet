@@ -1,0 +1,31 @@
+// Refusals that name the duties at fault. The names go to the planner, and not to the log.
+import error
+import json
+import server/http
+import ./diagram { Overlap }
+
+pub fn overlap(found: Overlap) -> error.Error {
+  error.with_sentence(
+    error.conflict(code: "overlap"),
+    `duties {first} and {second} would overlap`,
+    [("first", found.first), ("second", found.second)],
+  )
+}
+
+pub fn duty_exists(id: Str) -> error.Error {
+  error.with_sentence(error.conflict(code: "duty_exists"), `there's already a duty {id}`, [
+    ("id", id),
+  ])
+}
+
+// The server's reply to any failure.
+pub fn respond(request: http.Request, failure: error.Error) -> http.Response {
+  (sentence, values) = failure.sentence() else return http.json_errors(request, failure)
+  var message = copy sentence
+  for (name, value) in values { message = message.replace("\{{name}}", value) }
+
+  http.json(
+    failure.status,
+    json.object().put("error", message).put("code", failure.client_code()).finish(),
+  )
+}
