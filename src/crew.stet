@@ -84,10 +84,9 @@ fn add_duties(_: SignedIn<Text>, edit tx: Tx, id: Code, new: NewDuties) {
       fail error.with_field(error.bad_request("is listed twice"), "duties[{at}].id")
     }
 
-    duties.push(Duty {
-      id: duty.id,
-      times: duty_times.read("duties[{at}]", duty.sign_on, duty.sign_off),
-    })
+    duties.push(
+      Duty.as_planned(duty.id, duty_times.read("duties[{at}]", duty.sign_on, duty.sign_off))
+    )
   }
 
   turn = access.take_turn(edit tx)

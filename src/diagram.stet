@@ -3,7 +3,14 @@
 
 pub data Times { sign_on: Moment, sign_off: Moment } where sign_on < sign_off
 
-pub data Duty { id: Text, times: Times }
+// - `times`: when it runs, which is `planned` unless the current amendment `amendment_id` shifts
+//   it.
+// - `previous`: when it ran just before the amendment that's being loaded, if there is one.
+pub data Duty { id: Text, times: Times, planned: Times, amendment_id: Int?, previous: Times }
+
+pub fn Duty.as_planned(id: Str, times: Times) -> Duty {
+  Duty { id, times, planned: times, amendment_id: none, previous: times }
+}
 
 // The rest from one duty to the next. It's negative if they overlap, or are the other way round.
 pub fn rest(last: Times, next: Times) -> Duration {

@@ -1,11 +1,8 @@
 fn duty(id: Str, on_hour: Int, off_hour: Int) -> Duty {
-  Duty {
-    id,
-    times: Times {
-      sign_on: Moment.epoch() + 1h * on_hour,
-      sign_off: Moment.epoch() + 1h * off_hour,
-    },
-  }
+  Duty.as_planned(id, Times {
+    sign_on: Moment.epoch() + 1h * on_hour,
+    sign_off: Moment.epoch() + 1h * off_hour,
+  })
 }
 
 test "duties are put in order, with the rest before each" {

@@ -14,10 +14,8 @@ data DutyRow is Row { id: Text, sign_on: Moment, sign_off: Moment }
 pub fn diagram_of(edit tx: Tx, crew_id: Str) -> Diagram {
   rows =
     tx.all<DutyRow>("select id, sign_on, sign_off from {access.duties()} where crew_id = {crew_id}")
-  duties = rows.map(row => Duty {
-    id: row.id,
-    times: Times { sign_on: row.sign_on, sign_off: row.sign_off },
-  })
+  duties =
+    rows.map(row => Duty.as_planned(row.id, Times { sign_on: row.sign_on, sign_off: row.sign_off }))
 
   Diagram.of(duties) catch _ { panic("only valid diagrams are saved") }
 }
