@@ -19,6 +19,25 @@ Duties is tables.Shared {
 
 pub fn duties() -> sql.Rows<Duties> { Duties.rows().read_only() }
 
+pub type Amendments {}
+Amendments is tables.Shared { name = "amendment" }
+
+pub fn amendments() -> sql.Rows<Amendments> { Amendments.rows().read_only() }
+
+pub type Shifts {}
+Shifts is tables.Shared { name = "shift" }
+
+pub fn shifts() -> sql.Rows<Shifts> { Shifts.rows().read_only() }
+
+pub type Notices {}
+
+Notices is tables.Shared {
+  name = "notice"
+  fixed = ["amendment_id", "crew_id", "rests"]
+}
+
+pub fn notices() -> sql.Writable<Notices, sql.Everyone> { Notices.rows() }
+
 // Its one row is only there to be locked.
 type Timetable {}
 Timetable is tables.Shared { name = "timetable" }
@@ -33,3 +52,5 @@ pub fn take_turn(edit tx: Tx) -> Turn {
 }
 
 pub fn Turn.duties(self) -> sql.Writable<Duties, sql.Everyone> { Duties.rows() }
+pub fn Turn.amendments(self) -> sql.Writable<Amendments, sql.Everyone> { Amendments.rows() }
+pub fn Turn.shifts(self) -> sql.Writable<Shifts, sql.Everyone> { Shifts.rows() }

@@ -46,6 +46,7 @@ data DutyView {
   id: Text,
   sign_on: Text,
   sign_off: Text,
+  amendment_id: Int?,
   minutes_of_rest_before: Int?,
   is_rest_short: Bool,
 }
@@ -65,6 +66,7 @@ fn show_diagram(_: SignedIn<Text>, edit tx: Tx, id: Code) -> DiagramView {
       id: duty.id,
       sign_on,
       sign_off,
+      amendment_id: duty.amendment_id,
       minutes_of_rest_before: rest.map(length => length / 1m),
       is_rest_short: rest is some(length) and length < policy.current().minimum_rest,
     })

@@ -31,5 +31,35 @@ pub Migrations is db.Schema {
         insert into timetable values (1)
         """,
     ),
+    // A duty keeps its planned times. If it has an amendment_id, it runs at that shift's times.
+    // Shifts and notices are a record, so they outlast a duty that's removed.
+    db.step(
+      "create_amendment",
+      """
+        create table amendment (
+          id bigserial primary key,
+          title text not null,
+          loaded_by text not null references st_member,
+          loaded_at timestamptz not null default now(),
+          minimum_rest_minutes bigint not null,
+          superseded_by bigint references amendment);
+        create table shift (
+          amendment_id bigint not null references amendment,
+          duty_id text not null,
+          sign_on timestamptz not null,
+          sign_off timestamptz not null check (sign_off > sign_on),
+          primary key (amendment_id, duty_id));
+        alter table duty
+          add column amendment_id bigint,
+          add foreign key (amendment_id, id) references shift;
+        create index duty_by_amendment on duty (amendment_id) where amendment_id is not null;
+        create table notice (
+          id bigserial primary key,
+          amendment_id bigint not null references amendment,
+          crew_id text not null references crew,
+          rests jsonb not null,
+          constraint one_notice_each unique (amendment_id, crew_id))
+        """,
+    ),
   ]
 }

@@ -58,3 +58,17 @@ pub fn add_driver(planner: TestClient, id: Str) {
     (second, "2027-03-03T10:00", "2027-03-03T18:00"),
   ]).status() == 204
 }
+
+pub fn amend(planner: TestClient, shifts: [Timed], supersedes: Int? = none) -> Reply {
+  link = if supersedes is some(id) { ",\"supersedes\":{id}" } else { "" }
+  planner.post(
+    "/amendments",
+    "\{\"title\":\"Works at Crewe\",\"shifts\":{times_json("duty", shifts)}{link}}",
+  )
+}
+
+// Has the first duty of a crew member from `add_driver` end at this time, and not at 20:00.
+pub fn finish_at(planner: TestClient, id: Str, time: Str, supersedes: Int? = none) -> Reply {
+  (duty, sign_off) = ("{id}-1", "2027-03-02T{time}")
+  amend(planner, [(duty, "2027-03-02T12:00", sign_off)], supersedes)
+}

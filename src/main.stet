@@ -10,6 +10,7 @@ import server/db { Db }
 import server/http
 import server/session { Sessions }
 import server/session_sql
+import ./amendments
 import ./crew
 import ./database
 import ./planners
@@ -19,6 +20,7 @@ import ./refusals
 fn add_routes(edit router: http.Router<Text>) {
   planners.add_routes(edit router)
   crew.add_routes(edit router)
+  amendments.add_routes(edit router)
   router.health("/healthz", () => true)
 }
 

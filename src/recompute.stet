@@ -1,4 +1,5 @@
 // What an amendment does to one diagram, and which of its rests the crew member is warned of.
+import json { Json }
 import ./diagram { Diagram, Duty, Times, rest }
 
 // `shifts` has the new times, by duty. `earlier_warnings` has the short rests that the superseded
@@ -60,6 +61,7 @@ pub data Change { duty_id: Text, old_times: Times, new_times: Times }
 
 // A rest below the minimum, between two duties.
 pub data ShortRest { last: Change, next: Change }
+pub ShortRest is Json { is_saved = true }
 
 pub fn ShortRest.length(self) -> Duration { rest(@last.new_times, @next.new_times) }
 

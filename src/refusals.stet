@@ -3,6 +3,7 @@ import error
 import json
 import server/http
 import ./diagram { Overlap }
+import ./recompute { AlreadyAmended }
 
 pub fn overlap(found: Overlap) -> error.Error {
   error.with_sentence(
@@ -16,6 +17,18 @@ pub fn duty_exists(id: Str) -> error.Error {
   error.with_sentence(error.conflict(code: "duty_exists"), `there's already a duty {id}`, [
     ("id", id),
   ])
+}
+
+pub fn no_such_duty(id: Str) -> error.Error {
+  error.with_sentence(error.bad_request(code: "no_such_duty"), `there's no duty {id}`, [("id", id)])
+}
+
+pub fn already_amended(found: AlreadyAmended) -> error.Error {
+  error.with_sentence(
+    error.conflict(code: "already_amended"),
+    `amendment {other} already shifts duty {id}, so supersede that amendment`,
+    [("other", "{found.amendment_id}"), ("id", found.duty_id)],
+  )
 }
 
 // The server's reply to any failure.

@@ -4,19 +4,37 @@ import sql { Row }
 import server/db { Tx }
 import ./access { Turn }
 import ./diagram { Diagram, Duty, Overlap, Times }
+import ./recompute { Amendment }
 import ./refusals
 
 // About eight years of work. An amendment reads the whole of each diagram that it touches.
 pub const max_duties_in_diagram = 2_000
 
-data DutyRow is Row { id: Text, sign_on: Moment, sign_off: Moment }
+data DutyRow is Row {
+  id: Text,
+  planned_on: Moment,
+  planned_off: Moment,
+  sign_on: Moment,
+  sign_off: Moment,
+  amendment_id: Int?,
+}
+
+fn DutyRow.to_duty(self) -> Duty {
+  times = Times { sign_on: @sign_on, sign_off: @sign_off }
+  planned = Times { sign_on: @planned_on, sign_off: @planned_off }
+  Duty { id: @id, times, planned, amendment_id: @amendment_id, previous: times }
+}
 
 pub fn diagram_of(edit tx: Tx, crew_id: Str) -> Diagram {
-  rows =
-    tx.all<DutyRow>("select id, sign_on, sign_off from {access.duties()} where crew_id = {crew_id}")
-  duties =
-    rows.map(row => Duty.as_planned(row.id, Times { sign_on: row.sign_on, sign_off: row.sign_off }))
-
+  rows = tx.all<DutyRow>("""
+    select id, duty.amendment_id, duty.sign_on as planned_on, duty.sign_off as planned_off,
+      coalesce(shift.sign_on, duty.sign_on) as sign_on,
+      coalesce(shift.sign_off, duty.sign_off) as sign_off
+    from {access.duties()}
+    left join {access.shifts()} on shift.amendment_id = duty.amendment_id and duty_id = id
+    where crew_id = {crew_id}
+    """)
+  duties = rows.map(row => row.to_duty())
   Diagram.of(duties) catch _ { panic("only valid diagrams are saved") }
 }
 
@@ -50,4 +68,49 @@ pub fn add_duties(edit tx: Tx, turn: Turn, crew_id: Str, new: [Duty]) {
 
 pub fn remove_duty(edit tx: Tx, turn: Turn, id: Str) {
   tx.must_change("delete from {turn.duties()} where id = {id}")
+}
+
+data Assignment is Row { id: Text, crew_id: Text }
+
+// Whose these duties are. Fails with 400 if one doesn't exist.
+pub fn crew_working(edit tx: Tx, duty_ids: [Text]) -> List<Text> {
+  found = tx.all<Assignment>("select id, crew_id from {access.duties()} where id = any({duty_ids})")
+  crew = Map.of(found, duty => (copy duty.id, copy duty.crew_id))
+  duty_ids.map(id => copy (crew.get(id) else fail refusals.no_such_duty(id)))
+}
+
+pub fn crew_shifted_by(edit tx: Tx, amendment_id: Int) -> List<Text> {
+  tx.all<Text>(
+    "select distinct crew_id from {access.duties()} where amendment_id = {amendment_id} order by crew_id"
+  )
+}
+
+data ShiftRow is Row { amendment_id: Int, duty_id: Text, sign_on: Moment, sign_off: Moment }
+
+pub fn shifts_of(edit tx: Tx, amendment_id: Int) -> Map<Text, Times> {
+  rows = tx.all<ShiftRow>(
+    "select * from {access.shifts()} where amendment_id = {amendment_id} order by duty_id"
+  )
+  Map.of(rows, row => (copy row.duty_id, Times { sign_on: row.sign_on, sign_off: row.sign_off }))
+}
+
+// Saves what `recompute.amend` has checked: the superseded amendment's duties go back to their
+// plan, and then this one's take their new times.
+pub fn save_shifts(edit tx: Tx, turn: Turn, amendment: Amendment) {
+  _ = tx.insert_all(
+    turn.shifts(),
+    amendment.shifts.map((duty_id, times) => ShiftRow {
+      amendment_id: amendment.id,
+      duty_id,
+      sign_on: times.sign_on,
+      sign_off: times.sign_off,
+    }),
+  )
+  if amendment.supersedes is some(earlier) {
+    tx.execute("update {turn.duties()} set amendment_id = null where amendment_id = {earlier}")
+  }
+
+  tx.execute(
+    "update {turn.duties()} set amendment_id = {amendment.id} where id = any({amendment.shifts.keys()})"
+  )
 }

@@ -1,0 +1,119 @@
+// The routes that load amendments, and show whom they leave short of rest.
+import error
+import format
+import json { Json }
+import sql { Row }
+import server/db { Page, Tx }
+import server/http { Created, SignedIn }
+import server/owned
+import server/verbs { Verbs }
+import ./access
+import ./diagram { Times }
+import ./duty_times { WrittenTimes }
+import ./fields { Code, Line }
+import ./loading
+import ./notices { Notice }
+import ./recompute { Change }
+import ./timetable
+
+const max_shifts = 2_000
+
+pub fn add_routes(edit router: http.Router<Text>) {
+  router.with(http.Options { max_body: 1 << 20 }, group => {
+    group.change_then("POST /amendments", load, show_loaded)
+  })
+
+  router.read("GET /amendments", list)
+  router.query("GET /amendments/:id", show)
+}
+
+data Shift is Json { duty: Code, sign_on: Text, sign_off: Text }
+data NewAmendment is Json { title: Line, shifts: List<Shift>, supersedes: Int? = none }
+
+fn load(planner: SignedIn<Text>, edit tx: Tx, new: NewAmendment) -> http.Noted<db.NoNote, Int> {
+  error.check(new.shifts.size <= max_shifts, "an amendment shifts at most {max_shifts} duties")
+  error.check(
+    not new.shifts.is_empty() or new.supersedes is not none,
+    "an amendment has to shift a duty, or supersede another",
+  )
+
+  var shifts = Map<Text, Times>()
+  for at, shift in new.shifts {
+    if shifts.has(shift.duty) {
+      fail error.with_field(error.bad_request("is listed twice"), "shifts[{at}].duty")
+    }
+
+    shifts[shift.duty] = duty_times.read("shifts[{at}]", shift.sign_on, shift.sign_off)
+  }
+
+  id = loading.load(edit tx, planner.id, loading.Draft {
+    title: new.title,
+    shifts,
+    supersedes: new.supersedes,
+  })
+
+  http.Noted { note: (), reply: id }
+}
+
+data Summary is Row {
+  id: Int,
+  title: Text,
+  loaded_by: Text,
+  loaded_at: Moment,
+  minimum_rest_minutes: Int,
+  superseded_by: Int?,
+}
+
+Summary is Json { writes_null = true }
+
+fn list(_: SignedIn<Text>, paging: owned.Wanted<100>) -> Page<Summary> {
+  db.page<Summary>(access.amendments(), "id desc", paging.page())
+}
+
+data ChangeView is Json { duty: Text, old_times: WrittenTimes, new_times: WrittenTimes }
+data RestView is Json { minutes: Int, last: ChangeView, next: ChangeView }
+data NoticeView is Json { id: Int, crew_id: Text, name: Text, rests: List<RestView> }
+
+data Report is Json {
+  summary: format.Flat<Summary>,
+  shifts: List<Shift>,
+  notices: List<NoticeView>,
+}
+
+fn show_loaded(_: SignedIn<Text>, edit tx: Tx, id: Int) -> Created<Report>? {
+  Created(try report(edit tx, id))
+}
+
+fn show(_: SignedIn<Text>, edit tx: Tx, id: Int) -> Report { error.found(report(edit tx, id)) }
+
+fn report(edit tx: Tx, id: Int) -> Report? {
+  summary = try tx.find<Summary>(access.amendments(), id)
+  shifts = timetable.shifts_of(edit tx, id).map((duty, times) => {
+    WrittenTimes { sign_on, sign_off } = duty_times.write(times)
+    Shift { duty, sign_on, sign_off }
+  })
+
+  Report {
+    summary: format.Flat(summary),
+    shifts,
+    notices: notices.of_amendment(edit tx, id).map(notice_view),
+  }
+}
+
+fn notice_view(notice: Notice) -> NoticeView {
+  rests = notice.rests.value.map(found => RestView {
+    minutes: found.length() / 1m,
+    last: change_view(found.last),
+    next: change_view(found.next),
+  })
+
+  NoticeView { id: notice.id, crew_id: notice.crew_id, name: notice.name, rests }
+}
+
+fn change_view(change: Change) -> ChangeView {
+  ChangeView {
+    duty: change.duty_id,
+    old_times: duty_times.write(change.old_times),
+    new_times: duty_times.write(change.new_times),
+  }
+}

@@ -1,0 +1,67 @@
+// Loading an amendment: one transaction moves the duties, and saves who is left short of rest.
+import error
+import sql { Row }
+import server/db { Tx }
+import server/row
+import ./access { Turn }
+import ./diagram { Overlap, Times }
+import ./notices
+import ./policy
+import ./recompute { AlreadyAmended, Amendment }
+import ./refusals
+import ./timetable
+
+pub data Draft { title: Text, shifts: Map<Text, Times>, supersedes: Int? }
+
+// Returns the new amendment's id. If any diagram would be invalid, it fails and saves nothing.
+pub fn load(edit tx: Tx, planner_id: Str, draft: Draft) -> Int {
+  turn = access.take_turn(edit tx)
+  minimum_rest = policy.current().minimum_rest
+  id = row.required(tx.execute_one<Int>("""
+    insert into {turn.amendments()} (title, loaded_by, minimum_rest_minutes)
+    values ({draft.title}, {planner_id}, {minimum_rest / 1m}) returning id
+    """))
+
+  var amendment = Amendment { id, minimum_rest, shifts: draft.shifts, supersedes: draft.supersedes }
+  var touched = Set<Text>()
+  if draft.supersedes is some(earlier) {
+    supersede(edit tx, turn, earlier, by: id)
+    touched.extend(timetable.crew_shifted_by(edit tx, earlier))
+    for notice in notices.of_amendment(edit tx, earlier) {
+      _ = touched.add(notice.crew_id)
+      for found in notice.rests.value {
+        _ = amendment.earlier_warnings.add((copy found.last.duty_id, copy found.next.duty_id))
+      }
+    }
+  }
+
+  touched.extend(timetable.crew_working(edit tx, draft.shifts.keys()))
+  for crew_id in touched { recompute_diagram(edit tx, crew_id, amendment) }
+  timetable.save_shifts(edit tx, turn, amendment)
+  id
+}
+
+data Succession is Row { id: Int, superseded_by: Int? }
+
+fn supersede(edit tx: Tx, turn: Turn, id: Int, by: Int) {
+  found = tx.find_for_update<Succession>(turn.amendments().where("id < {by}"), id)
+    else fail error.with_field(error.bad_request("isn't an amendment"), "supersedes")
+  if found.superseded_by is some(later) {
+    fail error.conflict("amendment {id} has already been superseded by {later}", code: "superseded")
+  }
+
+  tx.save(turn.amendments(), found, Succession { id, superseded_by: by })
+}
+
+fn recompute_diagram(edit tx: Tx, crew_id: Str, amendment: Amendment) {
+  before = timetable.diagram_of(edit tx, crew_id)
+  after = recompute.amend(before, amendment) catch refusal {
+    fail match refusal {
+      Overlap(found) => refusals.overlap(found)
+      AlreadyAmended(found) => refusals.already_amended(found)
+    }
+  }
+
+  rests = recompute.short_rests(after, amendment)
+  if not rests.is_empty() { notices.add(edit tx, amendment.id, crew_id, rests) }
+}
