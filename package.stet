@@ -4,7 +4,12 @@ stet 55 sha384:26ddffcae810c9e652173bd82c143449b901fbec22662ef3d37be99e9c436ea6b
 limits src/main.stet
   may listen on ($HOST or 127.0.0.1):($PORT or 8080)
   may connect to $DATABASE_URL
+  may connect to $SMTP
 
   // One file says how a statement can reach each table.
   only src/access may use server/tables
+
+  // Every email goes through the check at the last moment.
+  only src/outbox may use server/mail
+  nobody may use mail.send, mail.try_send_smtp
   nobody may use db.unchecked

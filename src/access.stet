@@ -24,6 +24,16 @@ Amendments is tables.Shared { name = "amendment" }
 
 pub fn amendments() -> sql.Rows<Amendments> { Amendments.rows().read_only() }
 
+// Returns whether the amendment is current. Nothing can supersede it until this transaction ends.
+// A shared lock would do, but a stream of those could keep a planner's load waiting.
+pub fn lock_amendment(edit tx: Tx, id: Int) -> Bool {
+  row.required(
+    tx.one<Bool>(
+      "select superseded_by is null from {Amendments.rows()} where id = {id} for no key update"
+    )
+  )
+}
+
 pub type Shifts {}
 Shifts is tables.Shared { name = "shift" }
 

@@ -8,6 +8,7 @@ import server/http { Created, SignedIn }
 import server/owned
 import server/verbs { Verbs }
 import ./access
+import ./delivery { Status }
 import ./diagram { Times }
 import ./duty_times { WrittenTimes }
 import ./fields { Code, Line }
@@ -72,7 +73,14 @@ fn list(_: SignedIn<Text>, paging: owned.Wanted<100>) -> Page<Summary> {
 
 data ChangeView is Json { duty: Text, old_times: WrittenTimes, new_times: WrittenTimes }
 data RestView is Json { minutes: Int, last: ChangeView, next: ChangeView }
-data NoticeView is Json { id: Int, crew_id: Text, name: Text, rests: List<RestView> }
+
+data NoticeView is Json {
+  id: Int,
+  crew_id: Text,
+  name: Text,
+  status: Status,
+  rests: List<RestView>,
+}
 
 data Report is Json {
   summary: format.Flat<Summary>,
@@ -107,7 +115,13 @@ fn notice_view(notice: Notice) -> NoticeView {
     next: change_view(found.next),
   })
 
-  NoticeView { id: notice.id, crew_id: notice.crew_id, name: notice.name, rests }
+  NoticeView {
+    id: notice.id,
+    crew_id: notice.crew_id,
+    name: notice.name,
+    status: notice.status,
+    rests,
+  }
 }
 
 fn change_view(change: Change) -> ChangeView {

@@ -1,6 +1,7 @@
 // The tables. Every statement in the program is checked against them.
 import server/db
 import server/idempotency_sql
+import server/jobs_sql
 import server/members_sql
 import server/session_sql
 
@@ -60,6 +61,11 @@ pub Migrations is db.Schema {
           rests jsonb not null,
           constraint one_notice_each unique (amendment_id, crew_id))
         """,
+    ),
+    jobs_sql.create_calls_table,
+    db.step(
+      "add_notice_delivery",
+      "alter table notice add column status text not null default 'queued', add column try_id text",
     ),
   ]
 }

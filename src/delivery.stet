@@ -16,8 +16,8 @@ pub type Outcome = accepted | deferred | refused | unknown
 pub type Delivery { pub readonly id: Int, pub readonly status: Status, try_id: Text? }
 pub Delivery is Row
 
-// Returns whether there's still an email to send.
-pub fn Delivery.begin_try(edit self, is_current: Bool) -> Bool {
+// Call this between tries. Returns whether there's still an email to send.
+pub fn Delivery.review(edit self, is_current: Bool) -> Bool {
   claim result == (old @status == :queued and is_current)
 
   // An earlier try was cut short after it had been cleared.
@@ -66,7 +66,7 @@ pub fn Delivery.retry(edit self) -> Bool {
 // ## At most one email
 // Tries may overlap, report late or never report, so the steps can come in any order.
 
-type Step = begin_try(Bool) | clear(Text, Bool) | end_try(Text, Outcome) | retry
+type Step = review(Bool) | clear(Text, Bool) | end_try(Text, Outcome) | retry
 
 // Returns the tries whose email may have arrived. Only the proof and its test call this.
 fn possible_copies(steps: [Step]) -> List<Text> {
@@ -81,7 +81,7 @@ fn possible_copies(steps: [Step]) -> List<Text> {
     }
 
     match step {
-      :begin_try(is_current) => _ = delivery.begin_try(is_current)
+      :review(is_current) => _ = delivery.review(is_current)
       :clear(try_id, is_current) => if delivery.clear(try_id, is_current) { copies.push(try_id) }
       :end_try(try_id, outcome) => {
         delivery.end_try(try_id, outcome)

@@ -22,8 +22,8 @@ test "a try that wasn't cleared can't undo the one that was" {
 
 test "a try that was cut short leaves the email unconfirmed" {
   var delivery = Delivery { id: 1, status: :sending, try_id: "a" }
-  expect not delivery.begin_try(is_current: each(true, false))
+  expect not delivery.review(is_current: each(true, false))
   expect delivery.status == :unconfirmed
 }
 
-expect possible_copies([:begin_try(true), :clear("a", false)]).is_empty()
+expect possible_copies([:review(true), :clear("a", false)]).is_empty()

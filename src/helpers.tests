@@ -2,13 +2,23 @@
 // and clock.
 import json
 import server/db { Schema }
-import server/scenarios { Reply, TestClient, anonymous, as_user }
+import server/scenarios { Reply, TestClient, anonymous, as_user, mail_relay_address }
 import server/test_db
 import ./database
 import ./main
 
 pub fn with_server(scene: fn()) {
-  settings: List<Str> = ["ADMIN_NAME=admin", "ADMIN_PASSWORD=the password of admin"]
+  relay = "SMTP={mail_relay_address("smtp")}"
+  with_settings([relay], scene)
+}
+
+pub fn with_settings(more: [Str], scene: fn()) {
+  var settings: List<Str> = [
+    "ADMIN_NAME=admin",
+    "ADMIN_PASSWORD=the password of admin",
+    "MAIL_FROM=planning@example.com",
+  ]
+  settings.extend(more)
   test_db.run(main.main, database.Migrations.steps, settings: settings, scene)
 }
 
@@ -71,4 +81,9 @@ pub fn amend(planner: TestClient, shifts: [Timed], supersedes: Int? = none) -> R
 pub fn finish_at(planner: TestClient, id: Str, time: Str, supersedes: Int? = none) -> Reply {
   (duty, sign_off) = ("{id}-1", "2027-03-02T{time}")
   amend(planner, [(duty, "2027-03-02T12:00", sign_off)], supersedes)
+}
+
+// The status of an amendment's first notice.
+pub fn status_of(planner: TestClient, amendment_id: Int) -> Text {
+  planner.get("/amendments/{amendment_id}").text_at("notices.0.status")
 }

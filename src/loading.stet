@@ -1,4 +1,5 @@
-// Loading an amendment: one transaction moves the duties, and saves who is left short of rest.
+// Loading an amendment: one transaction moves the duties, and queues an email to each crew member
+// who is left short of rest.
 import error
 import sql { Row }
 import server/db { Tx }
@@ -6,6 +7,7 @@ import server/row
 import ./access { Turn }
 import ./diagram { Overlap, Times }
 import ./notices
+import ./outbox
 import ./policy
 import ./recompute { AlreadyAmended, Amendment }
 import ./refusals
@@ -43,6 +45,7 @@ pub fn load(edit tx: Tx, planner_id: Str, draft: Draft) -> Int {
 
 data Succession is Row { id: Int, superseded_by: Int? }
 
+// From here until the commit, the lock holds back the emails of the amendment that's superseded.
 fn supersede(edit tx: Tx, turn: Turn, id: Int, by: Int) {
   found = tx.find_for_update<Succession>(turn.amendments().where("id < {by}"), id)
     else fail error.with_field(error.bad_request("isn't an amendment"), "supersedes")
@@ -51,6 +54,7 @@ fn supersede(edit tx: Tx, turn: Turn, id: Int, by: Int) {
   }
 
   tx.save(turn.amendments(), found, Succession { id, superseded_by: by })
+  notices.mark_superseded(edit tx, id)
 }
 
 fn recompute_diagram(edit tx: Tx, crew_id: Str, amendment: Amendment) {
@@ -63,5 +67,7 @@ fn recompute_diagram(edit tx: Tx, crew_id: Str, amendment: Amendment) {
   }
 
   rests = recompute.short_rests(after, amendment)
-  if not rests.is_empty() { notices.add(edit tx, amendment.id, crew_id, rests) }
+  if rests.is_empty() { return }
+  notice_id = notices.add(edit tx, amendment.id, crew_id, rests)
+  outbox.queue(edit tx, amendment.id, notice_id)
 }

@@ -13,14 +13,18 @@ import server/session_sql
 import ./amendments
 import ./crew
 import ./database
+import ./outbox { Mailer }
 import ./planners
 import ./policy
 import ./refusals
 
-fn add_routes(edit router: http.Router<Text>) {
+fn add_routes(edit router: http.Router<Text>, mailer: Mailer) {
+  from mailer
+
   planners.add_routes(edit router)
   crew.add_routes(edit router)
   amendments.add_routes(edit router)
+  router.background(() => mailer.run())
   router.health("/healthz", () => true)
 }
 
@@ -33,6 +37,7 @@ fn main() {
   // Check the settings first, since a migration can't be undone.
   http_config.validate(host)
   operator = policy.from_settings()
+  _ = Mailer.from_settings()
   session.bearer_only()
   account.reserve_hash_memory()
 
@@ -44,7 +49,15 @@ fn main() {
   with Db = opened, Sessions = session_sql.in_db(), settings.Given = settings.give(operator) {
     planners.add_first_admin()
     cores.each(config.core_count(port), _ => {
-      http.serve(host, port, http_config, planners.identify, refusals.respond, add_routes)
+      mailer = Mailer.from_settings()
+      http.serve(
+        host,
+        port,
+        http_config,
+        planners.identify,
+        refusals.respond,
+        router => add_routes(edit router, mailer),
+      )
     })
   }
 }

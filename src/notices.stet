@@ -1,8 +1,12 @@
-// A notice is what one amendment has to tell one crew member.
+// A notice is what one amendment has to tell one crew member, and how far its email has got.
+import error
 import json
 import sql { Row }
 import server/db { Tx }
+import server/row
 import ./access
+import ./delivery { Delivery, Outcome, Status }
+import ./letter { Letter }
 import ./recompute { ShortRest }
 
 // The name and the address are the crew member's as they are now.
@@ -12,12 +16,13 @@ pub data Notice is Row {
   crew_id: Text,
   name: Text,
   email: Text,
+  status: Status,
   rests: json.AsText<List<ShortRest>>,
 }
 
 fn with_crew() -> sql.Rows<Notice> {
   """
-    select notice.id, amendment_id, crew_id, name, email, rests
+    select notice.id, amendment_id, crew_id, name, email, status, rests
     from {access.notices()} join {access.crew()} on crew.id = crew_id
     """
 }
@@ -26,9 +31,70 @@ pub fn of_amendment(edit tx: Tx, id: Int) -> List<Notice> {
   tx.all<Notice>("select * from {with_crew()} where amendment_id = {id} order by crew_id")
 }
 
-pub fn add(edit tx: Tx, amendment_id: Int, crew_id: Str, take rests: List<ShortRest>) {
-  tx.execute("""
+// Returns the notice's id.
+pub fn add(edit tx: Tx, amendment_id: Int, crew_id: Str, take rests: List<ShortRest>) -> Int {
+  row.required(tx.execute_one<Int>("""
     insert into {access.notices()} (amendment_id, crew_id, rests)
-    values ({amendment_id}, {crew_id}, {json.AsText(rests)})
-    """)
+    values ({amendment_id}, {crew_id}, {json.AsText(rests)}) returning id
+    """))
+}
+
+// Shows planners at once what each job would find at its next try.
+pub fn mark_superseded(edit tx: Tx, amendment_id: Int) {
+  tx.execute(
+    "update {access.notices()} set status = 'superseded' where amendment_id = {amendment_id} and status = 'queued'"
+  )
+}
+
+// ## The steps of a delivery
+
+// Gives `step` the delivery, and whether its amendment is current. The amendment is locked first,
+// so this waits for a load that's superseding it, and then sees what that did.
+fn change_delivery(edit tx: Tx, id: Int, step: fn(edit Delivery, Bool) -> Bool) -> Bool {
+  amendment_id =
+    error.found(tx.one<Int>("select amendment_id from {access.notices()} where id = {id}"))
+  is_current = access.lock_amendment(edit tx, amendment_id)
+  before = row.required(tx.find_for_update<Delivery>(access.notices(), id))
+  var after = copy before
+  answer = step(edit after, is_current)
+  tx.save(access.notices(), before, after)
+  answer
+}
+
+pub data Addressed { email: Text, letter: Letter }
+
+data Heading is Row { id: Int, title: Text, loaded_at: Moment, minimum_rest_minutes: Int }
+
+// Returns what to send, or none if it's no longer to be sent.
+pub fn begin_try(edit tx: Tx, id: Int) -> Addressed? {
+  if not change_delivery(edit tx, id, (state, is_current) => state.review(is_current)) {
+    return none
+  }
+
+  notice = row.required(tx.find<Notice>(with_crew(), id))
+  heading = row.required(tx.find<Heading>(access.amendments(), notice.amendment_id))
+  Addressed {
+    email: notice.email,
+    letter: Letter {
+      name: notice.name,
+      amendment_id: notice.amendment_id,
+      title: heading.title,
+      loaded_at: heading.loaded_at,
+      minimum_rest: 1m * heading.minimum_rest_minutes,
+      rests: notice.rests.value,
+    },
+  }
+}
+
+// Returns whether this try may complete the email, once the transaction has committed.
+pub fn clear(edit tx: Tx, id: Int, try_id: Str) -> Bool {
+  change_delivery(edit tx, id, (state, is_current) => state.clear(try_id, is_current))
+}
+
+// Returns whether the notice needs another try.
+pub fn end_try(edit tx: Tx, id: Int, try_id: Str, outcome: Outcome) -> Bool {
+  change_delivery(edit tx, id, (state, is_current) => {
+    state.end_try(try_id, outcome)
+    state.review(is_current)
+  })
 }

@@ -1,0 +1,102 @@
+// A job for each notice, which emails it if its amendment is still current.
+import error
+import settings
+import smtp
+import uuid
+import server/db { Tx }
+import server/jobs
+import server/jobs_sql { Queue }
+import server/mail
+import ./delivery { Outcome }
+import ./notices
+import ./policy
+
+// A job's owner is its amendment's id, so a large amendment doesn't hold up a small one.
+data Emails {}
+
+Emails is Queue<Text> {
+  name = "emails"
+  Value = Int
+}
+
+// This is applied here and not by the queue, which would drop the job and leave the notice queued.
+const give_up_after = 72h
+
+pub fn queue(edit tx: Tx, amendment_id: Int, notice_id: Int) {
+  Emails {}.add(edit tx, "{amendment_id}", notice_id)
+}
+
+pub type Mailer { relay: mail.Relay, sender: smtp.Mailbox }
+
+pub fn Mailer.from_settings() -> Mailer {
+  address = settings.parsed("MAIL_FROM", smtp.Address.parse_international, "an email address")
+    else fail settings.invalid("MAIL_FROM", "isn't set")
+  var relay = if settings.bool("SMTP_TLS") else true {
+    mail.relay("SMTP")
+  } else {
+    mail.relay_plain("SMTP")
+  }
+
+  if settings.has("SMTP_LOGIN") { relay = relay.with_login_from_env("SMTP_LOGIN") }
+  Mailer { relay, sender: smtp.Mailbox { name: "Crew planning", address } }
+}
+
+// Runs until the server stops.
+pub fn Mailer.run(self) {
+  options = jobs.Options { give_up: :not_ever, try_timeout: mail.try_timeout }
+  Emails {}.run(:one_peer, (_: Text, job: jobs.Job<Int>) => @try_to_send(job), save_try, options)
+}
+
+data EndedTry { id: Text, outcome: Outcome }
+
+// Returns none if there was nothing to send. If it fails, the queue tries again later.
+fn Mailer.try_to_send(self, job: jobs.Job<Int>) -> EndedTry? {
+  notice_id = job.value
+  notice = try db.transaction(tx => notices.begin_try(edit tx, notice_id))
+  try_id = "{uuid.v4(Random.bytes(16))}"
+  verdict = mail.try_send_smtp_if(@relay, job.idempotency_key, @email(notice), confirm: () => {
+    db.transaction(tx => notices.clear(edit tx, notice_id, try_id))
+  })
+
+  outcome = outcome_of(verdict, is_overdue: Clock.now() - job.added_at >= give_up_after)
+  if outcome is :deferred {
+    // If the database is away, `save_try` waits for it. The next try mustn't find this one still
+    // cleared, or it would take the email for one that may have gone.
+    is_queued = db.transaction(tx => notices.end_try(edit tx, notice_id, try_id, outcome)) catch _ {
+      false
+    }
+
+    if is_queued { jobs.require_sent(verdict) }
+  }
+
+  if verdict is :give_up(reason, _) { Log.line("the relay refused notice {notice_id}: {reason}") }
+  EndedTry { id: try_id, outcome }
+}
+
+fn outcome_of(verdict: error.Verdict<Text>, is_overdue: Bool) -> Outcome {
+  // An email that the relay has, or may have, is never taken for one that can be sent again.
+  claim (result is :deferred | :refused) == (verdict is not :done(_) | :outcome_unknown(_))
+
+  match verdict {
+    :done(_) => :accepted
+    :outcome_unknown(_) => :unknown
+    :give_up(..) => :refused
+    :retry(_) | :busy(_) => if is_overdue { :refused } else { :deferred }
+  }
+}
+
+// This runs in the transaction that ends the job, so a notice that's still queued needs another.
+fn save_try(owner: Text, edit tx: Tx, notice_id: Int, ended: EndedTry?) {
+  EndedTry { id, outcome } = ended else return
+  if notices.end_try(edit tx, notice_id, id, outcome) { Emails {}.add(edit tx, owner, notice_id) }
+}
+
+fn Mailer.email(self, to: notices.Addressed) -> smtp.Mail {
+  address = smtp.Address.parse_international(to.email) else panic("only valid addresses are saved")
+  smtp.Mail {
+    sender: @sender,
+    to: [smtp.Mailbox { name: to.letter.name, address }],
+    subject: to.letter.subject(),
+    text: to.letter.body(policy.current().local),
+  }
+}
