@@ -1,5 +1,11 @@
-import server/scenarios { becomes_true, checkpoint, consistently, last_as_reply, set_peer, wait }
+import tasks
+import server/db
+import server/test_db
+import server/scenarios {
+  kill, start, move_clock, becomes_true, checkpoint, consistently, last_as_reply, set_peer, wait,
+}
 import ./helpers { add_driver, amend, finish_at, signed_in, status_of, with_server }
+import ./relay { with_played_relay }
 
 with scenarios
 
@@ -57,5 +63,166 @@ test "an unrelated amendment doesn't stop an email" {
       5m,
       () => status_of(planner, 1) == "sent" and status_of(planner, 2) == "sent",
     )
+  })
+}
+
+// Loads amendment 1, which leaves Ann short of rest.
+fn planner_who_warned_ann() -> scenarios.TestClient {
+  planner = signed_in("admin")
+  add_driver(planner, "ann")
+  expect finish_at(planner, "ann", "23:00").status() == 201
+  planner
+}
+
+test "an email whose amendment is superseded while it's being sent is never completed" {
+  with_played_relay(() => {
+    planner = planner_who_warned_ann()
+    relay.await_data()
+    expect amend(planner, [], supersedes: 1).status() == 201
+    expect not relay.take_text()
+    expect status_of(planner, 1) == "superseded" and relay.stays_away()
+  })
+}
+
+test "the last check waits for a load that's still superseding the amendment" {
+  with_played_relay(() => {
+    planner = planner_who_warned_ann()
+    relay.await_data()
+    with db.Pool = db.new_pool(), db.Db = test_db.of_scene() {
+      // This holds the load up after it has locked the amendment, and before it commits.
+      _ = tasks.all(
+        () => db.transaction_no_retry(tx => {
+          _ = tx.one<Text>("select id from duty where id = 'ann-1' for update")
+          wait(2s)
+        }),
+        () => {
+          wait(500ms)
+          expect amend(planner, [], supersedes: 1).status() == 201
+        },
+        () => {
+          wait(1s)
+          expect not relay.take_text()
+        },
+      )
+    }
+
+    expect relay.stays_away() and status_of(planner, 1) == "superseded"
+  })
+}
+
+test "an email that the relay defers at the end is sent again, unless it has been superseded" {
+  with_played_relay(() => {
+    planner = planner_who_warned_ann()
+    relay.await_data()
+    expect relay.take_text()
+    _ = relay.say("451 try later")
+    expect becomes_true(1s, () => status_of(planner, 1) == "queued")
+
+    relay.await_data()
+    expect relay.take_text()
+    expect amend(planner, [], supersedes: 1).status() == 201
+    _ = relay.say("451 try later")
+    expect relay.stays_away() and status_of(planner, 1) == "superseded"
+  })
+}
+
+test "a deferral isn't forgotten while the database is away" {
+  with_played_relay(() => {
+    planner = planner_who_warned_ann()
+    relay.await_data()
+    expect relay.take_text()
+    set_peer("sql", :down)
+    _ = relay.say("451 try later")
+    wait(5s)
+    set_peer("sql", :ok)
+
+    relay.await_data()
+    expect relay.take_text()
+    _ = relay.say("250 taken")
+    expect becomes_true(1s, () => status_of(planner, 1) == "sent")
+  })
+}
+
+test "an email isn't completed if the last check can't be made" {
+  with_played_relay(() => {
+    _ = planner_who_warned_ann()
+    relay.await_data()
+    set_peer("sql", :down)
+    expect not relay.take_text()
+    expect not relay.say("", patience: 1m).ends_with(".\r\n")
+    set_peer("sql", :ok)
+
+    relay.await_data()
+    expect relay.take_text()
+  })
+}
+
+test "an email that may have gone is never sent again" {
+  is_crash = each(true, false)
+  with_played_relay(() => {
+    planner = planner_who_warned_ann()
+    relay.await_data()
+    expect relay.take_text()
+    if is_crash {
+      kill()
+      start([])
+    } else {
+      scenarios.close("relay")
+    }
+
+    expect relay.stays_away() and status_of(planner, 1) == "unconfirmed"
+  })
+}
+
+test "an email fails if the relay refuses it, or is still down after three days" {
+  with_played_relay(() => {
+    planner = planner_who_warned_ann()
+    _ = relay.await_recipient()
+    _ = relay.say("550 5.1.1 no such user")
+    expect becomes_true(1m, () => status_of(planner, 1) == "failed")
+
+    scenarios.close("relay")
+    _ = finish_at(planner, "ann", "23:30", supersedes: 1)
+    expect consistently(1m, () => status_of(planner, 2) == "queued")
+    move_clock(72h)
+    expect becomes_true(15m, () => status_of(planner, 2) == "failed")
+  })
+}
+
+test "whatever fails, an email is sent once, or at most once if it shows as unconfirmed" {
+  set_time_limit(5m)
+  with_server(() => {
+    planner = signed_in("admin").with_header("idempotency-key", "k")
+    add_driver(signed_in("admin"), "ann")
+    since = checkpoint()
+    simulate(() => {
+      _ = finish_at(planner, "ann", "23:00")
+      wait(2s)
+    })
+
+    // The call may have been cut off, so the planner makes it again.
+    id = finish_at(planner, "ann", "23:00").int_at("id")
+    expect becomes_true(30m, () => status_of(planner, id) is "sent" | "unconfirmed")
+    wait(30s)
+    copies = since.outgoing_calls("MAIL").size
+    expect copies == 1 or (copies == 0 and status_of(planner, id) == "unconfirmed")
+  })
+}
+
+test "when sending races with superseding, an email goes out only if it shows as sent" {
+  with_server(() => {
+    planner = signed_in("admin")
+    add_driver(planner, "ann")
+    since = checkpoint()
+    simulate(only: [], () => {
+      _ = finish_at(planner, "ann", "23:00")
+      expect finish_at(planner, "ann", "23:30", supersedes: 1).status() == 201
+      wait(5s)
+    })
+
+    counts =
+      [1, 2].map(id => since.outgoing_calls("MAIL").count(call => call.contains("Amendment {id}")))
+    expect (status_of(planner, 1), counts[0]) is ("sent", 1) | ("superseded", 0)
+    expect counts[1] == 1
   })
 }

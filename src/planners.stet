@@ -1,4 +1,5 @@
 // Planners' accounts and sessions. Nobody signs themselves up.
+import backoff
 import json { Json }
 import server/account { Password }
 import server/auth
@@ -24,8 +25,14 @@ pub fn add_routes(edit router: http.Router<Text>) {
   router.change("DELETE /planners/:id", disable_planner)
 }
 
+// A lost connection to the database shouldn't end the server as it starts. Each name is only ever
+// added once, so this is safe to repeat even if the last try may have been saved.
 pub fn add_first_admin() {
-  members.add_admin_from_env("ADMIN_NAME", "ADMIN_PASSWORD", accounts, role: admin_role)
+  backoff.retry(
+    () => members.add_admin_from_env("ADMIN_NAME", "ADMIN_PASSWORD", accounts, role: admin_role),
+    should_retry: failure => failure.retry_advice() is :retry | :outcome_unknown,
+    max_attempts: 10,
+  )
 }
 
 pub fn identify(request: http.SignInRequest) -> auth.SignIn<Text> {
