@@ -67,5 +67,6 @@ pub Migrations is db.Schema {
       "add_notice_delivery",
       "alter table notice add column status text not null default 'queued', add column try_id text",
     ),
+    db.step("index_notice_status", "create index notice_by_status on notice (status, id)"),
   ]
 }

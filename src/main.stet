@@ -13,6 +13,7 @@ import server/session_sql
 import ./amendments
 import ./crew
 import ./database
+import ./follow_up
 import ./outbox { Mailer }
 import ./planners
 import ./policy
@@ -24,6 +25,7 @@ fn add_routes(edit router: http.Router<Text>, mailer: Mailer) {
   planners.add_routes(edit router)
   crew.add_routes(edit router)
   amendments.add_routes(edit router)
+  follow_up.add_routes(edit router)
   router.background(() => mailer.run())
   router.health("/healthz", () => true)
 }

@@ -98,3 +98,8 @@ pub fn end_try(edit tx: Tx, id: Int, try_id: Str, outcome: Outcome) -> Bool {
     state.review(is_current)
   })
 }
+
+// Returns whether the notice has been queued again, and so needs a job.
+pub fn retry(edit tx: Tx, id: Int) -> Bool {
+  change_delivery(edit tx, id, (state, is_current) => is_current and state.retry())
+}
