@@ -20,7 +20,8 @@ import ./timetable
 const max_shifts = 2_000
 
 pub fn add_routes(edit router: http.Router<Text>) {
-  router.with(http.Options { max_body: 1 << 20 }, group => {
+  // The largest load reads millions of duties, and may first wait its turn behind another.
+  router.with(http.Options { max_body: 1 << 20, time_limit: 2m }, group => {
     group.change_then("POST /amendments", load, show_loaded)
   })
 

@@ -1,0 +1,174 @@
+#!/usr/bin/env python3
+"""Runs two copies of the built server on one database, beside a real SMTP relay. It loads the
+largest amendment, supersedes it while its emails are going out, and checks what the relay took.
+
+One diagram is full. To fill them all, pass --full-diagrams, as slow/full_diagrams.sh does.
+"""
+import collections, concurrent.futures, datetime, email, email.policy, json, os, re
+import socketserver, subprocess, sys, threading, time, urllib.error, urllib.request
+
+CREW = 2000
+FULL_DIAGRAM = 2000
+PASSWORD = "a password for this test"
+PORTS = [int(os.environ["PORT"]), int(os.environ["PORT"]) + 1]
+
+taken = []  # (amendment id, address) for each email that was completed
+
+
+class Relay(socketserver.StreamRequestHandler):
+    def handle(self):
+        self.wfile.write(b"220 relay\r\n")
+        for line in self.rfile:
+            if line.startswith(b"QUIT"):
+                return
+            if line.startswith(b"DATA"):
+                self.wfile.write(b"354 go on\r\n")
+                if not self.take_email():
+                    return
+            self.wfile.write(b"250 ok\r\n")
+
+    def take_email(self):
+        lines = []
+        for line in self.rfile:
+            if line == b".\r\n":
+                mail = email.message_from_bytes(b"".join(lines), policy=email.policy.default)
+                amendment = int(re.search(r"amendment (\d+)", mail["subject"])[1])
+                taken.append((amendment, mail["to"].addresses[0].addr_spec))
+                return True
+            lines.append(line)
+        return False
+
+
+def call(method, path, body=None, token="", copy=0, expect=(200, 201, 204)):
+    request = urllib.request.Request(
+        f"http://127.0.0.1:{PORTS[copy]}{path}",
+        method=method,
+        data=None if body is None else json.dumps(body).encode(),
+        headers={"content-type": "application/json", "authorization": f"Bearer {token}"},
+    )
+    try:
+        reply = urllib.request.urlopen(request, timeout=300)
+    except urllib.error.HTTPError as refusal:
+        reply = refusal
+    text = reply.read()
+    assert reply.status in expect, (method, path, reply.status, text[:300])
+    return json.loads(text) if text.startswith(b"{") else None
+
+
+def wait_until(condition, seconds):
+    deadline = time.monotonic() + seconds
+    while not condition():
+        assert time.monotonic() < deadline, "it took too long"
+        time.sleep(0.02)
+
+
+def is_up(copy):
+    try:
+        call("GET", "/healthz", copy=copy)
+        return True
+    except (OSError, AssertionError):
+        return False
+
+
+def duty_id(member, day):
+    return f"{member}-{day}".rjust(40, "x")
+
+
+def times(day, sign_off="16:00"):
+    date = datetime.date(2027, 3, 1) + datetime.timedelta(days=day)
+    return {"sign_on": f"{date}T08:00", "sign_off": f"{date}T{sign_off}"}
+
+
+def add_member(token, member):
+    days = FULL_DIAGRAM if member == 0 or "--full-diagrams" in sys.argv else 2
+    details = {"name": f"Driver {member}", "email": f"{member}@example.com"}
+    call("PUT", f"/crew/{member}", details, token)
+    duties = [{"id": duty_id(member, day), **times(day)} for day in range(days)]
+    call("POST", f"/crew/{member}/duties", {"duties": duties}, token)
+
+
+def amend(token, duties, sign_off, supersedes=None, **options):
+    shifts = [{"duty": duty_id(member, day), **times(day, sign_off)} for member, day in duties]
+    body = {"title": "Works at Crewe", "shifts": shifts, "supersedes": supersedes}
+    began = time.monotonic()
+    report = call("POST", "/amendments", body, token, **options)
+    print(f"{len(shifts)} shifts took {time.monotonic() - began:.1f} s", flush=True)
+    return report
+
+
+def await_emails(token):
+    def none_are(status):
+        return not call("GET", f"/notices?status={status}&limit=1", token=token)["items"]
+
+    wait_until(lambda: none_are("queued") and none_are("sending"), 240)
+
+
+def check():
+    wait_until(lambda: is_up(0) and is_up(1), 60)
+    token = call("POST", "/login", {"name": "admin", "password": PASSWORD})["token"]
+    with concurrent.futures.ThreadPoolExecutor(4) as pool:
+        list(pool.map(lambda member: add_member(token, member), range(CREW)))
+
+    # One more than each limit is refused.
+    extra = {"duties": [{"id": "extra", **times(FULL_DIAGRAM)}]}
+    assert call("POST", "/crew/0/duties", extra, token, expect=[409])["code"] == "diagram_full"
+    first_days = [(member, 0) for member in range(CREW)]
+    amend(token, first_days + [(0, 1)], "22:00", expect=[400])
+
+    first = amend(token, first_days, "22:00")
+    wait_until(lambda: len(taken) >= 20, 60)
+    second = amend(token, first_days, "23:00", supersedes=first["id"], copy=1)
+    at_supersede = call("GET", f"/amendments/{first['id']}", token=token)["notices"]
+    await_emails(token)
+
+    def addresses(amendment):
+        return {address for about, address in taken if about == amendment["id"]}
+
+    cleared = [notice for notice in at_supersede if notice["status"] != "superseded"]
+    print(f"{len(cleared)} of the first amendment's emails went before it was superseded")
+    assert len(at_supersede) == CREW and len(cleared) < CREW
+    assert all(notice["status"] in ("sending", "sent") for notice in cleared)
+    assert addresses(first) == {f"{notice['crew_id']}@example.com" for notice in cleared}
+    assert len(addresses(second)) == CREW
+
+    # The longest email: every rest in a full diagram is short.
+    whole_diagram = [(0, day) for day in range(FULL_DIAGRAM)]
+    third = amend(token, whole_diagram, "23:30", supersedes=second["id"])
+    assert [len(notice["rests"]) for notice in third["notices"]] == [FULL_DIAGRAM - 1]
+    assert len(call("GET", "/crew/0", token=token)["duties"]) == FULL_DIAGRAM
+    await_emails(token)
+    assert addresses(third) == {"0@example.com"}
+    assert max(collections.Counter(taken).values()) == 1
+
+
+def main():
+    socketserver.ThreadingTCPServer.daemon_threads = True
+    socketserver.ThreadingTCPServer.request_queue_size = 64
+    relay = socketserver.ThreadingTCPServer(("127.0.0.1", 0), Relay)
+    threading.Thread(target=relay.serve_forever, daemon=True).start()
+    settings = {
+        **os.environ,
+        "ADMIN_NAME": "admin",
+        "ADMIN_PASSWORD": PASSWORD,
+        "MAIL_FROM": "planning@example.com",
+        "SMTP": f"127.0.0.1:{relay.server_address[1]}",
+        "SMTP_TLS": "false",
+    }
+    with open("servers.log", "w") as log:
+        servers = [
+            subprocess.Popen([os.environ["PROGRAM"]], env={**settings, "PORT": str(port)}, stderr=log)
+            for port in PORTS
+        ]
+    try:
+        check()
+    except BaseException:
+        with open("servers.log") as log:
+            print(*[line for line in log if "audit:" not in line][-20:], sep="")
+        raise
+    finally:
+        for server in servers:
+            server.terminate()
+            server.wait()
+
+
+main()
