@@ -40,6 +40,17 @@ test "the clocks and the minimum rest are settings" {
   })
 }
 
+test "email can go through a relay that needs a login" {
+  relay = scenarios.mail_relay_address("smtp")
+  (address, login) = ("SMTP={relay}", "SMTP_LOGIN=planning:secret@{relay.cut(':').0}")
+  helpers.with_settings([address, login], () => {
+    planner = signed_in("admin")
+    add_driver(planner, "ann")
+    _ = finish_at(planner, "ann", "23:00")
+    expect scenarios.becomes_true(10s, () => helpers.status_of(planner, 1) == "sent")
+  })
+}
+
 test "the server won't start with a bad setting" {
   setting = each("TIME_ZONE=Crewe", "MINIMUM_REST=12", "MINIMUM_REST=0s", "MAIL_FROM=planning")
   with_server(() => {

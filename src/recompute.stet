@@ -54,6 +54,11 @@ fn amend_duty(duty: Duty, amendment: Amendment) -> Duty {
 
 // Fails with AlreadyAmended, or with Overlap.
 pub fn amend(before: Diagram, amendment: Amendment) -> Diagram {
+  // No duty is lost or repeated.
+  claim if succeeds {
+    is_permutation(result.duties, before.duties.map(duty => amend_duty(duty, amendment)))
+  }
+
   Diagram.of(before.duties.map(duty => amend_duty(duty, amendment)))
 }
 
@@ -106,6 +111,14 @@ pub fn short_rests(after: Diagram, amendment: Amendment) -> List<ShortRest> {
   claim every found in result {
     0s <= found.length() < amendment.minimum_rest
       and any at in 1..after.duties.size { is_about(found, after.duties[at - 1], after.duties[at]) }
+  }
+
+  // A diagram that the amendment leaves alone is reported only to repeat an earlier warning.
+  claim if amendment.earlier_warnings.is_empty()
+      and after.duties.all(
+        duty => duty.previous == duty.times and duty.amendment_id != amendment.id
+      ) {
+    result.is_empty()
   }
 
   // Nobody is left short without a warning, unless the same two duties were already at least as
