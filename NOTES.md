@@ -15,3 +15,18 @@
 4. I'm never emailed about an amendment that has been superseded.
 5. I get at most one email for each amendment.
 6. Only a signed-in planner can see or change crew, diagrams and amendments.
+
+## Other rules
+
+- A superseding amendment replaces the whole of the earlier one, so duties that it doesn't list go back to their planned times. An amendment can be superseded only once.
+- Only one current amendment may shift a duty. Another gets 409 unless it supersedes that one, whose email would otherwise give times that no longer hold.
+- An amendment that would make two duties overlap is refused as a whole, with 409. That includes an overlap caused by a duty going back to its plan.
+- A rest of exactly the minimum is enough. An amendment is judged by the minimum in force when it's loaded.
+- A diagram may be planned with a short rest. That shows in the diagram, but adding duties emails nobody, and an amendment reports such a rest only if it shrinks it. If two duties change places, the rest between them counts as new.
+- A superseding amendment repeats the earlier one's warnings for rests that are still short, even if their emails have gone, and even if the rest has grown.
+- The "old" times of a duty that an amendment shifts are its planned ones, since the crew member may never have heard of the superseded amendment.
+- One email lists all of a crew member's short rests. It gives the times as they were when the amendment was loaded, and says so. An unrelated amendment, or removing a duty, neither changes nor stops it.
+- Rests in the past are treated like any other.
+- A clock time that's skipped, or that happens twice, is refused unless it has an offset. Times are whole minutes.
+- A duty's id is unique across all crew and dates. A duty stays with its crew member, so to reassign it, remove it and add it again.
+- All planners see and change everything. A disabled planner's amendments stay in force.

@@ -1,3 +1,82 @@
 # Crew Rest Amendment Notifier
 
-An HTTP service on Postgres that recomputes crew diagrams after a timetable amendment, and emails the crew whose rest shrinks below the minimum.
+An HTTP service on Postgres. A planner loads a timetable amendment, and the service recomputes each diagram that it touches, shows which crew fall below the minimum rest, and emails each of them the old and new times. An email goes out only if its amendment is still current. Any number of copies can share the database.
+
+## Running it
+
+With `DATABASE_URL` naming a database on Postgres 14 or later:
+
+    stet release
+    export ADMIN_NAME=admin ADMIN_PASSWORD='choose a long password'
+    MAIL_FROM=planning@example.com SMTP=log out/main
+
+| Setting | |
+|-|-|
+| `ADMIN_NAME`, `ADMIN_PASSWORD` | The first planner, who adds the others |
+| `MAIL_FROM` | The sender's address |
+| `SMTP` | The relay's HOST:PORT, or `log` to print emails while you try it out |
+| `SMTP_LOGIN` | user:password@HOST, if the relay needs it |
+| `SMTP_TLS` | `false` for a relay on the same machine that has no TLS |
+| `TIME_ZONE` | The operator's clocks. The default is `Europe/London` |
+| `MINIMUM_REST` | Such as `11h30m`. The default is `12h` |
+| `HOST`, `PORT`, `HOSTS` | Where it listens (127.0.0.1:8080), and the names that it answers to. Put TLS in front of it |
+
+In another shell, give a driver two duties, and then make the first one end later:
+
+    TOKEN=$(curl -s 127.0.0.1:8080/login --json '{"name":"admin","password":"choose a long password"}' |
+      sed 's/.*"token":"\([^"]*\)".*/\1/')
+    api() { route=$1; shift; curl -s "127.0.0.1:8080$route" -H "Authorization: Bearer $TOKEN" "$@"; }
+
+    api /crew/D1042 -X PUT --json '{"name":"Ann Lee","email":"ann@example.com"}'
+    api /crew/D1042/duties --json '{"duties":[
+      {"id":"LE101","sign_on":"2027-03-27T12:00","sign_off":"2027-03-27T20:00"},
+      {"id":"LE102","sign_on":"2027-03-28T10:00","sign_off":"2027-03-28T18:00"}]}'
+    api /amendments --json '{"title":"Works at Crewe","shifts":[
+      {"duty":"LE101","sign_on":"2027-03-27T14:00","sign_off":"2027-03-27T22:00"}]}'
+
+22:00 to 10:00 looks like 12 hours, but the clocks go forward that night. So the reply shows a rest of 660 minutes, and Ann is emailed. To withdraw the amendment, supersede it with one that shifts nothing:
+
+    api /amendments --json '{"title":"Works canceled","supersedes":1,"shifts":[]}'
+
+## Routes
+
+All but `/login` and `/healthz` need a planner's token. Times are on the operator's clocks, unless they have an offset, as in `2027-10-31T01:30+01:00`. Lists of crew, amendments and notices take `limit`, and `after` with the last page's `next`.
+
+| Route | |
+|-|-|
+| `POST /login`, `POST /logout` | `name` and `password` get a `token` |
+| `POST /password` | `old_password`, `new_password` |
+| `POST /planners`, `GET /planners`, `DELETE /planners/:id` | The admin adds (`name`, `password`), lists and disables planners |
+| `PUT /crew/:id`, `GET /crew` | Saves (`name`, `email`) and lists crew |
+| `GET /crew/:id` | The diagram as it now runs, with the rest before each duty |
+| `POST /crew/:id/duties`, `DELETE /duties/:id` | Adds and removes planned duties. A diagram holds up to 2,000 |
+| `POST /amendments` | Loads a `title`, up to 2,000 `shifts`, and optionally the id that it `supersedes`. With an `idempotency-key` header, it's safe to repeat |
+| `GET /amendments`, `GET /amendments/:id` | An amendment has a *notice* for each crew member whom it leaves short |
+| `GET /notices?status=…` | Finds notices by the status of their email |
+| `POST /notices/:id/retry` | Queues a `failed` email again, to the crew member's present address |
+
+| An email's status | |
+|-|-|
+| `queued`, `sending`, `sent` | `sent` means that the relay accepted it |
+| `superseded` | It was stopped, because its amendment was |
+| `failed` | The relay refused it, or didn't take it within three days |
+| `unconfirmed` | A crash or a lost reply came just as it was being completed. It may have gone, so it's never sent again. **Contact the crew member another way** |
+
+## What's proved
+
+- Rest is the next sign-on minus the last sign-off, and is never negative in a valid diagram.
+- Duties make a valid diagram exactly when no two overlap.
+- Recomputing a diagram loses no duty. Shifted duties get their new times, the superseded amendment's others go back to their plan, and the remainder stay as they were.
+- Every rest that shrinks below the minimum in a recomputed diagram is reported, and so is one that the superseded amendment reported, if it's still short. Each reported rest is really in that diagram, and really below the minimum.
+- The last check clears an email exactly when it's still queued and the amendment is found to be current.
+- Under the rules for a notice's status, at most one copy of its email can reach the relay, however tries overlap, fail or are retried. This takes the relay's word when it refuses or defers one.
+
+## What's only tested, or checked as it runs
+
+- Turning clock times into instants, across midnight and both changes of clocks. The zone data is built in, so rebuild if the law on clocks changes.
+- Finding the diagrams that an amendment touches, saving them, and the old times and wording in the email.
+- That the mailer makes the last check, under a lock, and obeys it. Tests supersede an amendment in the middle of an email, kill the server, cut off the database and the relay, and race two servers.
+- Signing in, and planners who act at the same time.
+- A unique key allows one notice for each crew member and amendment. A diagram is checked for overlaps whenever it's read or changed.
+
+The last check comes when the relay has all of the email but its final line. An amendment that's superseded after that check can't recall the email, which then shows as `sending` or `sent`.
