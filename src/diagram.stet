@@ -29,7 +29,7 @@ spec fn overlap(a: Duty, b: Duty) -> Bool {
   a.times.sign_on < b.times.sign_off and b.times.sign_on < a.times.sign_off
 }
 
-spec fn are_apart(duties: [Duty]) -> Bool {
+pub spec fn are_apart(duties: [Duty]) -> Bool {
   every i in 0..duties.size {
     every j in 0..duties.size { i == j or not overlap(duties[i], duties[j]) }
   }

@@ -1,6 +1,6 @@
 // What an amendment does to one diagram, and which of its rests the crew member is warned of.
 import json { Json }
-import ./diagram { Diagram, Duty, Times, rest }
+import ./diagram { Diagram, Duty, Times, are_apart, rest }
 
 // `shifts` has the new times, by duty. `earlier_warnings` has the short rests that the superseded
 // amendment reported, each as the ids of the duties on either side.
@@ -14,23 +14,29 @@ pub data Amendment {
 
 pub data AlreadyAmended { duty_id: Text, amendment_id: Int }
 
+spec fn is_contested(duty: Duty, amendment: Amendment) -> Bool {
+  amendment.shifts.has(duty.id)
+    and duty.amendment_id is not none
+    and duty.amendment_id != amendment.supersedes
+}
+
 // Fails if another current amendment has shifted the duty, since that one's email would go out with
 // times that no longer hold.
 fn amend_duty(duty: Duty, amendment: Amendment) -> Duty {
-  claim fails
-    == (amendment.shifts.has(duty.id)
-      and duty.amendment_id is not none
-      and duty.amendment_id != amendment.supersedes)
+  claim fails == is_contested(duty, amendment)
   claim if succeeds {
     result.id == duty.id and result.planned == duty.planned and result.previous == duty.times
   }
 
-  claim if succeeds and amendment.shifts.get(duty.id) is some(times) { result.times == times }
+  claim if succeeds and amendment.shifts.get(duty.id) is some(times) {
+    result.times == times and result.amendment_id == amendment.id
+  }
+
   claim if succeeds and not amendment.shifts.has(duty.id) {
     if amendment.supersedes is some(replaced) and duty.amendment_id == replaced {
-      result.times == duty.planned
+      result.times == duty.planned and result.amendment_id is none
     } else {
-      result.times == duty.times
+      result.times == duty.times and result.amendment_id == duty.amendment_id
     }
   }
 
@@ -57,6 +63,17 @@ pub fn amend(before: Diagram, amendment: Amendment) -> Diagram {
   // No duty is lost or repeated.
   claim if succeeds {
     is_permutation(result.duties, before.duties.map(duty => amend_duty(duty, amendment)))
+  }
+
+  // A sound amendment is never refused.
+  claim if (every duty in before.duties { not is_contested(duty, amendment) })
+      and are_apart(before.duties.map(duty => amend_duty(duty, amendment))) {
+    succeeds
+  }
+
+  // Nobody is left working to an amendment that has been superseded.
+  claim if succeeds and amendment.supersedes is some(replaced) and replaced != amendment.id {
+    every duty in result.duties { duty.amendment_id != replaced }
   }
 
   Diagram.of(before.duties.map(duty => amend_duty(duty, amendment)))
@@ -105,6 +122,10 @@ spec fn is_about(found: ShortRest, last: Duty, next: Duty) -> Bool {
 
 spec fn gap(last: Times, next: Times) -> Int { next.sign_on.micros() - last.sign_off.micros() }
 
+spec fn unshifted(duty: Duty, amendment: Amendment) -> Times {
+  if duty.amendment_id == amendment.id { duty.planned } else { duty.previous }
+}
+
 // The rests to report in a diagram that `amend` has returned.
 pub fn short_rests(after: Diagram, amendment: Amendment) -> List<ShortRest> {
   // No false alarm: each is a real rest in the diagram, and is below the minimum.
@@ -128,6 +149,17 @@ pub fn short_rests(after: Diagram, amendment: Amendment) -> List<ShortRest> {
     gap(last.times, next.times) >= amendment.minimum_rest.micros()
       or (0 <= gap(last.previous, next.previous) <= gap(last.times, next.times)
         and not amendment.earlier_warnings.has((last.id, next.id)))
+      or any found in result { is_about(found, last, next) }
+  }
+
+  // A rest that's shorter than it would be with this amendment's duties as planned is reported,
+  // even if the superseded amendment had made it shorter still.
+  claim every at in 1..after.duties.size {
+    (last, next) = (after.duties[at - 1], after.duties[at])
+    gap(last.times, next.times) >= amendment.minimum_rest.micros()
+      or 0
+        <= gap(unshifted(last, amendment), unshifted(next, amendment))
+        <= gap(last.times, next.times)
       or any found in result { is_about(found, last, next) }
   }
 

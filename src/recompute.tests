@@ -51,6 +51,11 @@ test "two current amendments add up" {
   expect reported(first, shifting(2, [("b", hours(33, 50))])) == [11h]
 }
 
+test "a rest that has grown is still reported if it's shorter than its plan" {
+  first = amend(plan(14), shifting(1, [("a", hours(12, 25))]))
+  expect reported(first, shifting(2, [("a", hours(12, 23))], supersedes: 1)) == [11h]
+}
+
 test "a superseding amendment shows the planned times as the old ones" {
   first = amend(plan(14), shifting(1, [("a", hours(12, 23))]))
   second = shifting(2, [("a", hours(12, 23))], supersedes: 1)
