@@ -9,7 +9,7 @@ import ./diagram { Overlap, Times }
 import ./notices
 import ./outbox
 import ./policy
-import ./recompute { AlreadyAmended, Amendment }
+import ./recompute { AlreadyAmended, Amendment, ShortRest }
 import ./refusals
 import ./timetable
 
@@ -24,21 +24,22 @@ pub fn load(edit tx: Tx, planner_id: Str, draft: Draft) -> Int {
     values ({draft.title}, {planner_id}, {minimum_rest / 1m}) returning id
     """))
 
-  var amendment = Amendment { id, minimum_rest, shifts: draft.shifts, supersedes: draft.supersedes }
-  var touched = Set<Text>()
+  amendment = Amendment { id, minimum_rest, shifts: draft.shifts, supersedes: draft.supersedes }
+  var touched = Set<Text>(), warnings = Map<Text, List<ShortRest>>()
   if draft.supersedes is some(earlier) {
     supersede(edit tx, turn, earlier, by: id)
     touched.extend(timetable.crew_shifted_by(edit tx, earlier))
     for notice in notices.of_amendment(edit tx, earlier) {
       _ = touched.add(notice.crew_id)
-      for found in notice.rests.value {
-        _ = amendment.earlier_warnings.add((copy found.last.duty_id, copy found.next.duty_id))
-      }
+      warnings[notice.crew_id] = notice.rests.value
     }
   }
 
   touched.extend(timetable.crew_working(edit tx, draft.shifts.keys()))
-  for crew_id in touched { recompute_diagram(edit tx, crew_id, amendment) }
+  for crew_id in touched {
+    recompute_diagram(edit tx, crew_id, amendment, earlier: warnings.get(crew_id) else [])
+  }
+
   timetable.save_shifts(edit tx, turn, amendment)
   id
 }
@@ -57,7 +58,7 @@ fn supersede(edit tx: Tx, turn: Turn, id: Int, by: Int) {
   notices.mark_superseded(edit tx, id)
 }
 
-fn recompute_diagram(edit tx: Tx, crew_id: Str, amendment: Amendment) {
+fn recompute_diagram(edit tx: Tx, crew_id: Str, amendment: Amendment, earlier: [ShortRest]) {
   before = timetable.diagram_of(edit tx, crew_id)
   after = recompute.amend(before, amendment) catch refusal {
     fail match refusal {
@@ -66,7 +67,7 @@ fn recompute_diagram(edit tx: Tx, crew_id: Str, amendment: Amendment) {
     }
   }
 
-  rests = recompute.short_rests(after, amendment)
+  rests = recompute.short_rests(after, amendment, earlier)
   if rests.is_empty() { return }
   notice_id = notices.add(edit tx, amendment.id, crew_id, rests)
   outbox.queue(edit tx, amendment.id, notice_id)

@@ -52,6 +52,35 @@ test "after an outage of the relay, only the current amendment's email goes out"
   })
 }
 
+test "a warning that's repeated before its email has gone still gives the old times" {
+  with_server(() => {
+    planner = signed_in("admin")
+    _ = helpers.save_crew(planner, "ann", "ann@example.com")
+    _ = helpers.add_duties(planner, "ann", [
+      ("H1", "2027-06-01T12:00", "2027-06-01T20:00"),
+      ("H2", "2027-06-02T08:00", "2027-06-02T16:00"),
+    ])
+
+    since = checkpoint()
+    set_peer("smtp", :down)
+    _ = amend(planner, [("H1", "2027-06-01T08:00", "2027-06-01T16:00")])
+    _ = amend(planner, [("H2", "2027-06-02T05:00", "2027-06-02T13:00")])
+    for earlier in [1, 3, 4] {
+      expect amend(planner, [], supersedes: earlier).status() == 201
+    }
+
+    set_peer("smtp", :ok)
+
+    expect becomes_true(5m, () => status_of(planner, 5) == "sent")
+    expect since.outgoing_calls("MAIL").size == 1
+    email = last_as_reply(since.outgoing_calls("MAIL"))
+    expect email.contains("9h 00m of rest")
+    expect email.contains("Old times: Tue 1 Jun 2027 08:00 BST to Tue 1 Jun 2027 16:00 BST")
+    expect email.contains("New times: Tue 1 Jun 2027 12:00 BST to Tue 1 Jun 2027 20:00 BST")
+    expect email.contains("Unchanged: Wed 2 Jun 2027 05:00 BST to Wed 2 Jun 2027 13:00 BST")
+  })
+}
+
 test "an unrelated amendment doesn't stop an email" {
   with_server(() => {
     planner = signed_in("admin")

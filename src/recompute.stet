@@ -2,14 +2,12 @@
 import json { Json }
 import ./diagram { Diagram, Duty, Times, are_apart, rest }
 
-// `shifts` has the new times, by duty. `earlier_warnings` has the short rests that the superseded
-// amendment reported, each as the ids of the duties on either side.
+// `shifts` has the new times, by duty.
 pub data Amendment {
   id: Int,
   minimum_rest: Duration,
   shifts: Map<Text, Times>,
   supersedes: Int? = none,
-  earlier_warnings: Set<(Text, Text)> = Set(),
 }
 
 pub data AlreadyAmended { duty_id: Text, amendment_id: Int }
@@ -87,30 +85,58 @@ pub ShortRest is Json { is_saved = true }
 
 pub fn ShortRest.length(self) -> Duration { rest(@last.new_times, @next.new_times) }
 
+// The short rests that the superseded amendment reported to a crew member, each as the ids of the
+// duties on either side, and the old times that it gave for those duties.
+data Warned { rests: Set<(Text, Text)> = Set(), old_times: Map<Text, Times> = Map() }
+
+fn Warned.of(earlier: [ShortRest]) -> Warned {
+  claim every last: Text {
+    every next: Text {
+      result.rests.has((last, next)) == was_reported(earlier, last, next)
+    }
+  }
+
+  claim every id: Text { result.old_times.has(id) == names(earlier, id) }
+  claim every id, times in result.old_times { gave_old_times(earlier, id, times) }
+
+  var warned = Warned {}
+  for found in earlier {
+    _ = warned.rests.add((copy found.last.duty_id, copy found.next.duty_id))
+    warned.old_times[found.last.duty_id] = found.last.old_times
+    warned.old_times[found.next.duty_id] = found.next.old_times
+  }
+
+  warned
+}
+
 // A duty that the amendment shifts is compared with its plan, since the crew member may never have
 // heard of the amendment that this one supersedes.
-fn old_times(duty: Duty, amendment: Amendment) -> Times {
+fn baseline(duty: Duty, amendment: Amendment) -> Times {
   if duty.amendment_id == amendment.id { duty.planned } else { duty.previous }
 }
 
-fn short_rest(last: Duty, next: Duty, amendment: Amendment) -> ShortRest {
-  ShortRest {
-    last: Change { duty_id: last.id, old_times: old_times(last, amendment), new_times: last.times },
-    next: Change { duty_id: next.id, old_times: old_times(next, amendment), new_times: next.times },
-  }
+fn change_of(duty: Duty, amendment: Amendment, warned: Warned) -> Change {
+  var old_times = baseline(duty, amendment)
+
+  // It may have been shifted back to its planned times.
+  if old_times == duty.times { old_times = duty.previous }
+
+  // The superseded amendment's email may have been stopped, and with it the news of a move.
+  if old_times == duty.times { old_times = warned.old_times.get(duty.id) else duty.times }
+  Change { duty_id: duty.id, old_times, new_times: duty.times }
 }
 
 // If it was negative, the duties have changed places, and the rest between them is a new one.
 fn has_shrunk(was: Duration, now: Duration) -> Bool { was < 0s or now < was }
 
-fn needs_warning(last: Duty, next: Duty, amendment: Amendment) -> Bool {
+fn needs_warning(last: Duty, next: Duty, amendment: Amendment, warned: Warned) -> Bool {
   length = rest(last.times, next.times)
   if length >= amendment.minimum_rest { return false }
 
   // An earlier warning is repeated, because superseding its amendment may have stopped the email.
   has_shrunk(rest(last.previous, next.previous), length)
-    or has_shrunk(rest(old_times(last, amendment), old_times(next, amendment)), length)
-    or amendment.earlier_warnings.has((copy last.id, copy next.id))
+    or has_shrunk(rest(baseline(last, amendment), baseline(next, amendment)), length)
+    or warned.rests.has((copy last.id, copy next.id))
 }
 
 spec fn is_about(found: ShortRest, last: Duty, next: Duty) -> Bool {
@@ -126,16 +152,74 @@ spec fn unshifted(duty: Duty, amendment: Amendment) -> Times {
   if duty.amendment_id == amendment.id { duty.planned } else { duty.previous }
 }
 
-// The rests to report in a diagram that `amend` has returned.
-pub fn short_rests(after: Diagram, amendment: Amendment) -> List<ShortRest> {
-  // No false alarm: each is a real rest in the diagram, and is below the minimum.
+spec fn was_reported(earlier: [ShortRest], last_id: Text, next_id: Text) -> Bool {
+  any found in earlier {
+    found.last.duty_id == last_id and found.next.duty_id == next_id
+  }
+}
+
+spec fn names(earlier: [ShortRest], duty_id: Text) -> Bool {
+  any found in earlier {
+    found.last.duty_id == duty_id or found.next.duty_id == duty_id
+  }
+}
+
+spec fn gave_old_times(earlier: [ShortRest], duty_id: Text, times: Times) -> Bool {
+  any found in earlier {
+    (found.last.duty_id == duty_id and found.last.old_times == times)
+      or (found.next.duty_id == duty_id and found.next.old_times == times)
+  }
+}
+
+spec fn are_old_times(
+  times: Times,
+  duty: Duty,
+  amendment: Amendment,
+  earlier: [ShortRest],
+) -> Bool {
+  if duty.amendment_id == amendment.id and duty.times != duty.planned {
+    times == duty.planned
+  } else if duty.times != duty.previous {
+    times == duty.previous
+  } else if names(earlier, duty.id) {
+    gave_old_times(earlier, duty.id, times)
+  } else {
+    times == duty.times
+  }
+}
+
+spec fn shows_a_move(found: ShortRest) -> Bool {
+  found.last.old_times != found.last.new_times or found.next.old_times != found.next.new_times
+}
+
+// The rests to report in a diagram that `amend` has returned. `earlier` has those that the
+// superseded amendment reported to the same crew member.
+pub fn short_rests(
+  after: Diagram,
+  amendment: Amendment,
+  earlier: [ShortRest] = [],
+) -> List<ShortRest> {
+  // No false alarm: each is a real rest in the diagram, and is below the minimum. It has the right
+  // old and new times.
   claim every found in result {
-    0s <= found.length() < amendment.minimum_rest
-      and any at in 1..after.duties.size { is_about(found, after.duties[at - 1], after.duties[at]) }
+    0s <= found.length() < amendment.minimum_rest and any at in 1..after.duties.size {
+      (last, next) = (after.duties[at - 1], after.duties[at])
+      is_about(found, last, next)
+        and are_old_times(found.last.old_times, last, amendment, earlier)
+        and are_old_times(found.next.old_times, next, amendment, earlier)
+    }
+  }
+
+  // Nobody is warned that a rest has shrunk while both duties are called unchanged, unless those
+  // are the very old times that the warning being repeated gave.
+  claim every found in result {
+    shows_a_move(found)
+      or (gave_old_times(earlier, found.last.duty_id, found.last.new_times)
+        and gave_old_times(earlier, found.next.duty_id, found.next.new_times))
   }
 
   // A diagram that the amendment leaves alone is reported only to repeat an earlier warning.
-  claim if amendment.earlier_warnings.is_empty()
+  claim if earlier.is_empty()
       and after.duties.all(
         duty => duty.previous == duty.times and duty.amendment_id != amendment.id
       ) {
@@ -148,7 +232,7 @@ pub fn short_rests(after: Diagram, amendment: Amendment) -> List<ShortRest> {
     (last, next) = (after.duties[at - 1], after.duties[at])
     gap(last.times, next.times) >= amendment.minimum_rest.micros()
       or (0 <= gap(last.previous, next.previous) <= gap(last.times, next.times)
-        and not amendment.earlier_warnings.has((last.id, next.id)))
+        and not was_reported(earlier, last.id, next.id))
       or any found in result { is_about(found, last, next) }
   }
 
@@ -163,10 +247,16 @@ pub fn short_rests(after: Diagram, amendment: Amendment) -> List<ShortRest> {
       or any found in result { is_about(found, last, next) }
   }
 
+  warned = Warned.of(earlier)
   var rests = List<ShortRest>()
   for at in 1..after.duties.size {
     (last, next) = (after.duties[at - 1], after.duties[at])
-    if needs_warning(last, next, amendment) { rests.push(short_rest(last, next, amendment)) }
+    if needs_warning(last, next, amendment, warned) {
+      rests.push(ShortRest {
+        last: change_of(last, amendment, warned),
+        next: change_of(next, amendment, warned),
+      })
+    }
   }
 
   rests

@@ -72,6 +72,16 @@ test "putting a duty back can shrink a rest, and that warning outlasts another s
   withdrawal = shifting(2, [], supersedes: 1)
   expect reported(first, withdrawal) == [10h]
 
-  again = Amendment { ..shifting(3, [], supersedes: 2), earlier_warnings: Set.of([("a", "b")]) }
-  expect reported(amend(first, withdrawal), again) == [10h]
+  withdrawn = amend(first, withdrawal)
+  warnings = short_rests(withdrawn, withdrawal)
+  again = shifting(3, [], supersedes: 2)
+  expect short_rests(amend(withdrawn, again), again, warnings) == warnings
+  expect warnings[0].next.old_times == hours(34, 50)
+}
+
+test "a duty that's shifted back to its planned times isn't called unchanged" {
+  first = amend(plan(10), shifting(1, [("b", hours(34, 50))]))
+  second = shifting(2, [("b", hours(30, 50))], supersedes: 1)
+  expect short_rests(amend(first, second), second).map(found => found.next)
+    == [Change { duty_id: "b", old_times: hours(34, 50), new_times: hours(30, 50) }]
 }
