@@ -23,7 +23,7 @@
 - An amendment that would make two duties overlap is refused as a whole, with 409. That includes an overlap caused by a duty going back to its plan.
 - A rest of exactly the minimum is enough. An amendment is judged by the minimum in force when it's loaded.
 - A diagram may be planned with a short rest. That shows in the diagram, but adding duties emails nobody, and an amendment reports such a rest only if it shrinks it. If two duties change places, the rest between them counts as new.
-- A superseding amendment repeats the earlier one's warnings for rests that are still short, even if their emails have gone, and even if the rest has grown.
+- A superseding amendment repeats the earlier one's warnings for rests that are still short, even if their emails have gone, and even if the rest has grown. If another duty has come between the two, the rest after the first and the rest before the second both count.
 - The "old" times of a duty that an amendment shifts are its planned ones, since the crew member may never have heard of the superseded amendment. For a duty that goes back to its plan, they're the times that it had just before. One that doesn't move keeps the old times that the superseded amendment's warning gave it.
 - One email lists all of a crew member's short rests. It gives the times as they were when the amendment was loaded, and says so. An unrelated amendment, or removing a duty, neither changes nor stops it.
 - Rests in the past are treated like any other.

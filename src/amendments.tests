@@ -75,6 +75,22 @@ test "a rest that withdrawing an amendment leaves short is reported, however oft
   })
 }
 
+test "a warning isn't lost when a duty is added in the middle of the short rest" {
+  with_server(() => {
+    planner = signed_in("admin")
+    add_driver(planner, "ann")
+    _ = amend(planner, [("ann-2", "2027-03-03T12:00", "2027-03-03T20:00")])
+    _ = finish_at(planner, "ann", "23:00")
+    expect amend(planner, [], supersedes: 1).int_at("notices.0.rests.0.minutes") == 11 * 60
+
+    _ = helpers.add_duties(planner, "ann", [("extra", "2027-03-03T03:00", "2027-03-03T04:00")])
+    again = amend(planner, [], supersedes: 3)
+    expect again.int_at("notices.size") == 1
+    expect [0, 1].map(at => again.int_at("notices.0.rests.{at}.minutes")) == [4 * 60, 6 * 60]
+    expect again.text_at("notices.0.rests.1.next.old_times.sign_on") == "2027-03-03T12:00+00:00"
+  })
+}
+
 test "an amendment that's refused changes nothing" {
   with_server(() => {
     planner = signed_in("admin")

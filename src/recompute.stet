@@ -85,15 +85,21 @@ pub ShortRest is Json { is_saved = true }
 
 pub fn ShortRest.length(self) -> Duration { rest(@last.new_times, @next.new_times) }
 
-// The short rests that the superseded amendment reported to a crew member, each as the ids of the
-// duties on either side, and the old times that it gave for those duties.
-data Warned { rests: Set<(Text, Text)> = Set(), old_times: Map<Text, Times> = Map() }
+// What the superseded amendment reported to a crew member: the duties with a short rest after them,
+// those with one before them, and the old times that it gave for each.
+data Warned {
+  after: Set<Text> = Set(),
+  before: Set<Text> = Set(),
+  old_times: Map<Text, Times> = Map(),
+}
 
 fn Warned.of(earlier: [ShortRest]) -> Warned {
-  claim every last: Text {
-    every next: Text {
-      result.rests.has((last, next)) == was_reported(earlier, last, next)
-    }
+  claim every id: Text {
+    result.after.has(id) == any found in earlier { found.last.duty_id == id }
+  }
+
+  claim every id: Text {
+    result.before.has(id) == any found in earlier { found.next.duty_id == id }
   }
 
   claim every id: Text { result.old_times.has(id) == names(earlier, id) }
@@ -101,7 +107,8 @@ fn Warned.of(earlier: [ShortRest]) -> Warned {
 
   var warned = Warned {}
   for found in earlier {
-    _ = warned.rests.add((copy found.last.duty_id, copy found.next.duty_id))
+    _ = warned.after.add(found.last.duty_id)
+    _ = warned.before.add(found.next.duty_id)
     warned.old_times[found.last.duty_id] = found.last.old_times
     warned.old_times[found.next.duty_id] = found.next.old_times
   }
@@ -134,9 +141,11 @@ fn needs_warning(last: Duty, next: Duty, amendment: Amendment, warned: Warned) -
   if length >= amendment.minimum_rest { return false }
 
   // An earlier warning is repeated, because superseding its amendment may have stopped the email.
+  // Either end of that rest will do, since a duty may have been added in the middle of it.
   has_shrunk(rest(last.previous, next.previous), length)
     or has_shrunk(rest(baseline(last, amendment), baseline(next, amendment)), length)
-    or warned.rests.has((copy last.id, copy next.id))
+    or warned.after.has(last.id)
+    or warned.before.has(next.id)
 }
 
 spec fn is_about(found: ShortRest, last: Duty, next: Duty) -> Bool {
@@ -154,7 +163,7 @@ spec fn unshifted(duty: Duty, amendment: Amendment) -> Times {
 
 spec fn was_reported(earlier: [ShortRest], last_id: Text, next_id: Text) -> Bool {
   any found in earlier {
-    found.last.duty_id == last_id and found.next.duty_id == next_id
+    found.last.duty_id == last_id or found.next.duty_id == next_id
   }
 }
 
@@ -210,12 +219,26 @@ pub fn short_rests(
     }
   }
 
-  // Nobody is warned that a rest has shrunk while both duties are called unchanged, unless those
-  // are the very old times that the warning being repeated gave.
+  // A warning calls both duties unchanged only if it repeats one that gave those very old times.
   claim every found in result {
     shows_a_move(found)
-      or (gave_old_times(earlier, found.last.duty_id, found.last.new_times)
-        and gave_old_times(earlier, found.next.duty_id, found.next.new_times))
+      or (was_reported(earlier, found.last.duty_id, found.next.duty_id)
+        and every change in [found.last, found.next] {
+          not names(earlier, change.duty_id)
+            or gave_old_times(earlier, change.duty_id, change.new_times)
+        })
+  }
+
+  // No needless warning: each rest has shrunk, or was reported by the superseded amendment.
+  claim every found in result {
+    was_reported(earlier, found.last.duty_id, found.next.duty_id)
+      or any at in 1..after.duties.size {
+        (last, next) = (after.duties[at - 1], after.duties[at])
+        now = gap(last.times, next.times)
+        is_about(found, last, next)
+          and not (0 <= gap(last.previous, next.previous) <= now
+            and 0 <= gap(unshifted(last, amendment), unshifted(next, amendment)) <= now)
+      }
   }
 
   // A diagram that the amendment leaves alone is reported only to repeat an earlier warning.
