@@ -5,11 +5,26 @@ pub data Times { sign_on: Moment, sign_off: Moment } where sign_on < sign_off
 
 // - `times`: when it runs, which is `planned` unless the current amendment `amendment_id` shifts
 //   it.
-// - `previous`: when it ran just before the amendment that's being loaded, if there is one.
-pub data Duty { id: Text, times: Times, planned: Times, amendment_id: Int?, previous: Times }
+// - `previous` and `previous_amendment_id`: the same just before the amendment that's being loaded,
+//   if there is one.
+pub data Duty {
+  id: Text,
+  times: Times,
+  planned: Times,
+  amendment_id: Int?,
+  previous: Times,
+  previous_amendment_id: Int?,
+}
 
 pub fn Duty.as_planned(id: Str, times: Times) -> Duty {
-  Duty { id, times, planned: times, amendment_id: none, previous: times }
+  Duty {
+    id,
+    times,
+    planned: times,
+    amendment_id: none,
+    previous: times,
+    previous_amendment_id: none,
+  }
 }
 
 // The rest from one duty to the next. It's negative if they overlap, or are the other way round.

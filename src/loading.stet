@@ -5,7 +5,7 @@ import sql { Row }
 import server/db { Tx }
 import server/row
 import ./access { Turn }
-import ./diagram { Overlap, Times }
+import ./diagram { Diagram, Duty, Overlap, Times }
 import ./notices
 import ./outbox
 import ./policy
@@ -36,11 +36,14 @@ pub fn load(edit tx: Tx, planner_id: Str, draft: Draft) -> Int {
   }
 
   touched.extend(timetable.crew_working(edit tx, draft.shifts.keys()))
+  var reassigned = List<Duty>()
   for crew_id in touched {
-    recompute_diagram(edit tx, crew_id, amendment, earlier: warnings.get(crew_id) else [])
+    after = recompute_diagram(edit tx, crew_id, amendment)
+    reassigned.append(recompute.reassigned(after))
+    warn(edit tx, crew_id, after, amendment, earlier: warnings.get(crew_id) else [])
   }
 
-  timetable.save_shifts(edit tx, turn, amendment)
+  timetable.save_reassigned(edit tx, turn, reassigned)
   id
 }
 
@@ -58,15 +61,17 @@ fn supersede(edit tx: Tx, turn: Turn, id: Int, by: Int) {
   notices.mark_superseded(edit tx, id)
 }
 
-fn recompute_diagram(edit tx: Tx, crew_id: Str, amendment: Amendment, earlier: [ShortRest]) {
+fn recompute_diagram(edit tx: Tx, crew_id: Str, amendment: Amendment) -> Diagram {
   before = timetable.diagram_of(edit tx, crew_id)
-  after = recompute.amend(before, amendment) catch refusal {
+  recompute.amend(before, amendment) catch refusal {
     fail match refusal {
       Overlap(found) => refusals.overlap(found)
       AlreadyAmended(found) => refusals.already_amended(found)
     }
   }
+}
 
+fn warn(edit tx: Tx, crew_id: Str, after: Diagram, amendment: Amendment, earlier: [ShortRest]) {
   rests = recompute.short_rests(after, amendment, earlier)
   if rests.is_empty() { return }
   notice_id = notices.add(edit tx, amendment.id, crew_id, rests)

@@ -23,7 +23,10 @@ spec fn is_contested(duty: Duty, amendment: Amendment) -> Bool {
 fn amend_duty(duty: Duty, amendment: Amendment) -> Duty {
   claim fails == is_contested(duty, amendment)
   claim if succeeds {
-    result.id == duty.id and result.planned == duty.planned and result.previous == duty.times
+    result.id == duty.id
+      and result.planned == duty.planned
+      and result.previous == duty.times
+      and result.previous_amendment_id == duty.amendment_id
   }
 
   claim if succeeds and amendment.shifts.get(duty.id) is some(times) {
@@ -38,7 +41,7 @@ fn amend_duty(duty: Duty, amendment: Amendment) -> Duty {
     }
   }
 
-  var amended = Duty { ..duty, previous: duty.times }
+  var amended = Duty { ..duty, previous: duty.times, previous_amendment_id: duty.amendment_id }
   if amended.amendment_id is not none and amended.amendment_id == amendment.supersedes {
     amended.times = duty.planned
     amended.amendment_id = none
@@ -69,12 +72,36 @@ pub fn amend(before: Diagram, amendment: Amendment) -> Diagram {
     succeeds
   }
 
+  // A new amendment changes no duty's times without changing its amendment, so saving the duties
+  // that `reassigned` returns saves this whole diagram.
+  claim if succeeds and amendment.supersedes != amendment.id {
+    every duty in result.duties {
+      if duty.amendment_id == duty.previous_amendment_id {
+        duty.times == duty.previous
+      } else {
+        duty.amendment_id == amendment.id
+          or (duty.amendment_id is none and duty.times == duty.planned)
+      }
+    }
+  }
+
   // Nobody is left working to an amendment that has been superseded.
   claim if succeeds and amendment.supersedes is some(replaced) and replaced != amendment.id {
     every duty in result.duties { duty.amendment_id != replaced }
   }
 
   Diagram.of(before.duties.map(duty => amend_duty(duty, amendment)))
+}
+
+// The duties that `amend` has shifted, or put back to their plan.
+pub fn reassigned(after: Diagram) -> List<Duty> {
+  claim every duty in after.duties {
+    result.has(duty) == (duty.amendment_id != duty.previous_amendment_id)
+  }
+
+  claim every duty in result { after.duties.has(duty) }
+
+  after.duties.filter(duty => duty.amendment_id != duty.previous_amendment_id)
 }
 
 pub data Change { duty_id: Text, old_times: Times, new_times: Times }

@@ -4,7 +4,6 @@ import sql { Row }
 import server/db { Tx }
 import ./access { Turn }
 import ./diagram { Diagram, Duty, Overlap, Times }
-import ./recompute { Amendment }
 import ./refusals
 
 // About eight years of work. An amendment reads the whole of each diagram that it touches.
@@ -22,7 +21,14 @@ data DutyRow is Row {
 fn DutyRow.to_duty(self) -> Duty {
   times = Times { sign_on: @sign_on, sign_off: @sign_off }
   planned = Times { sign_on: @planned_on, sign_off: @planned_off }
-  Duty { id: @id, times, planned, amendment_id: @amendment_id, previous: times }
+  Duty {
+    id: @id,
+    times,
+    planned,
+    amendment_id: @amendment_id,
+    previous: times,
+    previous_amendment_id: @amendment_id,
+  }
 }
 
 pub fn diagram_of(edit tx: Tx, crew_id: Str) -> Diagram {
@@ -94,23 +100,19 @@ pub fn shifts_of(edit tx: Tx, amendment_id: Int) -> Map<Text, Times> {
   Map.of(rows, row => (copy row.duty_id, Times { sign_on: row.sign_on, sign_off: row.sign_off }))
 }
 
-// Saves what `recompute.amend` has checked: the superseded amendment's duties go back to their
-// plan, and then this one's take their new times.
-pub fn save_shifts(edit tx: Tx, turn: Turn, amendment: Amendment) {
-  _ = tx.insert_all(
-    turn.shifts(),
-    amendment.shifts.map((duty_id, times) => ShiftRow {
-      amendment_id: amendment.id,
-      duty_id,
-      sign_on: times.sign_on,
-      sign_off: times.sign_off,
-    }),
-  )
-  if amendment.supersedes is some(earlier) {
-    tx.execute("update {turn.duties()} set amendment_id = null where amendment_id = {earlier}")
-  }
+// Saves these duties as they are: each runs at its own times under its amendment, or as planned if
+// it has none. They may be from many diagrams.
+pub fn save_reassigned(edit tx: Tx, turn: Turn, duties: [Duty]) {
+  shifts = duties.filter_map(duty => ShiftRow {
+    amendment_id: try duty.amendment_id,
+    duty_id: duty.id,
+    sign_on: duty.times.sign_on,
+    sign_off: duty.times.sign_off,
+  })
 
-  tx.execute(
-    "update {turn.duties()} set amendment_id = {amendment.id} where id = any({amendment.shifts.keys()})"
-  )
+  _ = tx.insert_all(turn.shifts(), shifts)
+  for amendment_id, group in duties.group_by(duty => duty.amendment_id) {
+    ids = group.map(duty => copy duty.id)
+    tx.execute("update {turn.duties()} set amendment_id = {amendment_id} where id = any({ids})")
+  }
 }
