@@ -1,9 +1,22 @@
 // The tables. Every statement in the program is checked against them.
 import server/db
+import server/db_rules
 import server/idempotency_sql
 import server/jobs_sql
 import server/members_sql
 import server/session_sql
+
+// Of the other duties that begin before this one ends, the last is over by the time it begins. That
+// finds any overlap, since two that are next to each other then overlap, and one of those has just
+// been written. An exclusion constraint made adding duties over ten times slower.
+const is_clear_of_other_duties: Literal = """
+  coalesce(new.shifted_on, new.sign_on) >= coalesce(
+    (select coalesce(shifted_off, sign_off) from duty
+      where crew_id = new.crew_id and id <> new.id
+        and coalesce(shifted_on, sign_on) < coalesce(new.shifted_off, new.sign_off)
+      order by coalesce(shifted_on, sign_on) desc limit 1),
+    '-infinity')
+  """
 
 pub type Migrations {}
 
@@ -68,5 +81,35 @@ pub Migrations is db.Schema {
       "alter table notice add column status text not null default 'queued', add column try_id text",
     ),
     db.step("index_notice_status", "create index notice_by_status on notice (status, id)"),
+    // A shifted duty has a copy of its shift's times, so that one index orders a whole diagram. An
+    // older build doesn't write those.
+    db.step(
+      "add_duty_shifted_times",
+      """
+        alter table duty add column shifted_on timestamptz, add column shifted_off timestamptz;
+        update duty set (shifted_on, shifted_off) =
+          (select sign_on, sign_off from shift where amendment_id = duty.amendment_id and duty_id = duty.id)
+          where amendment_id is not null;
+        alter table shift add unique (amendment_id, duty_id, sign_on, sign_off);
+        alter table duty
+          add constraint shifted_by_an_amendment check (num_nulls(amendment_id, shifted_on, shifted_off) in (0, 3)),
+          add constraint shifted_as_amended foreign key (amendment_id, id, shifted_on, shifted_off)
+            references shift (amendment_id, duty_id, sign_on, sign_off)
+        """,
+    ).block_rollback(),
+    db.step(
+      "index_duty_in_order",
+      """
+        create index duty_in_order on duty (crew_id, coalesce(shifted_on, sign_on));
+        drop index duty_by_crew
+        """,
+    ),
+    db_rules.on_insert("new_duty_never_overlaps", "duty", is_clear_of_other_duties),
+    db_rules.on_update("moved_duty_never_overlaps", "duty", is_clear_of_other_duties),
+    db_rules.on_update(
+      "superseded_amendment_shifts_nothing",
+      "amendment",
+      "(new.superseded_by is null or not exists (select 1 from duty where amendment_id = new.id))",
+    ),
   ]
 }

@@ -12,14 +12,14 @@ pub fn with_server(scene: fn()) {
   with_settings([relay], scene)
 }
 
+pub const usual_settings: List<Str> = [
+  "ADMIN_NAME=admin",
+  "ADMIN_PASSWORD=the password of admin",
+  "MAIL_FROM=planning@example.com",
+]
+
 pub fn with_settings(more: [Str], scene: fn()) {
-  var settings: List<Str> = [
-    "ADMIN_NAME=admin",
-    "ADMIN_PASSWORD=the password of admin",
-    "MAIL_FROM=planning@example.com",
-  ]
-  settings.extend(more)
-  test_db.run(main.main, database.Migrations.steps, settings: settings, scene)
+  test_db.run(main.main, database.Migrations.steps, settings: usual_settings + more, scene)
 }
 
 pub fn log_in(name: Str, password: Str) -> Reply {

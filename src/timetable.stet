@@ -33,12 +33,9 @@ fn DutyRow.to_duty(self) -> Duty {
 
 pub fn diagram_of(edit tx: Tx, crew_id: Str) -> Diagram {
   rows = tx.all<DutyRow>("""
-    select id, duty.amendment_id, duty.sign_on as planned_on, duty.sign_off as planned_off,
-      coalesce(shift.sign_on, duty.sign_on) as sign_on,
-      coalesce(shift.sign_off, duty.sign_off) as sign_off
-    from {access.duties()}
-    left join {access.shifts()} on shift.amendment_id = duty.amendment_id and duty_id = id
-    where crew_id = {crew_id}
+    select id, amendment_id, sign_on as planned_on, sign_off as planned_off,
+      coalesce(shifted_on, sign_on) as sign_on, coalesce(shifted_off, sign_off) as sign_off
+    from {access.duties()} where crew_id = {crew_id}
     """)
   duties = rows.map(row => row.to_duty())
   Diagram.of(duties) catch _ { panic("only valid diagrams are saved") }
@@ -113,6 +110,11 @@ pub fn save_reassigned(edit tx: Tx, turn: Turn, duties: [Duty]) {
   _ = tx.insert_all(turn.shifts(), shifts)
   for amendment_id, group in duties.group_by(duty => duty.amendment_id) {
     ids = group.map(duty => copy duty.id)
-    tx.execute("update {turn.duties()} set amendment_id = {amendment_id} where id = any({ids})")
+    tx.execute("""
+      update {turn.duties()} set amendment_id = {amendment_id}, (shifted_on, shifted_off) = (
+        select shift.sign_on, shift.sign_off from {access.shifts()}
+        where shift.amendment_id = {amendment_id} and shift.duty_id = duty.id)
+      where id = any({ids})
+      """)
   }
 }
