@@ -46,7 +46,10 @@ Notices is tables.Shared {
   fixed = ["amendment_id", "crew_id", "rests"]
 }
 
-pub fn notices() -> sql.Writable<Notices, sql.Everyone> { Notices.rows() }
+pub fn notices() -> sql.Rows<Notices> { Notices.rows().read_only() }
+
+// main.stet says which functions may call this.
+pub fn writable_notices() -> sql.Writable<Notices, sql.Everyone> { Notices.rows() }
 
 // Its one row is only there to be locked.
 type Timetable {}

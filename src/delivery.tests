@@ -5,8 +5,13 @@ test "only a try that certainly sent nothing makes way for another" {
     (:accepted, "a"),
     (:unknown, "a"),
   ] {
-    steps: List<Step> = [:clear("a", true), :end_try("a", outcome), :retry, :clear("b", true)]
-    expect possible_copies(steps) == [last]
+    steps: List<Step> = [
+      :clear("a", true),
+      :end_try("a", outcome, true),
+      :retry(true),
+      :clear("b", true),
+    ]
+    expect replay(steps).copies == [last]
   }
 }
 
@@ -14,10 +19,10 @@ test "a try that wasn't cleared can't undo the one that was" {
   steps: List<Step> = [
     :clear("a", true),
     :clear("b", true),
-    :end_try("b", :deferred),
+    :end_try("b", :deferred, true),
     :clear("c", true),
   ]
-  expect possible_copies(steps) == ["a"]
+  expect replay(steps).copies == ["a"]
 }
 
 test "a try that was cut short leaves the email unconfirmed" {
@@ -26,4 +31,11 @@ test "a try that was cut short leaves the email unconfirmed" {
   expect delivery.status == :unconfirmed
 }
 
-expect possible_copies([:review(true), :clear("a", false)]).is_empty()
+expect replay([:review(true), :clear("a", false)]).copies.is_empty()
+
+test "superseding stops an email that's queued, but not one that has been cleared" {
+  expect replay([:supersede]).status == :superseded
+  for (outcome, status) in [(Outcome.accepted, Status.sent), (:deferred, :superseded)] {
+    expect replay([:clear("a", true), :supersede, :end_try("a", outcome, false)]).status == status
+  }
+}

@@ -21,7 +21,7 @@ data Filter is http.Query { status: Status? = none }
 data Summary is Json, Row { id: Int, amendment_id: Int, crew_id: Text, status: Status }
 
 fn list(_: SignedIn<Text>, filter: Filter, paging: owned.Wanted<100>) -> Page<Summary> {
-  var rows = access.notices().read_only()
+  var rows = access.notices()
   if filter.status is some(status) { rows = rows.where("status = {status}") }
   db.page<Summary>(rows, "id desc", paging.page())
 }

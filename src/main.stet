@@ -10,14 +10,23 @@ import server/db { Db }
 import server/http
 import server/session { Sessions }
 import server/session_sql
+import ./access
 import ./amendments
 import ./crew
 import ./database
 import ./follow_up
+import ./notices
 import ./outbox { Mailer }
 import ./planners
 import ./policy
 import ./refusals
+
+// A notice begins as queued, and only a Delivery's steps change its status.
+claim never uses access.writable_notices except [
+  notices.add,
+  notices.lock_delivery,
+  notices.save_delivery,
+]
 
 fn add_routes(edit router: http.Router<Text>, mailer: Mailer) {
   from mailer

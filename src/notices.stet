@@ -34,19 +34,33 @@ pub fn of_amendment(edit tx: Tx, id: Int) -> List<Notice> {
 // Returns the notice's id.
 pub fn add(edit tx: Tx, amendment_id: Int, crew_id: Str, take rests: List<ShortRest>) -> Int {
   row.required(tx.execute_one<Int>("""
-    insert into {access.notices()} (amendment_id, crew_id, rests)
+    insert into {access.writable_notices()} (amendment_id, crew_id, rests)
     values ({amendment_id}, {crew_id}, {json.AsText(rests)}) returning id
     """))
 }
 
-// Shows planners at once what each job would find at its next try.
-pub fn mark_superseded(edit tx: Tx, amendment_id: Int) {
-  tx.execute(
-    "update {access.notices()} set status = 'superseded' where amendment_id = {amendment_id} and status = 'queued'"
-  )
+// ## The steps of a delivery
+// Whoever changes one holds its amendment's lock.
+
+fn lock_delivery(edit tx: Tx, id: Int) -> Delivery {
+  row.required(tx.find_for_update<Delivery>(access.writable_notices(), id))
 }
 
-// ## The steps of a delivery
+// Only its own methods can make one Delivery from another, so a status always follows their rules.
+fn save_delivery(edit tx: Tx, before: Delivery, after: Delivery) {
+  tx.save(access.writable_notices(), before, after)
+}
+
+// Shows planners at once what each job would find at its next try.
+pub fn mark_superseded(edit tx: Tx, amendment_id: Int) {
+  for before in tx.all<Delivery>(
+    "select id, status, try_id from {access.notices()} where amendment_id = {amendment_id}"
+  ) {
+    var after = copy before
+    after.supersede()
+    save_delivery(edit tx, before, after)
+  }
+}
 
 // Gives `step` the delivery, and whether its amendment is current. The amendment is locked first,
 // so this waits for a load that's superseding it, and then sees what that did.
@@ -54,10 +68,10 @@ fn change_delivery(edit tx: Tx, id: Int, step: fn(edit Delivery, Bool) -> Bool) 
   amendment_id =
     error.found(tx.one<Int>("select amendment_id from {access.notices()} where id = {id}"))
   is_current = access.lock_amendment(edit tx, amendment_id)
-  before = row.required(tx.find_for_update<Delivery>(access.notices(), id))
+  before = lock_delivery(edit tx, id)
   var after = copy before
   answer = step(edit after, is_current)
-  tx.save(access.notices(), before, after)
+  save_delivery(edit tx, before, after)
   answer
 }
 
@@ -93,13 +107,10 @@ pub fn clear(edit tx: Tx, id: Int, try_id: Str) -> Bool {
 
 // Returns whether the notice needs another try.
 pub fn end_try(edit tx: Tx, id: Int, try_id: Str, outcome: Outcome) -> Bool {
-  change_delivery(edit tx, id, (state, is_current) => {
-    state.end_try(try_id, outcome)
-    state.review(is_current)
-  })
+  change_delivery(edit tx, id, (state, is_current) => state.end_try(try_id, outcome, is_current))
 }
 
 // Returns whether the notice has been queued again, and so needs a job.
 pub fn retry(edit tx: Tx, id: Int) -> Bool {
-  change_delivery(edit tx, id, (state, is_current) => is_current and state.retry())
+  change_delivery(edit tx, id, (state, is_current) => state.retry(is_current))
 }
