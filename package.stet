@@ -11,5 +11,5 @@ limits src/main.stet
 
   // Every email goes through the check at the last moment.
   only src/outbox may use server/mail
-  nobody may use mail.send, mail.try_send_smtp
+  nobody may use mail.send, mail.try_send, mail.try_send_smtp
   nobody may use db.unchecked

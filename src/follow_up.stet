@@ -27,6 +27,8 @@ fn list(_: SignedIn<Text>, filter: Filter, paging: owned.Wanted<100>) -> Page<Su
 }
 
 fn retry(_: SignedIn<Text>, edit tx: Tx, id: Int) {
+  claim after notices.retry returned true { outbox.queue(notice_id: id) called }
+
   notice = error.found(tx.find<Summary>(access.notices(), id))
   if not notices.retry(edit tx, id) {
     fail error.conflict(

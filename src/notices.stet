@@ -102,11 +102,25 @@ pub fn begin_try(edit tx: Tx, id: Int) -> Addressed? {
 
 // Returns whether this try may complete the email, once the transaction has committed.
 pub fn clear(edit tx: Tx, id: Int, try_id: Str) -> Bool {
+  claim if succeeds and result {
+    last access.lock_amendment returned true and any save_delivery(_, before, after) returned _ {
+      before.status is :queued and after.status is :sending
+    }
+  }
+
   change_delivery(edit tx, id, (state, is_current) => state.clear(try_id, is_current))
 }
 
 // Returns whether the notice needs another try.
 pub fn end_try(edit tx: Tx, id: Int, try_id: Str, outcome: Outcome) -> Bool {
+  claim before save_delivery(_, before, after) {
+    if after.status is :sent { before.status is :sent or outcome is :accepted }
+  }
+
+  claim if succeeds {
+    any save_delivery(_, _, after) returned _ { result == (after.status is :queued) }
+  }
+
   change_delivery(edit tx, id, (state, is_current) => state.end_try(try_id, outcome, is_current))
 }
 

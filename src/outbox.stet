@@ -23,8 +23,10 @@ Emails is Queue<Text> {
 const give_up_after = 72h
 
 pub fn queue(edit tx: Tx, amendment_id: Int, notice_id: Int) {
-  Emails {}.add(edit tx, "{amendment_id}", notice_id)
+  add_job(edit tx, "{amendment_id}", notice_id)
 }
+
+fn add_job(edit tx: Tx, owner: Str, notice_id: Int) { Emails {}.add(edit tx, owner, notice_id) }
 
 pub type Mailer { relay: mail.Relay, sender: smtp.Mailbox }
 
@@ -43,6 +45,9 @@ pub fn Mailer.from_settings() -> Mailer {
 
 // Runs until the server stops.
 pub fn Mailer.run(self) {
+  // No email goes round the check at the last moment.
+  claim never uses mail.new_session except [mail.try_send_smtp_if]
+
   options = jobs.Options { give_up: :not_ever, try_timeout: mail.try_timeout }
   Emails {}.run(:one_peer, (_: Text, job: jobs.Job<Int>) => @try_to_send(job), save_try, options)
 }
@@ -51,10 +56,23 @@ data EndedTry { id: Text, outcome: Outcome }
 
 // Returns none if there was nothing to send. If it fails, the queue tries again later.
 fn Mailer.try_to_send(self, job: jobs.Job<Int>) -> EndedTry? {
+  claim mail.try_send_smtp_if.calls.size <= 1
+
+  // The outcome is the relay's own word.
+  claim if succeeds and result is some(ended) {
+    any mail.try_send_smtp_if returned verdict { is_true_to(ended.outcome, verdict) }
+  }
+
+  claim before notices.end_try(_, _, _, outcome) {
+    any mail.try_send_smtp_if returned verdict { is_true_to(outcome, verdict) }
+  }
+
   notice_id = job.value
   notice = try db.transaction(tx => notices.begin_try(edit tx, notice_id))
   try_id = "{uuid.v4(Random.bytes(16))}"
   verdict = mail.try_send_smtp_if(@relay, job.idempotency_key, @email(notice), confirm: () => {
+    claim if succeeds and result { notices.clear(id: notice_id, try_id: try_id) returned true }
+
     db.transaction(tx => notices.clear(edit tx, notice_id, try_id))
   })
 
@@ -73,9 +91,15 @@ fn Mailer.try_to_send(self, job: jobs.Job<Int>) -> EndedTry? {
   EndedTry { id: try_id, outcome }
 }
 
+// An email that the relay has, or may have, is never taken for one that can be sent again.
+spec fn is_true_to(outcome: Outcome, verdict: error.Verdict<Text>) -> Bool {
+  (outcome is :accepted) == (verdict is :done(_))
+    and (outcome is :unknown) == (verdict is :outcome_unknown(_))
+}
+
 fn outcome_of(verdict: error.Verdict<Text>, is_overdue: Bool) -> Outcome {
-  // An email that the relay has, or may have, is never taken for one that can be sent again.
-  claim (result is :deferred | :refused) == (verdict is not :done(_) | :outcome_unknown(_))
+  claim is_true_to(result, verdict)
+  claim (result is :deferred) == (verdict is :retry(_) | :busy(_) and not is_overdue)
 
   match verdict {
     :done(_) => :accepted
@@ -87,8 +111,15 @@ fn outcome_of(verdict: error.Verdict<Text>, is_overdue: Bool) -> Outcome {
 
 // This runs in the transaction that ends the job, so a notice that's still queued needs another.
 fn save_try(owner: Text, edit tx: Tx, notice_id: Int, ended: EndedTry?) {
+  claim before notices.end_try(_, saved_id, try_id, outcome) {
+    saved_id == notice_id and ended is some(it) and it.id == try_id and it.outcome == outcome
+  }
+
+  claim if succeeds and ended is not none { notices.end_try returned _ }
+  claim after notices.end_try returned true { add_job(notice_id: notice_id) called }
+
   EndedTry { id, outcome } = ended else return
-  if notices.end_try(edit tx, notice_id, id, outcome) { Emails {}.add(edit tx, owner, notice_id) }
+  if notices.end_try(edit tx, notice_id, id, outcome) { add_job(edit tx, owner, notice_id) }
 }
 
 fn Mailer.email(self, to: notices.Addressed) -> smtp.Mail {
