@@ -17,6 +17,25 @@ pub data Draft { title: Text, shifts: Map<Text, Times>, supersedes: Int? }
 
 // Returns the new amendment's id. If any diagram would be invalid, it fails and saves nothing.
 pub fn load(edit tx: Tx, planner_id: Str, draft: Draft) -> Int {
+  claim before timetable.diagram_of(_, _) { access.take_turn returned _ }
+
+  // Each diagram that's recomputed is checked for short rests.
+  claim if succeeds {
+    after recompute_diagram(_, crew_id, _) returned diagram { warn(_, crew_id, diagram) returned _ }
+  }
+
+  // What's saved is the recomputed duties.
+  claim if succeeds {
+    after recompute_diagram returned diagram { recompute.reassigned(diagram) returned _ }
+  }
+
+  claim if succeeds { timetable.save_reassigned returned _ }
+  claim before timetable.save_reassigned(_, _, saved) {
+    every recompute.reassigned returned duties {
+      every duty in duties { saved.has(duty) }
+    }
+  }
+
   turn = access.take_turn(edit tx)
   minimum_rest = policy.current().minimum_rest
   id = row.required(tx.execute_one<Int>("""
@@ -38,6 +57,10 @@ pub fn load(edit tx: Tx, planner_id: Str, draft: Draft) -> Int {
   touched.extend(timetable.crew_working(edit tx, draft.shifts.keys()))
   var reassigned = List<Duty>()
   for crew_id in touched {
+    invariant every recompute.reassigned returned duties {
+      every duty in duties { reassigned.has(duty) }
+    }
+
     after = recompute_diagram(edit tx, crew_id, amendment)
     reassigned.append(recompute.reassigned(after))
     warn(edit tx, crew_id, after, amendment, earlier: warnings.get(crew_id) else [])
@@ -51,6 +74,8 @@ data Succession is Row { id: Int, superseded_by: Int? }
 
 // From here until the commit, the lock holds back the emails of the amendment that's superseded.
 fn supersede(edit tx: Tx, turn: Turn, id: Int, by: Int) {
+  claim if succeeds { notices.mark_superseded(_, id) returned _ }
+
   found = tx.find_for_update<Succession>(turn.amendments().where("id < {by}"), id)
     else fail error.with_field(error.bad_request("isn't an amendment"), "supersedes")
   if found.superseded_by is some(later) {
@@ -71,8 +96,21 @@ fn recompute_diagram(edit tx: Tx, crew_id: Str, amendment: Amendment) -> Diagram
   }
 }
 
-fn warn(edit tx: Tx, crew_id: Str, after: Diagram, amendment: Amendment, earlier: [ShortRest]) {
-  rests = recompute.short_rests(after, amendment, earlier)
+fn warn(edit tx: Tx, crew_id: Str, diagram: Diagram, amendment: Amendment, earlier: [ShortRest]) {
+  // Any short rests go into one notice, whose email is queued in the same transaction.
+  claim if succeeds {
+    recompute.short_rests(diagram, amendment, earlier) returned _
+  }
+
+  claim if succeeds {
+    after recompute.short_rests returned rests {
+      rests.is_empty() or notices.add(_, amendment.id, crew_id, rests) returned _
+    }
+  }
+
+  claim after notices.add returned id { outbox.queue(notice_id: id) called }
+
+  rests = recompute.short_rests(diagram, amendment, earlier)
   if rests.is_empty() { return }
   notice_id = notices.add(edit tx, amendment.id, crew_id, rests)
   outbox.queue(edit tx, amendment.id, notice_id)

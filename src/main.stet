@@ -31,6 +31,13 @@ claim never uses access.writable_notices except [
 fn add_routes(edit router: http.Router<Text>, mailer: Mailer) {
   from mailer
 
+  // Every other route needs a planner's token.
+  claim before http.Router.adds(_, route, _) {
+    route.entry is :credential | :staff
+      or route.text == "POST /login"
+      or route.text == "GET /healthz"
+  }
+
   planners.add_routes(edit router)
   crew.add_routes(edit router)
   amendments.add_routes(edit router)
