@@ -1,0 +1,228 @@
+// Compares the whole server with a slow model of the rules in NOTES.md, which shares no code with
+// it. Every time is an hour from the start of 26 March 2027, and the clocks go forward at hour 49.
+import random
+import sim
+import server/scenarios { Reply, TestClient, becomes_true, checkpoint, set_peer }
+import ./helpers { signed_in, with_server }
+
+with scenarios
+
+const crew_ids: List<Text> = ["ann", "bo"]
+
+data Hours { on: Int, off: Int }
+data Planned { id: Text, crew_id: Text, hours: Hours, shifted_by: Int? = none }
+data Shown { id: Text, was: Hours, now: Hours }
+data Warning { crew_id: Text, last: Shown, next: Shown }
+data Loaded { shifts: Map<Text, Hours>, is_current: Bool = true, warnings: List<Warning> = [] }
+
+// The amendments are by their ids, in which a refused one leaves a gap.
+data Model { duties: List<Planned> = [], amendments: Map<Int, Loaded> = Map(), last_id: Int = 0 }
+
+fn Model.hours_of(self, id: Str) -> Hours {
+  duty = @duties.first_where(duty => duty.id == id) else panic("it's a duty")
+  if duty.shifted_by is some(by) { @amendments[by].shifts[id] } else { duty.hours }
+}
+
+fn Model.diagram(self, crew_id: Str) -> List<Planned> {
+  @duties.filter(duty => duty.crew_id == crew_id).sorted_by(duty => @hours_of(duty.id).on)
+}
+
+fn Model.has_overlap(self) -> Bool {
+  @duties.any(a => @duties.any(b => {
+    (x, y) = (@hours_of(a.id), @hours_of(b.id))
+    a.id != b.id and a.crew_id == b.crew_id and x.on < y.off and y.on < x.off
+  }))
+}
+
+// Returns none if it's refused.
+fn Model.amended(self, shifts: Map<Text, Hours>, supersedes: Int?) -> Model? {
+  id = @last_id
+  var after = copy self, earlier = List<Warning>()
+  after.amendments[id] = Loaded { shifts }
+  if supersedes is some(replaced) {
+    if not @amendments[replaced].is_current { return none }
+    after.amendments[replaced].is_current = false
+    earlier = @amendments[replaced].warnings
+  }
+
+  for edit duty in after.duties {
+    if duty.shifted_by == supersedes { duty.shifted_by = none }
+    if shifts.has(duty.id) {
+      if duty.shifted_by is not none { return none }
+      duty.shifted_by = id
+    }
+  }
+
+  if after.has_overlap() { return none }
+  warnings = crew_ids.flat_map(crew_id => {
+    @warnings(after, crew_id, shifts, earlier.filter(warning => warning.crew_id == crew_id))
+  })
+
+  after.amendments[id].warnings = warnings
+  after
+}
+
+fn Model.warnings(
+  self,
+  after: Model,
+  crew_id: Str,
+  shifts: Map<Text, Hours>,
+  earlier: [Warning],
+) -> List<Warning> {
+  duties = after.diagram(crew_id)
+  previous = duties.map(duty => @hours_of(duty.id))
+  unshifted = duties.map(duty => if shifts.has(duty.id) { duty.hours } else { @hours_of(duty.id) })
+  told = earlier.flat_map(warning => [copy warning.last, copy warning.next])
+
+  var shown = List<Shown>()
+  for at, duty in duties {
+    now = after.hours_of(duty.id)
+    was = [unshifted[at], previous[at], told.first_where(it => it.id == duty.id)?.was else now]
+    shown.push(Shown { id: duty.id, was: was.first_where(hours => hours != now) else now, now })
+  }
+
+  var warnings = List<Warning>()
+  for at in 1..shown.size {
+    (last, next) = (shown[at - 1], shown[at])
+    length = next.now.on - last.now.off
+    is_news = [previous, unshifted].any(was => not (0 <= was[at].on - was[at - 1].off <= length))
+    is_repeat = earlier.any(warning => warning.last.id == last.id or warning.next.id == next.id)
+    if length < 12 and (is_news or is_repeat) { warnings.push(Warning { crew_id, last, next }) }
+  }
+
+  warnings
+}
+
+fn clock(hour: Int) -> Text {
+  local = if hour < 49 { hour } else { hour + 1 }
+  "2027-03-{26 + local / 24}T{(local % 24).zero_pad(2)}:00"
+}
+
+fn expect_hours(reply: Reply, path: Str, hours: Hours) {
+  for (field, hour) in [("sign_on", hours.on), ("sign_off", hours.off)] {
+    expect reply.text_at("{path}.{field}") == "{clock(hour)}+0{Int(hour >= 49)}:00"
+  }
+}
+
+fn expect_notices(reply: Reply, warnings: [Warning]) {
+  notices = warnings.group_by(warning => copy warning.crew_id).values()
+  expect reply.int_at("notices.size") == notices.size
+  for index, rests in notices {
+    expect reply.text_at("notices.{index}.crew_id") == rests[0].crew_id
+    expect reply.int_at("notices.{index}.rests.size") == rests.size
+    for at, warning in rests {
+      path = "notices.{index}.rests.{at}"
+      expect reply.int_at("{path}.minutes") == 60 * (warning.next.now.on - warning.last.now.off)
+      for (side, duty) in [("last", warning.last), ("next", warning.next)] {
+        expect reply.text_at("{path}.{side}.duty") == duty.id
+        expect_hours(reply, "{path}.{side}.old_times", duty.was)
+        expect_hours(reply, "{path}.{side}.new_times", duty.now)
+      }
+    }
+  }
+}
+
+fn Model.expect_diagrams(self, planner: TestClient) {
+  for crew_id in crew_ids {
+    (reply, duties) = (planner.get("/crew/{crew_id}"), @diagram(crew_id))
+    expect reply.int_at("duties.size") == duties.size
+    for at, duty in duties {
+      expect reply.text_at("duties.{at}.id") == duty.id
+      expect reply.json_at("duties.{at}.amendment_id")
+        == (duty.shifted_by.map(id => "{id}") else "null")
+      expect_hours(reply, "duties.{at}", @hours_of(duty.id))
+    }
+  }
+}
+
+fn Model.add(edit self, planner: TestClient, duty: Planned) {
+  (on, off) = (clock(duty.hours.on), clock(duty.hours.off))
+  status = helpers.add_duties(planner, duty.crew_id, [(duty.id, on, off)]).status()
+  @duties.push(duty)
+  expect status == if @has_overlap() { 409 } else { 204 }
+  if status == 409 { _ = @duties.pop() }
+}
+
+fn Model.amend(edit self, planner: TestClient, shifts: Map<Text, Hours>, supersedes: Int?) {
+  texts = shifts.map((id, hours) => (copy id, clock(hours.on), clock(hours.off)))
+  reply = helpers.amend(planner, texts.map(it => (it.0[..], it.1[..], it.2[..])), supersedes)
+  @last_id += 1
+  after = @amended(shifts, supersedes)
+  expect reply.status() == if after is none { 409 } else { 201 }
+  self = after else return
+  expect reply.int_at("id") == @last_id
+  expect_notices(reply, @amendments[@last_id].warnings)
+}
+
+fn Model.take_random_step(edit self, planner: TestClient, edit rng: random.Rng) {
+  if rng.below(5) == 0 {
+    id = "d{rng.below(8)}"
+    if @duties.any(duty => duty.id == id) {
+      expect planner.delete("/duties/{id}").status() == 204
+      @duties.retain(duty => duty.id != id)
+    } else {
+      on = 22 + rng.below(46)
+      @add(planner, Planned {
+        id,
+        crew_id: crew_ids[rng.below(2)],
+        hours: Hours { on, off: on + 2 },
+      })
+    }
+
+    return
+  }
+
+  // Most supersede one of the latest amendments, so that chains form.
+  supersedes = if rng.below(3) == 0 { none } else { rng.choice(@amendments.keys().last_items(3)) }
+  var shifts = Map<Text, Hours>()
+  for _ in 0..rng.below(3) {
+    duty = rng.choice(@duties) else break
+    by = [-22, -4, -2, 0, 2, 4, 22][rng.below(7)]
+    shifts[duty.id] = Hours { on: duty.hours.on + by, off: duty.hours.off + by }
+  }
+
+  if supersedes is not none or not shifts.is_empty() { @amend(planner, shifts, supersedes) }
+}
+
+test "diagrams, notices and emails agree with a plain model" (seed: sim.Seed) {
+  set_time_limit(5m)
+  with_server(() => {
+    planner = signed_in("admin")
+    since = checkpoint()
+    set_peer("smtp", :down)
+    var model = Model {}, rng = random.new(seed)
+    for crew_id in crew_ids {
+      _ = helpers.save_crew(planner, crew_id, "{crew_id}@example.com")
+
+      // The second rest is planned short.
+      for on in [22, 42, 60] {
+        model.add(planner, Planned {
+          id: "d{model.duties.size}",
+          crew_id,
+          hours: Hours { on, off: on + 8 },
+        })
+      }
+    }
+
+    for _ in 0..25 {
+      model.take_random_step(planner, edit rng)
+      model.expect_diagrams(planner)
+    }
+
+    // Only now can any email go, so there's one for each notice of a current amendment.
+    set_peer("smtp", :ok)
+    expect becomes_true(
+      15m,
+      () => ["queued", "sending"].all(
+        status => planner.get("/notices?status={status}").int_at("items.size") == 0
+      ),
+    )
+    for id, loaded in model.amendments {
+      for crew_id in crew_ids {
+        is_due = loaded.is_current and loaded.warnings.any(warning => warning.crew_id == crew_id)
+        emails = since.outgoing_calls("MAIL {crew_id}@example.com")
+        expect emails.count(email => email.contains("Amendment {id} (")) == Int(is_due)
+      }
+    }
+  })
+}
