@@ -27,6 +27,6 @@
 - The "old" times of a duty that an amendment shifts are its planned ones, since the crew member may never have heard of the superseded amendment. For a duty that goes back to its plan, they're the times that it had just before. One that doesn't move keeps the old times that the superseded amendment's warning gave it.
 - One email lists all of a crew member's short rests. It gives the times as they were when the amendment was loaded, and says so. An unrelated amendment, or removing a duty, neither changes nor stops it.
 - Rests in the past are treated like any other.
-- A clock time that's skipped, or that happens twice, is refused unless it has an offset. Times are whole minutes.
+- A clock time that's skipped, or that happens twice, is refused unless it has an offset. Times are whole minutes on the operator's clocks, up to the year 9998. In London that rules out any before December 1847.
 - A duty's id is unique across all crew and dates. A duty stays with its crew member, so to reassign it, remove it and add it again.
 - All planners see and change everything. A disabled planner's amendments stay in force.

@@ -78,3 +78,19 @@ test "when two planners add overlapping duties at once, one is refused" {
     expect statuses.sorted() == [204, 409]
   })
 }
+
+test "a duty at either end of the calendar is saved and warned of like any other" {
+  day = each("1848-01-01", "9998-12-31")
+  (on, off, next_on, next_off) = ("{day}T00:00", "{day}T08:00", "{day}T22:00", "{day}T23:59")
+  with_server(() => {
+    planner = signed_in("admin")
+    _ = save_crew(planner, "ann", "ann@example.com")
+    expect helpers.add_duties(planner, "ann", [("a", on, off), ("b", next_on, next_off)]).status()
+      == 204
+    expect planner.get("/crew/ann").int_at("duties.1.minutes_of_rest_before") == 14 * 60
+
+    expect helpers.amend(planner, [("a", on, next_on)]).int_at("notices.0.rests.0.minutes") == 0
+    expect planner.get("/crew/ann").text_at("duties.0.sign_off") == "{next_on}+00:00"
+    expect scenarios.becomes_true(10s, () => helpers.status_of(planner, 1) == "sent")
+  })
+}

@@ -10,6 +10,14 @@ pub table BadTime | reason: Literal {
 // Reads a time to the minute. Without an offset it's on the zone's clocks, and is refused unless
 // they show it exactly once, since a guess could hide an hour of lost rest.
 pub fn read(local: Zone, text: Str) -> Moment {
+  moment = parse(local, text)
+
+  // Before railway time, a zone's offset had seconds, so a reply would show a different instant.
+  if parse(local, write(local, moment)) != moment { fail BadTime.malformed }
+  moment
+}
+
+fn parse(local: Zone, text: Str) -> Moment {
   // A date alone would be read as midnight.
   if not text.contains("T") { fail BadTime.malformed }
   parsed = zone.parse_iso8601(text) else fail BadTime.malformed

@@ -1,3 +1,4 @@
+import time
 import tzdata
 import ./diagram { Times }
 
@@ -41,8 +42,38 @@ test "a time has to be a real one, to the minute" {
   expect read(london(), text) fails :malformed
 }
 
+test "a time that a reply couldn't show is refused" {
+  text = each("0001-01-01T00:00+14:00", "1800-01-01T00:00Z", "9998-12-31T22:00-12:00")
+  expect read(london(), text) fails :malformed
+}
+
 test "every quarter of an hour around a change of clocks reads back as it's written" {
   midnight = read(london(), each("2027-03-28T00:00", "2027-10-31T00:00"))
   moment = midnight + 15m * each(0..16)
   expect read(london(), write(london(), moment)) == moment
+}
+
+// The law: summer time runs from 01:00 GMT on March's last Sunday to 01:00 GMT on October's.
+test "every hour of a year is read and written as the law on British clocks says" {
+  year = each(2027, 2028, 2038, 2100)
+  local = london()
+  at_one = [3, 10].map(
+    month => time.parse("{year}-{month.zero_pad(2)}-31T01:00:00Z") else panic("it's a time")
+  )
+
+  // 1 January 1970 was a Thursday.
+  changes = at_one.map(moment => moment - 24h * ((moment.seconds() / 86_400 + 4) % 7))
+  new_year = time.parse("{year}-01-01T00:30:00Z") else panic("it's a time")
+  for hour in 0..365 * 24 {
+    moment = new_year + 1h * hour
+    offset = if changes[0] <= moment < changes[1] { 1 } else { 0 }
+    clock = time.format(moment + 1h * offset).first_bytes(16)
+    expect write(local, moment) == "{clock}+0{offset}:00"
+    expect read(local, "{clock}+0{offset}:00") == moment
+    if changes[1] - 1h <= moment < changes[1] + 1h {
+      expect read(local, clock) fails :ambiguous
+    } else {
+      expect read(local, clock) == moment
+    }
+  }
 }
