@@ -1,4 +1,7 @@
+import server/access_test { Customer }
+import server/request_search
 import server/scenarios { anonymous, checkpoint, kill, start }
+import server/two_worlds
 import ./helpers { add_driver, finish_at, signed_in, with_server }
 
 with scenarios
@@ -24,6 +27,51 @@ test "someone who isn't signed in can't see or change anything" {
       expect stranger.put("/crew/ann", "\{}").status() == 401
     }
   })
+}
+
+test "a stranger, or a planner who has been disabled, can't tell that there's been an amendment" {
+  set_time_limit(5m)
+  two_worlds.run(with_server, worlds => {
+    admin = signed_in("admin")
+    id = helpers.add_planner(admin, "pat").text_at("id")
+    pat = signed_in("pat")
+    expect admin.delete("/planners/{id}").status() == 204
+    _ = worlds.secretly(owner: admin, outsiders: [anonymous(), pat], () => {
+      add_driver(admin, "ann")
+      finish_at(admin, "ann", "23:00")
+    })
+
+    for outsider in [anonymous(), pat] { _ = outsider.post("/notices/1/retry", "") }
+  })
+}
+
+// All planners share one timetable, so here a customer is just a planner with a driver.
+fn set_up_planner(name: Str) -> Customer {
+  admin = signed_in("admin")
+  _ = helpers.add_planner(admin, name)
+  planner = signed_in(name)
+  add_driver(planner, name)
+  first = finish_at(planner, name, "23:00").int_at("id")
+  _ = finish_at(planner, name, "23:30", supersedes: first)
+  Customer { people: [planner], staff: [admin], staff_only: ["/planners/*"] }
+}
+
+test "each route refuses a forged token, and only the admin manages planners" {
+  set_time_limit(5m)
+  access_test.run(with_server, set_up_planner, [:shared("/*")])
+}
+
+// The search waits while the mailer polls the database, so trying every seed takes over ten
+// minutes.
+test "no request panics, or breaks one of the database's rules" {
+  set_time_limit(5m)
+  request_search.run(
+    with_server,
+    each(1, 2),
+    set_up_planner,
+    except: ["POST /notices/:id/retry"],
+    requests: 150,
+  )
 }
 
 test "the clocks and the minimum rest are settings" {
