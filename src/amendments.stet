@@ -14,7 +14,7 @@ import ./duty_times { WrittenTimes }
 import ./fields { Code, Line }
 import ./loading
 import ./notices { Notice }
-import ./recompute { Change }
+import ./reporting { Change }
 import ./timetable
 
 const max_shifts = 2_000

@@ -1,7 +1,7 @@
 // The words of the email to a crew member.
 import zone { Zone }
 import ./diagram { Times }
-import ./recompute { Change, ShortRest }
+import ./reporting { Change, ShortRest }
 
 pub data Letter {
   name: Text,

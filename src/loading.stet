@@ -9,8 +9,9 @@ import ./diagram { Diagram, Duty, Overlap, Times }
 import ./notices
 import ./outbox
 import ./policy
-import ./recompute { AlreadyAmended, Amendment, ShortRest }
+import ./recompute { AlreadyAmended, Amendment }
 import ./refusals
+import ./reporting { ShortRest }
 import ./timetable
 
 pub data Draft { title: Text, shifts: Map<Text, Times>, supersedes: Int? }
@@ -99,18 +100,18 @@ fn recompute_diagram(edit tx: Tx, crew_id: Str, amendment: Amendment) -> Diagram
 fn warn(edit tx: Tx, crew_id: Str, diagram: Diagram, amendment: Amendment, earlier: [ShortRest]) {
   // Any short rests go into one notice, whose email is queued in the same transaction.
   claim if succeeds {
-    recompute.short_rests(diagram, amendment, earlier) returned _
+    reporting.short_rests(diagram, amendment, earlier) returned _
   }
 
   claim if succeeds {
-    after recompute.short_rests returned rests {
+    after reporting.short_rests returned rests {
       rests.is_empty() or notices.add(_, amendment.id, crew_id, rests) returned _
     }
   }
 
   claim after notices.add returned id { outbox.queue(notice_id: id) called }
 
-  rests = recompute.short_rests(diagram, amendment, earlier)
+  rests = reporting.short_rests(diagram, amendment, earlier)
   if rests.is_empty() { return }
   notice_id = notices.add(edit tx, amendment.id, crew_id, rests)
   outbox.queue(edit tx, amendment.id, notice_id)

@@ -7,7 +7,7 @@ import server/row
 import ./access
 import ./delivery { Delivery, Outcome, Status }
 import ./letter { Letter }
-import ./recompute { ShortRest }
+import ./reporting { ShortRest }
 
 // The name and the address are the crew member's as they are now.
 pub data Notice is Row {

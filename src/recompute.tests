@@ -1,4 +1,5 @@
 import ./diagram { Overlap }
+import ./reporting { Change, ShortRest, short_rests }
 
 fn hours(on: Int, off: Int) -> Times {
   Times { sign_on: Moment.epoch() + 1h * on, sign_off: Moment.epoch() + 1h * off }

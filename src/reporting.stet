@@ -1,0 +1,204 @@
+// Which rests in a recomputed diagram the crew member is warned of, and with what times.
+import json { Json }
+import ./diagram { Diagram, Duty, Times, rest }
+import ./recompute { Amendment }
+
+pub data Change { duty_id: Text, old_times: Times, new_times: Times }
+
+// A rest below the minimum, between two duties.
+pub data ShortRest { last: Change, next: Change }
+pub ShortRest is Json { is_saved = true }
+
+pub fn ShortRest.length(self) -> Duration { rest(@last.new_times, @next.new_times) }
+
+// What the superseded amendment reported to a crew member: the duties with a short rest after them,
+// those with one before them, and the old times that it gave for each.
+data Warned {
+  after: Set<Text> = Set(),
+  before: Set<Text> = Set(),
+  old_times: Map<Text, Times> = Map(),
+}
+
+fn Warned.of(earlier: [ShortRest]) -> Warned {
+  claim every id: Text {
+    result.after.has(id) == any found in earlier { found.last.duty_id == id }
+  }
+
+  claim every id: Text {
+    result.before.has(id) == any found in earlier { found.next.duty_id == id }
+  }
+
+  claim every id: Text { result.old_times.has(id) == names(earlier, id) }
+  claim every id, times in result.old_times { gave_old_times(earlier, id, times) }
+
+  var warned = Warned {}
+  for found in earlier {
+    _ = warned.after.add(found.last.duty_id)
+    _ = warned.before.add(found.next.duty_id)
+    warned.old_times[found.last.duty_id] = found.last.old_times
+    warned.old_times[found.next.duty_id] = found.next.old_times
+  }
+
+  warned
+}
+
+// A duty that the amendment shifts is compared with its plan, since the crew member may never have
+// heard of the amendment that this one supersedes.
+fn baseline(duty: Duty, amendment: Amendment) -> Times {
+  if duty.amendment_id == amendment.id { duty.planned } else { duty.previous }
+}
+
+fn change_of(duty: Duty, amendment: Amendment, warned: Warned) -> Change {
+  var old_times = baseline(duty, amendment)
+
+  // It may have been shifted back to its planned times.
+  if old_times == duty.times { old_times = duty.previous }
+
+  // The superseded amendment's email may have been stopped, and with it the news of a move.
+  if old_times == duty.times { old_times = warned.old_times.get(duty.id) else duty.times }
+  Change { duty_id: duty.id, old_times, new_times: duty.times }
+}
+
+// If it was negative, the duties have changed places, and the rest between them is a new one.
+fn has_shrunk(was: Duration, now: Duration) -> Bool { was < 0s or now < was }
+
+fn needs_warning(last: Duty, next: Duty, amendment: Amendment, warned: Warned) -> Bool {
+  length = rest(last.times, next.times)
+  if length >= amendment.minimum_rest { return false }
+
+  // An earlier warning is repeated, because superseding its amendment may have stopped the email.
+  // Either end of that rest will do, since a duty may have been added in the middle of it.
+  has_shrunk(rest(last.previous, next.previous), length)
+    or has_shrunk(rest(baseline(last, amendment), baseline(next, amendment)), length)
+    or warned.after.has(last.id)
+    or warned.before.has(next.id)
+}
+
+spec fn is_about(found: ShortRest, last: Duty, next: Duty) -> Bool {
+  found.last.duty_id == last.id
+    and found.last.new_times == last.times
+    and found.next.duty_id == next.id
+    and found.next.new_times == next.times
+}
+
+spec fn gap(last: Times, next: Times) -> Int { next.sign_on.micros() - last.sign_off.micros() }
+
+spec fn unshifted(duty: Duty, amendment: Amendment) -> Times {
+  if duty.amendment_id == amendment.id { duty.planned } else { duty.previous }
+}
+
+// The two were at least as close before, and would be with this amendment's duties as planned.
+spec fn is_no_worse(last: Duty, next: Duty, amendment: Amendment) -> Bool {
+  now = gap(last.times, next.times)
+  0 <= gap(last.previous, next.previous) <= now
+    and 0 <= gap(unshifted(last, amendment), unshifted(next, amendment)) <= now
+}
+
+spec fn was_reported(earlier: [ShortRest], last_id: Text, next_id: Text) -> Bool {
+  any found in earlier {
+    found.last.duty_id == last_id or found.next.duty_id == next_id
+  }
+}
+
+spec fn names(earlier: [ShortRest], duty_id: Text) -> Bool {
+  any found in earlier {
+    found.last.duty_id == duty_id or found.next.duty_id == duty_id
+  }
+}
+
+spec fn gave_old_times(earlier: [ShortRest], duty_id: Text, times: Times) -> Bool {
+  any found in earlier {
+    (found.last.duty_id == duty_id and found.last.old_times == times)
+      or (found.next.duty_id == duty_id and found.next.old_times == times)
+  }
+}
+
+spec fn are_old_times(
+  times: Times,
+  duty: Duty,
+  amendment: Amendment,
+  earlier: [ShortRest],
+) -> Bool {
+  if duty.amendment_id == amendment.id and duty.times != duty.planned {
+    times == duty.planned
+  } else if duty.times != duty.previous {
+    times == duty.previous
+  } else if names(earlier, duty.id) {
+    gave_old_times(earlier, duty.id, times)
+  } else {
+    times == duty.times
+  }
+}
+
+spec fn shows_a_move(found: ShortRest) -> Bool {
+  found.last.old_times != found.last.new_times or found.next.old_times != found.next.new_times
+}
+
+// The rests to report in a diagram that `amend` has returned. `earlier` has those that the
+// superseded amendment reported to the same crew member.
+pub fn short_rests(
+  after: Diagram,
+  amendment: Amendment,
+  earlier: [ShortRest] = [],
+) -> List<ShortRest> {
+  // No false alarm: each is a real rest in the diagram, and is below the minimum. It has the right
+  // old and new times.
+  claim every found in result {
+    0s <= found.length() < amendment.minimum_rest and any at in 1..after.duties.size {
+      (last, next) = (after.duties[at - 1], after.duties[at])
+      is_about(found, last, next)
+        and are_old_times(found.last.old_times, last, amendment, earlier)
+        and are_old_times(found.next.old_times, next, amendment, earlier)
+    }
+  }
+
+  // A warning calls both duties unchanged only if it repeats one that gave those very old times.
+  claim every found in result {
+    shows_a_move(found)
+      or (was_reported(earlier, found.last.duty_id, found.next.duty_id)
+        and every change in [found.last, found.next] {
+          not names(earlier, change.duty_id)
+            or gave_old_times(earlier, change.duty_id, change.new_times)
+        })
+  }
+
+  // No needless warning: each rest has shrunk, or was reported by the superseded amendment.
+  claim every found in result {
+    was_reported(earlier, found.last.duty_id, found.next.duty_id)
+      or any at in 1..after.duties.size {
+        (last, next) = (after.duties[at - 1], after.duties[at])
+        is_about(found, last, next) and not is_no_worse(last, next, amendment)
+      }
+  }
+
+  // A diagram that the amendment leaves alone is reported only to repeat an earlier warning.
+  claim if earlier.is_empty()
+      and after.duties.all(
+        duty => duty.previous == duty.times and duty.amendment_id != amendment.id
+      ) {
+    result.is_empty()
+  }
+
+  // Nobody is left short without a warning, unless the rest is no worse than it was, and there's no
+  // earlier warning that this amendment could have stopped.
+  claim every at in 1..after.duties.size {
+    (last, next) = (after.duties[at - 1], after.duties[at])
+    gap(last.times, next.times) >= amendment.minimum_rest.micros()
+      or (is_no_worse(last, next, amendment) and not was_reported(earlier, last.id, next.id))
+      or any found in result { is_about(found, last, next) }
+  }
+
+  warned = Warned.of(earlier)
+  var rests = List<ShortRest>()
+  for at in 1..after.duties.size {
+    (last, next) = (after.duties[at - 1], after.duties[at])
+    if needs_warning(last, next, amendment, warned) {
+      rests.push(ShortRest {
+        last: change_of(last, amendment, warned),
+        next: change_of(next, amendment, warned),
+      })
+    }
+  }
+
+  rests
+}
