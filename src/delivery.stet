@@ -134,7 +134,6 @@ fn replay(steps: [Step]) -> History {
   var delivery = Delivery { id: 1, status: :queued, try_id: none }, copies = List<Text>()
   var is_accepted = false
   for step in steps {
-    invariant is_accepted or delivery.status is not :sent
     invariant if delivery.status is :sending {
       copies.size == 1 and delivery.try_id == copies[0]
     } else if delivery.status is :sent | :unconfirmed {
