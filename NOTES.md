@@ -6,6 +6,7 @@
 - **What is the minimum rest, and whose clocks count?** The spec gives neither, so both are settings. They default to 12 hours and Europe/London.
 - **Is a lost email better than a second copy?** The spec says "at most one", so yes. An email that may have gone is never sent again. It shows as `unconfirmed`, for a planner to follow up.
 - **Should crew hear that a later amendment has restored their rest?** The spec asks only for warnings, so no all-clear is sent.
+- **Which times are the "old" ones after a chain of amendments?** The service doesn't know which times a crew member last saw. It goes by the rule under "Other rules", so they can be those of a superseded amendment whose email never went.
 
 ## Rules that must always hold
 

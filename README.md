@@ -21,6 +21,8 @@ With `DATABASE_URL` naming a database on Postgres 14 or later:
 | `MINIMUM_REST` | Such as `11h30m`. The default is `12h` |
 | `HOST`, `PORT`, `HOSTS` | Where it listens (127.0.0.1:8080), and the names that it answers to. Put TLS in front of it |
 
+To upgrade from the first release, stop its copies first. They can't load amendments once the database has been migrated, and won't start again.
+
 In another shell, give a driver two duties, and then make the first one end later:
 
     TOKEN=$(curl -s 127.0.0.1:8080/login --json '{"name":"admin","password":"choose a long password"}' |
@@ -64,19 +66,45 @@ All but `/login` and `/healthz` need a planner's token. Times are on the operato
 
 ## What's proved
 
-- Rest is the next sign-on minus the last sign-off, and is never negative in a valid diagram.
-- Duties make a valid diagram exactly when no two overlap.
-- Recomputing a diagram loses no duty. Shifted duties get their new times, the superseded amendment's others go back to their plan, and the remainder stay as they were.
-- Every rest that shrinks below the minimum in a recomputed diagram is reported, and so is one that the superseded amendment reported, if it's still short. Each reported rest is really in that diagram, and really below the minimum.
-- The last check clears an email exactly when it's still queued and the amendment is found to be current.
-- Under the rules for a notice's status, at most one copy of its email can reach the relay, however tries overlap, fail or are retried. This takes the relay's word when it refuses or defers one.
+**Diagrams**
 
-## What's only tested, or checked as it runs
+- Rest is the next sign-on minus the last sign-off, and is never negative in a valid diagram. Duties make a valid diagram exactly when no two overlap.
+- Recomputing a diagram loses no duty. Shifted duties get their new times and belong to the new amendment, the superseded amendment's others go back to their plan and belong to none, and the remainder stay as they were. It fails only for an overlap, or a duty that another current amendment shifts.
+- A load takes its turn before it reads a diagram, and hands on every recomputed duty that has changed to be saved.
 
-- Turning clock times into instants, across midnight and both changes of clocks. The zone data is built in, so rebuild if the law on clocks changes.
-- Finding the diagrams that an amendment touches, saving them, and the old times and wording in the email.
-- That the mailer makes the last check, under a lock, and obeys it. Tests supersede an amendment in the middle of an email, kill the server, cut off the database and the relay, and race two servers.
-- Signing in, and planners who act at the same time.
-- A unique key allows one notice for each crew member and amendment. A diagram is checked for overlaps whenever it's read or changed.
+**Warnings**
+
+- A rest in a recomputed diagram is reported exactly when it's below the minimum, and has either shrunk or been reported by the superseded amendment. NOTES.md says what counts as those.
+- Each reported rest has its duties' real new times, and the old times that NOTES.md gives. It calls both duties unchanged only when it repeats a warning, and neither has moved from any old times that the warning gave it.
+- A load looks for short rests in every diagram that it recomputes. If it finds any, it adds a notice with them, and asks for its email to be queued.
+
+**Emails**
+
+- A try tells the mail library to complete an email only after a last check has found it still queued, and found under a lock that the amendment is current.
+- Under the rules for a notice's status, however tries overlap, fail or are retried:
+  - At most one copy of its email can reach the relay, and none has if it shows as `queued`, `superseded` or `failed`.
+  - It shows as `sent` only if the relay accepted it. `sent`, `superseded` and `unconfirmed` are final.
+  - A deferred email is queued again if its amendment is current, unless it has become `unconfirmed` or three days are up.
+- The outcome that's given to those rules is the relay's own word, which is trusted when it refuses or defers an email. When the end of a job or a planner's retry leaves a notice queued, another job is asked for.
+
+**Access**
+
+- Every route but `/login` and `/healthz` needs a token.
+
+These proofs stop at the database and the libraries. They show which functions are called and with what, but not what a SQL statement reads or writes, or that the libraries lock, queue, send and sign in as they say.
+
+## What's checked as it runs
+
+- Before each commit, the database refuses a new or moved duty that overlaps another, a shifted duty whose times aren't its amendment's, and superseding an amendment that still shifts a duty.
+- A unique key allows one notice for each crew member and amendment.
+- The server checks a diagram for overlaps whenever it reads or changes one.
+
+## What's only tested
+
+- Turning clock times into instants, across midnight and both changes of clocks, for every hour of four years. The zone data is built in, so rebuild if the law on clocks changes.
+- Finding the diagrams that an amendment touches and the earlier warnings, saving them, and what the planner is shown. The server is compared with a plain model on random amendments.
+- The wording and address of the email.
+- That the last check locks the right amendment and is committed in time, and that jobs are run. Tests supersede an amendment in the middle of an email, kill the server, cut off the database and the relay, and race two servers.
+- Signing in, that a stranger or a disabled planner can't tell from any reply that crew or amendments have been added, and planners who act at the same time.
 
 The last check comes when the relay has all of the email but its final line. An amendment that's superseded after that check can't recall the email, which then shows as `sending` or `sent`.
