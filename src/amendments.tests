@@ -91,6 +91,29 @@ test "a warning isn't lost when a duty is added in the middle of the short rest"
   })
 }
 
+test "reassigning a duty doesn't undo the current amendment that shifts it" {
+  with_server(() => {
+    planner = signed_in("admin")
+    add_driver(planner, "ann")
+    _ = helpers.save_crew(planner, "bo", "bo@example.com")
+    _ = helpers.add_duties(planner, "bo", [("bo-2", "2027-03-03T09:00", "2027-03-03T17:00")])
+    _ = finish_at(planner, "ann", "23:00")
+    expect planner.delete("/duties/ann-1").status() == 204
+
+    // At these times Bo would seem to have 13 hours of rest, but the duty now ends at 23:00.
+    as_planned: helpers.Timed = ("ann-1", "2027-03-02T12:00", "2027-03-02T20:00")
+    refused = helpers.add_duties(planner, "bo", [as_planned])
+    expect refused.status() == 409 and refused.contains("amendment 1 already shifts duty ann-1")
+    expect planner.get("/crew/bo").int_at("duties.size") == 1
+
+    expect amend(planner, [], supersedes: 1).status() == 201
+    expect helpers.add_duties(planner, "bo", [as_planned]).status() == 204
+    again = finish_at(planner, "ann", "23:00")
+    expect again.text_at("notices.0.crew_id") == "bo"
+    expect again.int_at("notices.0.rests.0.minutes") == 10 * 60
+  })
+}
+
 test "an amendment that's refused changes nothing" {
   with_server(() => {
     planner = signed_in("admin")
