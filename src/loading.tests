@@ -132,6 +132,21 @@ fn Model.expect_diagrams(self, planner: TestClient) {
         == (duty.shifted_by.map(id => "{id}") else "null")
       expect_hours(reply, "duties.{at}", @hours_of(duty.id))
     }
+
+    @expect_amendments_hold(reply)
+  }
+}
+
+// No diagram contradicts a current amendment. This goes by what the planners loaded, and not by the
+// model's rules.
+fn Model.expect_amendments_hold(self, diagram: Reply) {
+  for at in 0..diagram.int_at("duties.size") {
+    for id, loaded in @amendments {
+      if loaded.is_current and loaded.shifts.get(diagram.text_at("duties.{at}.id")) is some(hours) {
+        expect diagram.json_at("duties.{at}.amendment_id") == "{id}"
+        expect_hours(diagram, "duties.{at}", hours)
+      }
+    }
   }
 }
 
@@ -141,6 +156,18 @@ fn Model.add(edit self, planner: TestClient, duty: Planned) {
   @duties.push(duty)
   expect status == if @has_overlap() { 409 } else { 204 }
   if status == 409 { _ = @duties.pop() }
+}
+
+fn Model.remove(edit self, planner: TestClient, id: Str) {
+  expect planner.delete("/duties/{id}").status() == 204
+  @duties.retain(duty => duty.id != id)
+}
+
+// Adds it again as it was planned, for either crew member.
+fn Model.reassign(edit self, planner: TestClient, edit rng: random.Rng) {
+  duty = copy (rng.choice(@duties) else return)
+  @remove(planner, duty.id)
+  @add(planner, Planned { id: duty.id, crew_id: crew_ids[rng.below(2)], hours: duty.hours })
 }
 
 fn Model.amend(edit self, planner: TestClient, shifts: Map<Text, Hours>, supersedes: Int?) {
@@ -158,8 +185,7 @@ fn Model.take_random_step(edit self, planner: TestClient, edit rng: random.Rng) 
   if rng.below(5) == 0 {
     id = "d{rng.below(8)}"
     if @duties.any(duty => duty.id == id) {
-      expect planner.delete("/duties/{id}").status() == 204
-      @duties.retain(duty => duty.id != id)
+      @remove(planner, id)
     } else {
       on = 22 + rng.below(46)
       @add(planner, Planned {
@@ -206,6 +232,7 @@ test "diagrams, notices and emails agree with a plain model" (seed: sim.Seed) {
 
     for _ in 0..25 {
       model.take_random_step(planner, edit rng)
+      if rng.below(12) == 0 { model.reassign(planner, edit rng) }
       model.expect_diagrams(planner)
     }
 
