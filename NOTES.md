@@ -16,6 +16,7 @@
 4. I'm never emailed about an amendment that has been superseded.
 5. I get at most one email for each amendment.
 6. Only a signed-in planner can see or change crew, diagrams and amendments.
+7. If a current amendment shifts one of my duties, my diagram has that amendment's times.
 
 ## Other rules
 
@@ -29,5 +30,5 @@
 - One email lists all of a crew member's short rests. It gives the times as they were when the amendment was loaded, and says so. An unrelated amendment, or removing a duty, neither changes nor stops it.
 - Rests in the past are treated like any other.
 - A clock time that's skipped, or that happens twice, is refused unless it has an offset. Times are whole minutes on the operator's clocks, up to the year 9998. In London that rules out any before December 1847.
-- A duty's id is unique across all crew and dates. A duty stays with its crew member, so to reassign it, remove it and add it again.
+- A duty's id is unique across all crew and dates. A duty stays with its crew member, so to reassign it, remove it and add it again. Adding it gets 409 while a current amendment lists it, so first supersede that amendment with one that leaves it out.
 - All planners see and change everything. A disabled planner's amendments stay in force.

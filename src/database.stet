@@ -111,5 +111,9 @@ pub Migrations is db.Schema {
       "amendment",
       "(new.superseded_by is null or not exists (select 1 from duty where amendment_id = new.id))",
     ),
+    db.step(
+      "index_shift_by_duty",
+      "create index concurrently if not exists shift_by_duty on shift (duty_id)",
+    ),
   ]
 }

@@ -154,7 +154,8 @@ fn Model.add(edit self, planner: TestClient, duty: Planned) {
   (on, off) = (clock(duty.hours.on), clock(duty.hours.off))
   status = helpers.add_duties(planner, duty.crew_id, [(duty.id, on, off)]).status()
   @duties.push(duty)
-  expect status == if @has_overlap() { 409 } else { 204 }
+  is_amended = @amendments.any((_, loaded) => loaded.is_current and loaded.shifts.has(duty.id))
+  expect status == if @has_overlap() or is_amended { 409 } else { 204 }
   if status == 409 { _ = @duties.pop() }
 }
 

@@ -4,6 +4,7 @@ import sql { Row }
 import server/db { Tx }
 import ./access { Turn }
 import ./diagram { Diagram, Duty, Overlap, Times }
+import ./recompute { AlreadyAmended }
 import ./refusals
 
 // About eight years of work. An amendment reads the whole of each diagram that it touches.
@@ -65,6 +66,11 @@ pub fn add_duties(edit tx: Tx, turn: Turn, crew_id: Str, new: [Duty]) {
     fail refusals.duty_exists(id)
   }
 
+  // A shift outlasts a duty that's removed, and would be ignored if the duty came back as planned.
+  if current_shift_of_any(edit tx, ids) is some(ShiftRow { duty_id, amendment_id, .. }) {
+    fail refusals.already_amended(AlreadyAmended { duty_id, amendment_id })
+  }
+
   _ = Diagram.of(existing + new) catch found { fail refusals.overlap(found) }
   _ = tx.insert_all(turn.duties(), rows)
 }
@@ -95,6 +101,13 @@ pub fn shifts_of(edit tx: Tx, amendment_id: Int) -> Map<Text, Times> {
     "select * from {access.shifts()} where amendment_id = {amendment_id} order by duty_id"
   )
   Map.of(rows, row => (copy row.duty_id, Times { sign_on: row.sign_on, sign_off: row.sign_off }))
+}
+
+fn current_shift_of_any(edit tx: Tx, duty_ids: [Text]) -> ShiftRow? {
+  tx.one<ShiftRow>("""
+    select shift.* from {access.shifts()} join {access.amendments()} on amendment.id = amendment_id
+    where duty_id = any({duty_ids}) and superseded_by is null order by duty_id limit 1
+    """)
 }
 
 // Saves these duties as they are: each runs at its own times under its amendment, or as planned if
