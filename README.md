@@ -85,7 +85,8 @@ All but `/login` and `/healthz` need a planner's token. Times are on the operato
   - At most one copy of its email can reach the relay, and none has if it shows as `queued`, `superseded` or `failed`.
   - It shows as `sent` only if the relay accepted it. `sent`, `superseded` and `unconfirmed` are final.
   - A deferred email is queued again if its amendment is current, unless it has become `unconfirmed` or three days are up.
-- The outcome that's given to those rules is the relay's own word, which is trusted when it refuses or defers an email. When the end of a job or a planner's retry leaves a notice queued, another job is asked for.
+- Those rules are given the relay's own word, which is trusted when it refuses or defers an email, and are told whether the lock showed the amendment as current.
+- When the end of a job or a planner's retry leaves a notice queued, another job is asked for.
 
 **Access**
 

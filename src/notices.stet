@@ -75,12 +75,19 @@ fn change_delivery(edit tx: Tx, id: Int, step: fn(edit Delivery, Bool) -> Bool) 
   answer
 }
 
+// A step is told what the lock has just shown.
+spec fn was_found(is_current: Bool) -> Bool {
+  last access.lock_amendment returned found and found == is_current
+}
+
 pub data Addressed { email: Text, letter: Letter }
 
 data Heading is Row { id: Int, title: Text, loaded_at: Moment, minimum_rest_minutes: Int }
 
 // Returns what to send, or none if it's no longer to be sent.
 pub fn begin_try(edit tx: Tx, id: Int) -> Addressed? {
+  claim before Delivery.review(_, is_current) { was_found(is_current) }
+
   if not change_delivery(edit tx, id, (state, is_current) => state.review(is_current)) {
     return none
   }
@@ -102,6 +109,11 @@ pub fn begin_try(edit tx: Tx, id: Int) -> Addressed? {
 
 // Returns whether this try may complete the email, once the transaction has committed.
 pub fn clear(edit tx: Tx, id: Int, try_id: Str) -> Bool {
+  claim before Delivery.clear(_, cleared_id, is_current) {
+    cleared_id == try_id and was_found(is_current)
+  }
+
+  claim if succeeds { Delivery.clear returned result }
   claim if succeeds and result {
     last access.lock_amendment returned true and any save_delivery(_, before, after) returned _ {
       before.status is :queued and after.status is :sending
@@ -113,6 +125,11 @@ pub fn clear(edit tx: Tx, id: Int, try_id: Str) -> Bool {
 
 // Returns whether the notice needs another try.
 pub fn end_try(edit tx: Tx, id: Int, try_id: Str, outcome: Outcome) -> Bool {
+  claim before Delivery.end_try(_, ended_id, given, is_current) {
+    ended_id == try_id and given == outcome and was_found(is_current)
+  }
+
+  claim if succeeds { Delivery.end_try returned result }
   claim before save_delivery(_, before, after) {
     if after.status is :sent { before.status is :sent or outcome is :accepted }
   }
@@ -126,5 +143,8 @@ pub fn end_try(edit tx: Tx, id: Int, try_id: Str, outcome: Outcome) -> Bool {
 
 // Returns whether the notice has been queued again, and so needs a job.
 pub fn retry(edit tx: Tx, id: Int) -> Bool {
+  claim before Delivery.retry(_, is_current) { was_found(is_current) }
+  claim if succeeds { Delivery.retry returned result }
+
   change_delivery(edit tx, id, (state, is_current) => state.retry(is_current))
 }

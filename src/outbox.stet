@@ -67,6 +67,16 @@ fn Mailer.try_to_send(self, job: jobs.Job<Int>) -> EndedTry? {
     any mail.try_send_smtp_if returned verdict { is_true_to(outcome, verdict) }
   }
 
+  // An email that the relay only puts off is given up just when its three days are over.
+  claim before outcome_of(given, is_overdue) {
+    any mail.try_send_smtp_if returned verdict { verdict == given }
+      and last Clock.now returned now
+      and is_overdue == (now - job.added_at >= 72h)
+  }
+
+  claim if succeeds and result is some(ended) { outcome_of returned ended.outcome }
+  claim before notices.end_try(_, _, _, outcome) { outcome_of returned outcome }
+
   notice_id = job.value
   notice = try db.transaction(tx => notices.begin_try(edit tx, notice_id))
   try_id = "{uuid.v4(Random.bytes(16))}"
