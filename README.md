@@ -76,7 +76,7 @@ All but `/login` and `/healthz` need a planner's token. Times are on the operato
 
 - A rest in a recomputed diagram is reported exactly when it's below the minimum, and has either shrunk or been reported by the superseded amendment. NOTES.md says what counts as those.
 - Each reported rest has its duties' real new times, and the old times that NOTES.md gives. It calls both duties unchanged only when it repeats a warning, and neither has moved from any old times that the warning gave it.
-- A load looks for short rests in every diagram that it recomputes. If it finds any, it adds a notice with them, and asks for its email to be queued.
+- A load recomputes each diagram with the shifts that it was given, and looks in it for rests below the operator's minimum. If it finds any, it adds a notice with them, and asks for its email to be queued.
 
 **Emails**
 

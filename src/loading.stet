@@ -16,6 +16,12 @@ import ./timetable
 
 pub data Draft { title: Text, shifts: Map<Text, Times>, supersedes: Int? }
 
+spec fn is_as_loaded(amendment: Amendment, draft: Draft) -> Bool {
+  amendment.shifts == draft.shifts
+    and amendment.supersedes == draft.supersedes
+    and any policy.current returned operator { amendment.minimum_rest == operator.minimum_rest }
+}
+
 // Returns the new amendment's id. If any diagram would be invalid, it fails and saves nothing.
 pub fn load(edit tx: Tx, planner_id: Str, draft: Draft) -> Int {
   claim before timetable.diagram_of(_, _) { access.take_turn returned _ }
@@ -24,6 +30,10 @@ pub fn load(edit tx: Tx, planner_id: Str, draft: Draft) -> Int {
   claim if succeeds {
     after recompute_diagram(_, crew_id, _) returned diagram { warn(_, crew_id, diagram) returned _ }
   }
+
+  // Both go by what the planner loaded, and by the operator's minimum.
+  claim before recompute_diagram(_, _, amendment) { is_as_loaded(amendment, draft) }
+  claim before warn(_, _, _, amendment, _) { is_as_loaded(amendment, draft) }
 
   // What's saved is the recomputed duties.
   claim if succeeds {
@@ -88,6 +98,11 @@ fn supersede(edit tx: Tx, turn: Turn, id: Int, by: Int) {
 }
 
 fn recompute_diagram(edit tx: Tx, crew_id: Str, amendment: Amendment) -> Diagram {
+  claim if succeeds { recompute.amend returned result }
+  claim before recompute.amend(stored, given) {
+    given == amendment and timetable.diagram_of(_, crew_id) returned stored
+  }
+
   before = timetable.diagram_of(edit tx, crew_id)
   recompute.amend(before, amendment) catch refusal {
     fail match refusal {
