@@ -7,6 +7,11 @@
 - **Is a lost email better than a second copy?** The spec says "at most one", so yes. An email that may have gone is never sent again. It shows as `unconfirmed`, for a planner to follow up.
 - **Should crew hear that a later amendment has restored their rest?** The spec asks only for warnings, so no all-clear is sent.
 - **Which times are the "old" ones after a chain of amendments?** The service doesn't know which times a crew member last saw. It goes by the rule under "Other rules", so they can be those of a superseded amendment whose email never went.
+- **Should a waiting email follow changes by other amendments?** It doesn't, since the spec stops an email only when its own amendment is superseded. So after a relay outage or a retry, it can warn of a rest that's no longer short, and give a duty's withdrawn times as "Unchanged". The alternative is to work the email out afresh at each try.
+- **Should adding a duty next to a shifted one warn anybody?** It doesn't, even if the rest is short only because of the shift. That shows only in the diagram. The alternative is to refuse the duty until the amendment is loaded again.
+- **Should a load show crew who are still short, if it hasn't shrunk their rest?** It doesn't, unless it repeats a warning. So a reply with no notices doesn't mean that everyone it touched has the minimum.
+- **When should a warning stop being repeated?** Only when the rest is no longer short. One that was planned short is emailed again by every amendment in the chain, even once it's in the past. The alternative is to stop once an email with the same times has been sent.
+- **Should a reassigned duty keep its amendment?** The service refuses to add it until the amendment is superseded, which repeats that amendment's other warnings. The alternative is a route that moves a duty with its shift, and warns the new crew member.
 
 ## Rules that must always hold
 

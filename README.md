@@ -52,16 +52,17 @@ All but `/login` and `/healthz` need a planner's token. Times are on the operato
 | `PUT /crew/:id`, `GET /crew` | Saves (`name`, `email`) and lists crew |
 | `GET /crew/:id` | The diagram as it now runs, with the rest before each duty |
 | `POST /crew/:id/duties`, `DELETE /duties/:id` | Adds and removes planned duties. A diagram holds up to 2,000 |
-| `POST /amendments` | Loads a `title`, up to 2,000 `shifts`, and optionally the id that it `supersedes`. With an `idempotency-key` header, it's safe to repeat |
+| `POST /amendments` | Loads a `title`, up to 2,000 `shifts`, and optionally the id that it `supersedes`. With an `idempotency-key` header, it's safe to repeat for a day |
 | `GET /amendments`, `GET /amendments/:id` | An amendment has a *notice* for each crew member whom it leaves short |
 | `GET /notices?status=…` | Finds notices by the status of their email |
 | `POST /notices/:id/retry` | Queues a `failed` email again, to the crew member's present address |
 
 | An email's status | |
 |-|-|
-| `queued`, `sending`, `sent` | `sent` means that the relay accepted it |
+| `queued` | It's waiting, or being tried again. That includes a refusal that may pass, such as for a full mailbox or the relay's own policy |
+| `sending`, `sent` | `sent` means that the relay accepted it |
 | `superseded` | It was stopped, because its amendment was |
-| `failed` | The relay refused it, or didn't take it within three days |
+| `failed` | The relay refused its address or its text, or didn't take it within three days |
 | `unconfirmed` | A crash or a lost reply came just as it was being completed. It may have gone, so it's never sent again. **Contact the crew member another way** |
 
 ## What's proved
@@ -104,8 +105,9 @@ These proofs stop at the database and the libraries. They show which functions a
 
 - Turning clock times into instants, across midnight and both changes of clocks, for every hour of four years. The zone data is built in, so rebuild if the law on clocks changes.
 - Finding the diagrams that an amendment touches and the earlier warnings, saving them, and what the planner is shown. The server is compared with a plain model on random amendments.
+- That removing and adding duties never leaves a diagram at odds with a current amendment.
 - The wording and address of the email.
 - That the last check locks the right amendment and is committed in time, and that jobs are run. Tests supersede an amendment in the middle of an email, kill the server, cut off the database and the relay, and race two servers.
-- Signing in, that a stranger or a disabled planner can't tell from any reply that crew or amendments have been added, and planners who act at the same time.
+- Signing in, that only the admin manages planners, that a stranger or a disabled planner can't tell from any reply that crew or amendments have been added, and planners who act at the same time.
 
 The last check comes when the relay has all of the email but its final line. An amendment that's superseded after that check can't recall the email, which then shows as `sending` or `sent`.
