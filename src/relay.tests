@@ -31,6 +31,15 @@ pub fn await_data() {
 // Lets the server send the text, and returns whether it completed the email.
 pub fn take_text() -> Bool { say("354 go on").ends_with("\r\n.\r\n") }
 
+// Accepts the server's next email, and returns its text.
+pub fn accept_email() -> Text {
+  await_data()
+  text = say("354 go on")
+  expect text.ends_with("\r\n.\r\n")
+  _ = say("250 taken")
+  text
+}
+
 // Whether the server stays away for longer than any wait between tries.
 pub fn stays_away() -> Bool {
   listen_at("relay", 2525)

@@ -1,0 +1,112 @@
+// What a waiting email says, once its crew member's diagram has changed.
+import server/scenarios { TestClient, becomes_true, checkpoint, set_peer }
+import ./helpers { add_duties, amend, save_crew, signed_in, status_of, with_server }
+import ./relay { with_played_relay }
+
+with scenarios
+
+test "a waiting email doesn't give times that have been withdrawn" {
+  with_server(() => {
+    planner = signed_in("admin")
+    _ = save_crew(planner, "ann", "ann@example.com")
+    _ = add_duties(planner, "ann", [
+      ("ann-1", "2027-06-01T12:00", "2027-06-01T20:00"),
+      ("ann-2", "2027-06-02T12:00", "2027-06-02T20:00"),
+    ])
+
+    since = checkpoint()
+    _ = amend(planner, [("ann-2", "2027-06-02T14:00", "2027-06-02T22:00")])
+    set_peer("smtp", :down)
+    _ = amend(planner, [("ann-1", "2027-06-01T19:00", "2027-06-02T03:00")])
+    _ = amend(planner, [], supersedes: 1)
+    set_peer("smtp", :ok)
+
+    expect becomes_true(5m, () => [2, 3].all(id => status_of(planner, id) == "sent"))
+    emails = since.outgoing_calls("MAIL")
+    expect emails.size == 2
+    for id in [2, 3] {
+      expect emails.any(email => email.contains("Amendment {id} ("))
+    }
+
+    for email in emails {
+      expect email.contains("You have 9h 00m of rest")
+      expect email.contains("Old times: Wed 2 Jun 2027 14:00 BST to Wed 2 Jun 2027 22:00 BST")
+      expect email.contains("New times: Wed 2 Jun 2027 12:00 BST to Wed 2 Jun 2027 20:00 BST")
+    }
+
+    expect planner.get("/amendments/2").int_at("notices.0.rests.0.minutes") == 660
+  })
+}
+
+// Loads amendment 1, which leaves Bo 10 hours of rest.
+fn planner_who_warned_bo() -> TestClient {
+  planner = signed_in("admin")
+  _ = save_crew(planner, "bo", "bo@example.com")
+  _ = add_duties(planner, "bo", [
+    ("bo-1", "2027-06-01T08:00", "2027-06-01T16:00"),
+    ("bo-2", "2027-06-02T08:00", "2027-06-02T16:00"),
+  ])
+
+  expect amend(planner, [("bo-1", "2027-06-01T14:00", "2027-06-01T22:00")]).status() == 201
+  planner
+}
+
+test "a retried email isn't sent if the rest is no longer short" {
+  with_played_relay(() => {
+    planner = planner_who_warned_bo()
+    _ = relay.await_recipient()
+    _ = relay.say("550 5.1.1 no such user")
+    expect becomes_true(1m, () => status_of(planner, 1) == "failed")
+
+    _ = amend(planner, [("bo-2", "2027-06-02T11:00", "2027-06-02T19:00")])
+    _ = save_crew(planner, "bo", "bo.ray@example.com")
+    expect planner.post("/notices/1/retry", "").status() == 204
+    expect relay.stays_away()
+    expect planner.get("/notices?status=not_needed").int_at("items.0.id") == 1
+    expect planner.post("/notices/1/retry", "").status() == 409
+
+    _ = amend(planner, [], supersedes: 2)
+    email = relay.accept_email()
+    expect email.contains("Amendment 3 (") and email.contains("You have 10h 00m of rest")
+    expect relay.stays_away() and status_of(planner, 1) == "not_needed"
+  })
+}
+
+test "an email whose times change while the relay is taking it is tried again" {
+  with_played_relay(() => {
+    planner = planner_who_warned_bo()
+    relay.await_data()
+    _ = amend(planner, [("bo-2", "2027-06-02T09:00", "2027-06-02T17:00")])
+    expect not relay.take_text()
+
+    email = relay.accept_email()
+    expect email.contains("You have 11h 00m of rest")
+    expect email.contains("Old times: Wed 2 Jun 2027 08:00 BST")
+    expect email.contains("New times: Wed 2 Jun 2027 09:00 BST")
+    expect relay.stays_away() and status_of(planner, 1) == "sent"
+  })
+}
+
+test "a waiting email leaves out the rest before a duty that has been removed" {
+  with_server(() => {
+    planner = signed_in("admin")
+    _ = save_crew(planner, "cy", "cy@example.com")
+    _ = add_duties(planner, "cy", [
+      ("cy-1", "2027-06-01T08:00", "2027-06-01T16:00"),
+      ("cy-2", "2027-06-02T08:00", "2027-06-02T16:00"),
+      ("cy-3", "2027-06-03T08:00", "2027-06-03T16:00"),
+    ])
+
+    since = checkpoint()
+    set_peer("smtp", :down)
+    _ = amend(planner, [("cy-2", "2027-06-02T03:00", "2027-06-02T22:00")])
+    expect planner.delete("/duties/cy-3").status() == 204
+    set_peer("smtp", :ok)
+
+    expect becomes_true(5m, () => status_of(planner, 1) == "sent")
+    [email] = since.outgoing_calls("MAIL") else panic("there's one email")
+    expect email.contains("You have 11h 00m of rest") and email.body.count("of rest between") == 1
+    shown = planner.get("/amendments/1")
+    expect [0, 1].map(at => shown.int_at("notices.0.rests.{at}.minutes")) == [660, 600]
+  })
+}
