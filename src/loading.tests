@@ -13,7 +13,14 @@ data Hours { on: Int, off: Int }
 data Planned { id: Text, crew_id: Text, hours: Hours, shifted_by: Int? = none }
 data Shown { id: Text, was: Hours, now: Hours }
 data Warning { crew_id: Text, last: Shown, next: Shown }
-data Loaded { shifts: Map<Text, Hours>, is_current: Bool = true, warnings: List<Warning> = [] }
+
+// `restored` has the crew whose email has had nothing to say at some time since it was queued.
+data Loaded {
+  shifts: Map<Text, Hours>,
+  is_current: Bool = true,
+  warnings: List<Warning> = [],
+  restored: Set<Text> = Set(),
+}
 
 // The amendments are by their ids, in which a refused one leaves a gap.
 data Model { duties: List<Planned> = [], amendments: Map<Int, Loaded> = Map(), last_id: Int = 0 }
@@ -93,9 +100,100 @@ fn Model.warnings(
   warnings
 }
 
+// The rests that an amendment's email to a crew member would list now.
+fn Model.email(self, id: Int, crew_id: Str) -> List<Warning> {
+  noticed = @amendments[id].warnings.filter(warning => warning.crew_id == crew_id)
+  told = noticed.flat_map(warning => [copy warning.last, copy warning.next])
+  shown = @diagram(crew_id).map(duty => Shown {
+    id: duty.id,
+    was: told.first_where(it => it.id == duty.id)?.was else duty.hours,
+    now: @hours_of(duty.id),
+  })
+
+  var rests = List<Warning>()
+  for at in 1..shown.size {
+    (last, next) = (shown[at - 1], shown[at])
+    is_covered = noticed.any(warning => warning.last.id == last.id or warning.next.id == next.id)
+    if is_covered and next.now.on - last.now.off < 12 {
+      rests.push(Warning { crew_id, last, next })
+    }
+  }
+
+  rests
+}
+
+fn Model.note_restored(edit self) {
+  for id in @amendments.keys() {
+    for crew_id in @amendments[id].warnings.map(warning => copy warning.crew_id) {
+      if @amendments[id].is_current and @email(id, crew_id).is_empty() {
+        _ = @amendments[id].restored.add(crew_id)
+      }
+    }
+  }
+}
+
 fn clock(hour: Int) -> Text {
   local = if hour < 49 { hour } else { hour + 1 }
   "2027-03-{26 + local / 24}T{(local % 24).zero_pad(2)}:00"
+}
+
+fn in_words(hours: Hours) -> Text {
+  [hours.on, hours.off]
+    .map(hour => {
+      (local, zone) = if hour < 49 { (hour, "GMT") } else { (hour + 1, "BST") }
+      day = ["Fri", "Sat", "Sun", "Mon"][local / 24]
+      "{day} {26 + local / 24} Mar 2027 {(local % 24).zero_pad(2)}:00 {zone}"
+    })
+    .join(" to ")
+}
+
+fn expect_email(email: Reply, rests: [Warning]) {
+  var expected = List<Text>()
+  for Warning { last, next, .. } in rests {
+    expected.push("You have {next.now.on - last.now.off}h 00m of rest between these duties:")
+    for duty in [last, next] {
+      expected.push("  Duty {duty.id}")
+      if duty.was == duty.now {
+        expected.push("    Unchanged: {in_words(duty.now)}")
+      } else {
+        expected.push("    Old times: {in_words(duty.was)}")
+        expected.push("    New times: {in_words(duty.now)}")
+      }
+    }
+  }
+
+  listed = email.body.lines().filter(line => line.starts_with("You have") or line.starts_with("  "))
+  expect not rests.is_empty() and listed.join("\n") == expected.join("\n")
+}
+
+// Call this once the emails have gone, if none could go until the last change.
+fn Model.expect_emails(self, planner: TestClient, since: scenarios.Checkpoint) {
+  for id, loaded in @amendments {
+    report = planner.get("/amendments/{id}")
+    var statuses = Map<Text, Text>()
+    for at in 0..report.int_at("notices.size") {
+      statuses[report.text_at("notices.{at}.crew_id")] = report.text_at("notices.{at}.status")
+    }
+
+    for crew_id, status in statuses {
+      // That takes a try at a time when there's nothing to say, and tries come when they will.
+      if status == "not_needed" {
+        expect loaded.restored.has(crew_id)
+      } else {
+        expect status == if loaded.is_current { "sent" } else { "superseded" }
+      }
+    }
+
+    for crew_id in crew_ids {
+      expect statuses.has(crew_id) == loaded.warnings.any(warning => warning.crew_id == crew_id)
+      emails = since.outgoing_calls("MAIL {crew_id}@example.com")
+        .filter(email => email.contains("Amendment {id} ("))
+      expect emails.size == Int(statuses.get(crew_id) is some("sent"))
+      for email in emails {
+        expect_email(scenarios.last_as_reply([email]), @email(id, crew_id))
+      }
+    }
+  }
 }
 
 fn expect_hours(reply: Reply, path: Str, hours: Hours) {
@@ -162,6 +260,7 @@ fn Model.add(edit self, planner: TestClient, duty: Planned) {
 fn Model.remove(edit self, planner: TestClient, id: Str) {
   expect planner.delete("/duties/{id}").status() == 204
   @duties.retain(duty => duty.id != id)
+  @note_restored()
 }
 
 // Adds it again as it was planned, for either crew member.
@@ -180,6 +279,7 @@ fn Model.amend(edit self, planner: TestClient, shifts: Map<Text, Hours>, superse
   self = after else return
   expect reply.int_at("id") == @last_id
   expect_notices(reply, @amendments[@last_id].warnings)
+  @note_restored()
 }
 
 fn Model.take_random_step(edit self, planner: TestClient, edit rng: random.Rng) {
@@ -237,7 +337,7 @@ test "diagrams, notices and emails agree with a plain model" (seed: sim.Seed) {
       model.expect_diagrams(planner)
     }
 
-    // Only now can any email go, so there's one for each notice of a current amendment.
+    // Only now can any email go, so each has to give the diagram as it has ended up.
     set_peer("smtp", :ok)
     expect becomes_true(
       15m,
@@ -245,12 +345,7 @@ test "diagrams, notices and emails agree with a plain model" (seed: sim.Seed) {
         status => planner.get("/notices?status={status}").int_at("items.size") == 0
       ),
     )
-    for id, loaded in model.amendments {
-      for crew_id in crew_ids {
-        is_due = loaded.is_current and loaded.warnings.any(warning => warning.crew_id == crew_id)
-        emails = since.outgoing_calls("MAIL {crew_id}@example.com")
-        expect emails.count(email => email.contains("Amendment {id} (")) == Int(is_due)
-      }
-    }
+
+    model.expect_emails(planner, since)
   })
 }

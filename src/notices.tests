@@ -110,3 +110,95 @@ test "a waiting email leaves out the rest before a duty that has been removed" {
     expect [0, 1].map(at => shown.int_at("notices.0.rests.{at}.minutes")) == [660, 600]
   })
 }
+
+// Each way that a planner can change Bo's diagram, once `planner_who_warned_bo` has.
+type Meanwhile =
+  | lengthen_rest
+  | shorten_rest
+  | restore_rest
+  | move_far_end
+  | swap_duties
+  | add_between
+  | add_elsewhere
+  | remove_first
+  | remove_second
+  | replace_second
+
+fn Meanwhile.apply(self, planner: TestClient) {
+  if self is :replace_second { Meanwhile.remove_second.apply(planner) }
+  reply = match self {
+    :lengthen_rest => amend(planner, [("bo-2", "2027-06-02T09:59", "2027-06-02T16:00")])
+    :shorten_rest => amend(planner, [("bo-2", "2027-06-01T22:00", "2027-06-02T16:00")])
+    :restore_rest => amend(planner, [("bo-2", "2027-06-02T10:00", "2027-06-02T16:00")])
+    :move_far_end => amend(planner, [("bo-2", "2027-06-02T08:00", "2027-06-02T17:00")])
+    :swap_duties => amend(planner, [("bo-2", "2027-05-31T08:00", "2027-05-31T16:00")])
+    :add_between => add_duties(planner, "bo", [("x", "2027-06-02T01:00", "2027-06-02T02:00")])
+    :add_elsewhere => add_duties(planner, "bo", [("x", "2027-06-02T18:00", "2027-06-02T19:00")])
+    :remove_first => planner.delete("/duties/bo-1")
+    :remove_second => planner.delete("/duties/bo-2")
+    :replace_second => add_duties(planner, "bo", [("x", "2027-06-02T08:00", "2027-06-02T16:00")])
+  }
+
+  expect reply.status() < 300
+}
+
+// Bo is left with short rests of these lengths, after his first duty or before his second.
+table minutes_left(change: Meanwhile) -> List<Int> {
+  :lengthen_rest => [719]
+  :shorten_rest  => [0]
+  :move_far_end or :add_elsewhere or :replace_second => [600]
+  :add_between   => [180, 360]
+  else           => []
+}
+
+// From a time such as 2027-06-02T08:00+01:00.
+fn in_words(time: Str) -> Text {
+  "{if time.starts_with("2027-06-01") { "Tue 1" } else { "Wed 2" }} Jun 2027 {time[11..16]} BST"
+}
+
+// The email gives these rests, and each duty in it has the times that Bo's diagram now shows.
+fn expect_true_to_diagram(planner: TestClient, email: Str, minutes: [Int]) {
+  diagram = planner.get("/crew/bo")
+  var present = Map<Text, Text>()
+  for at in 0..diagram.int_at("duties.size") {
+    times = ["on", "off"].map(end => in_words(diagram.text_at("duties.{at}.sign_{end}")))
+    present[diagram.text_at("duties.{at}.id")] = times.join(" to ")
+  }
+
+  rests = email.split_text("You have ").list()
+  expect rests.size == 1 + minutes.size
+  for at, rest in rests[1..] {
+    expect rest.starts_with("{minutes[at] / 60}h {(minutes[at] % 60).zero_pad(2)}m")
+    for duty in rest.split_text("  Duty ").list()[1..] {
+      times = present[duty.lines()[0]]
+      expect duty.contains("New times: {times}") or duty.contains("Unchanged: {times}")
+    }
+  }
+}
+
+test "whatever changes while the relay is taking an email, only a true one is completed" {
+  change = each(Meanwhile.all)
+  with_played_relay(() => {
+    planner = planner_who_warned_bo()
+    relay.await_data()
+    change.apply(planner)
+    minutes = minutes_left(change)
+    if change is :add_elsewhere {
+      expect relay.take_text()
+      return
+    }
+
+    expect not relay.take_text()
+    if minutes.is_empty() {
+      expect status_of(planner, 1) == "not_needed"
+      return
+    }
+
+    // An amendment that shortens the rest has an email of its own.
+    for _ in 0..if change is :shorten_rest { 2 } else { 1 } {
+      expect_true_to_diagram(planner, relay.accept_email(), minutes)
+    }
+
+    expect becomes_true(1s, () => status_of(planner, 1) == "sent")
+  })
+}
