@@ -7,7 +7,6 @@
 - **Is a lost email better than a second copy?** The spec says "at most one", so yes. An email that may have gone is never sent again. It shows as `unconfirmed`, for a planner to follow up.
 - **Should crew hear that a later amendment has restored their rest?** The spec asks only for warnings, so no all-clear is sent.
 - **Which times are the "old" ones after a chain of amendments?** The service doesn't know which times a crew member last saw. It goes by the rule under "Other rules", so they can be those of a superseded amendment whose email never went.
-- **Should a waiting email follow changes by other amendments?** It doesn't, since the spec stops an email only when its own amendment is superseded. So after a relay outage or a retry, it can warn of a rest that's no longer short, and give a duty's withdrawn times as "Unchanged". The alternative is to work the email out afresh at each try.
 - **Should adding a duty next to a shifted one warn anybody?** It doesn't, even if the rest is short only because of the shift. That shows only in the diagram. The alternative is to refuse the duty until the amendment is loaded again.
 - **Should a load show crew who are still short, if it hasn't shrunk their rest?** It doesn't, unless it repeats a warning. So a reply with no notices doesn't mean that everyone it touched has the minimum.
 - **When should a warning stop being repeated?** Only when the rest is no longer short. One that was planned short is emailed again by every amendment in the chain, even once it's in the past. The alternative is to stop once an email with the same times has been sent.
@@ -22,17 +21,21 @@
 5. I get at most one email for each amendment.
 6. Only a signed-in planner can see or change crew, diagrams and amendments.
 7. If a current amendment shifts one of my duties, my diagram has that amendment's times.
+8. An email gives my rests and times as they are at its last check.
 
 ## Other rules
 
 - A superseding amendment replaces the whole of the earlier one, so duties that it doesn't list go back to their planned times. An amendment can be superseded only once.
-- Only one current amendment may shift a duty. Another gets 409 unless it supersedes that one, whose email would otherwise give times that no longer hold.
+- Only one current amendment may shift a duty. Another gets 409 unless it supersedes that one.
 - An amendment that would make two duties overlap is refused as a whole, with 409. That includes an overlap caused by a duty going back to its plan.
 - A rest of exactly the minimum is enough. An amendment is judged by the minimum in force when it's loaded.
 - A diagram may be planned with a short rest. That shows in the diagram, but adding duties emails nobody, and an amendment reports such a rest only if it shrinks it. If two duties change places, the rest between them counts as new.
 - A superseding amendment repeats the earlier one's warnings for rests that are still short, even if their emails have gone, and even if the rest has grown. If another duty has come between the two, the rest after the first and the rest before the second both count.
-- The "old" times of a duty that an amendment shifts are its planned ones, since the crew member may never have heard of the superseded amendment. For a duty that goes back to its plan, they're the times that it had just before. One that doesn't move keeps the old times that the superseded amendment's warning gave it.
-- One email lists all of a crew member's short rests. It gives the times as they were when the amendment was loaded, and says so. An unrelated amendment, or removing a duty, neither changes nor stops it.
+- In a notice, the "old" times of a duty that the amendment shifts are its planned ones, since the crew member may never have heard of the superseded amendment. For a duty that goes back to its plan, they're the times that it had just before. One that doesn't move keeps the old times that the superseded amendment's warning gave it.
+- An email is worked out afresh at each try, including after a planner's retry. For each rest in its notice, it covers the rest that now follows the first duty, and the rest that now precedes the second. It lists those still below its amendment's minimum, each once, in time order. The notice itself keeps its rests as first found.
+- An email's new times are the duties' present ones. Its old times are those that the notice gave the duty, or else its planned ones. It says when these were read.
+- If any try finds no such rest still short, even while the relay is down, the notice is `not_needed` for good. `superseded` comes first where both apply.
+- If an email's rests or times change while the relay is taking it, that copy isn't completed, and it's tried again, even if its three days are up.
 - Rests in the past are treated like any other.
 - A clock time that's skipped, or that happens twice, is refused unless it has an offset. Times are whole minutes on the operator's clocks, up to the year 9998. In London that rules out any before December 1847.
 - A duty's id is unique across all crew and dates. A duty stays with its crew member, so to reassign it, remove it and add it again. Adding it gets 409 while a current amendment lists it, so first supersede that amendment with one that leaves it out.

@@ -1,6 +1,6 @@
 # Crew Rest Amendment Notifier
 
-An HTTP service on Postgres. A planner loads a timetable amendment, and the service recomputes each diagram that it touches, shows which crew fall below the minimum rest, and emails each of them the old and new times. An email goes out only if its amendment is still current. Any number of copies can share the database.
+An HTTP service on Postgres. A planner loads a timetable amendment, and the service recomputes each diagram that it touches, shows which crew fall below the minimum rest, and emails each of them the old and new times. An email goes out only if its amendment is still current, and gives the rests and times as they are then. Any number of copies can share the database.
 
 ## Running it
 
@@ -21,7 +21,7 @@ With `DATABASE_URL` naming a database on Postgres 14 or later:
 | `MINIMUM_REST` | Such as `11h30m`. The default is `12h` |
 | `HOST`, `PORT`, `HOSTS` | Where it listens (127.0.0.1:8080), and the names that it answers to. Put TLS in front of it |
 
-To upgrade from the first release, stop its copies first. They can't load amendments once the database has been migrated, and won't start again.
+To upgrade, stop the older copies first. A release without the status `not_needed` can't show or supersede an amendment that has such a notice. The first release can't load amendments once the database has been migrated, and won't start again.
 
 In another shell, give a driver two duties, and then make the first one end later:
 
@@ -62,6 +62,7 @@ All but `/login` and `/healthz` need a planner's token. Times are on the operato
 | `queued` | It's waiting, or being tried again. That includes a refusal that may pass, such as for a full mailbox or the relay's own policy |
 | `sending`, `sent` | `sent` means that the relay accepted it |
 | `superseded` | It was stopped, because its amendment was |
+| `not_needed` | It was stopped, because none of its rests was still short. The notice still shows them as first found |
 | `failed` | The relay refused its address or its text, or didn't take it within three days |
 | `unconfirmed` | A crash or a lost reply came just as it was being completed. It may have gone, so it's never sent again. **Contact the crew member another way** |
 
@@ -110,4 +111,4 @@ These proofs stop at the database and the libraries. They show which functions a
 - That the last check locks the right amendment and is committed in time, and that jobs are run. Tests supersede an amendment in the middle of an email, kill the server, cut off the database and the relay, and race two servers.
 - Signing in, that only the admin manages planners, that a stranger or a disabled planner can't tell from any reply that crew or amendments have been added, and planners who act at the same time.
 
-The last check comes when the relay has all of the email but its final line. An amendment that's superseded after that check can't recall the email, which then shows as `sending` or `sent`.
+The last check comes when the relay has all of the email but its final line. Superseding the amendment or changing the diagram after that check can't recall the email, which then shows as `sending` or `sent`.

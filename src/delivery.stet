@@ -3,9 +3,10 @@ import json { Json }
 import sql { Row }
 
 // - `sending`: a try has been cleared to complete the email, and hasn't reported back.
+// - `not_needed`: a try found that none of its rests was still short.
 // - `failed`: the relay certainly didn't take it, and no more tries are due.
 // - `unconfirmed`: the relay may have taken it, so it's never tried again.
-pub type Status = queued | sending | sent | superseded | failed | unconfirmed
+pub type Status = queued | sending | sent | superseded | not_needed | failed | unconfirmed
 pub Status is Json
 pub Status is Row
 
@@ -16,7 +17,7 @@ pub type Outcome = accepted | deferred | refused | unknown
 pub type Delivery { pub readonly id: Int, pub readonly status: Status, try_id: Text? }
   // An email that has gone, may have gone or has been stopped stays that way.
   claim every method {
-    if old @status is :sent | :unconfirmed | :superseded { identical(self, old self) }
+    if old @status is :sent | :unconfirmed | :superseded | :not_needed { identical(self, old self) }
   }
 
 pub Delivery is Row
@@ -28,13 +29,25 @@ pub fn Delivery.supersede(edit self) {
   if @status is :queued { @status = :superseded }
 }
 
+// Call this when none of the notice's rests is still short.
+pub fn Delivery.dismiss(edit self, is_current: Bool) {
+  claim if old @status is :queued {
+    if is_current { @status is :not_needed } else { @status is :superseded }
+  } else {
+    identical(self, old self)
+  }
+
+  if not is_current { @supersede() }
+  if @status is :queued { @status = :not_needed }
+}
+
 // Call this between tries. Returns whether there's still an email to send.
 pub fn Delivery.review(edit self, is_current: Bool) -> Bool {
   claim result == (old @status == :queued and is_current)
   claim match old @status {
     :queued => if is_current { @status is :queued } else { @status is :superseded }
     :sending => @status is :unconfirmed
-    :sent | :superseded | :failed | :unconfirmed => @status == old @status
+    :sent | :superseded | :not_needed | :failed | :unconfirmed => @status == old @status
   }
 
   // An earlier try was cut short after it had been cleared.
@@ -117,6 +130,7 @@ type Step =
   | clear(Text, Bool)
   | end_try(Text, Outcome, Bool)
   | retry(Bool)
+  | dismiss(Bool)
   | supersede
 
 // - `copies`: the tries whose email may have arrived.
@@ -129,7 +143,9 @@ fn replay(steps: [Step]) -> History {
   claim if result.status is :sent { result.is_accepted }
 
   // A planner who sees one of these knows that the crew member hasn't had the email.
-  claim if result.status is :queued | :superseded | :failed { result.copies.is_empty() }
+  claim if result.status is :queued | :superseded | :not_needed | :failed {
+    result.copies.is_empty()
+  }
 
   var delivery = Delivery { id: 1, status: :queued, try_id: none }, copies = List<Text>()
   var is_accepted = false
@@ -151,6 +167,7 @@ fn replay(steps: [Step]) -> History {
         if outcome is :deferred | :refused { copies.retain(cleared => cleared != try_id) }
       }
       :retry(is_current) => _ = delivery.retry(is_current)
+      :dismiss(is_current) => delivery.dismiss(is_current)
       :supersede => delivery.supersede()
     }
   }

@@ -39,3 +39,8 @@ test "superseding stops an email that's queued, but not one that has been cleare
     expect replay([:clear("a", true), :supersede, :end_try("a", outcome, false)]).status == status
   }
 }
+
+test "an email that isn't needed stays that way, unless it was superseded first" {
+  expect replay([:dismiss(false)]).status == :superseded
+  expect replay([:dismiss(true), :supersede, :retry(true), :clear("a", true)]).status == :not_needed
+}

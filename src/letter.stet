@@ -3,11 +3,12 @@ import zone { Zone }
 import ./diagram { Times }
 import ./reporting { Change, ShortRest }
 
+// `read_at` is when the rests were read from the diagram.
 pub data Letter {
   name: Text,
   amendment_id: Int,
   title: Text,
-  loaded_at: Moment,
+  read_at: Moment,
   minimum_rest: Duration,
   rests: List<ShortRest>,
 }
@@ -26,7 +27,7 @@ pub fn Letter.body(self, local: Zone) -> Text {
     {@rests.map(found => describe_rest(local, found)).join("\n\n")}
 
     Rest is the time that really passes, so it allows for any change of clocks.
-    These were your times at {clock_time(local, @loaded_at)}, when the amendment was loaded.
+    These were your times at {clock_time(local, @read_at)}, when this email was written.
     Please contact your crew planner.
 
     """

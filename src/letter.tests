@@ -27,7 +27,7 @@ test "a letter gives the old and new times, on the clocks of their day" {
     name: "Ann Lee",
     amendment_id: 7,
     title: "Works at Crewe",
-    loaded_at: wall_clock.read(london(), "2027-03-01T09:00"),
+    read_at: wall_clock.read(london(), "2027-03-01T09:00"),
     minimum_rest: 12h,
     rests: [found],
   }
@@ -46,7 +46,7 @@ test "a letter gives the old and new times, on the clocks of their day" {
         Unchanged: Sun 28 Mar 2027 10:00 BST to Sun 28 Mar 2027 18:00 BST
 
     Rest is the time that really passes, so it allows for any change of clocks.
-    These were your times at Mon 1 Mar 2027 09:00 GMT, when the amendment was loaded.
+    These were your times at Mon 1 Mar 2027 09:00 GMT, when this email was written.
     Please contact your crew planner.
 
     """

@@ -8,6 +8,7 @@ import ./access
 import ./delivery { Delivery, Outcome, Status }
 import ./letter { Letter }
 import ./reporting { ShortRest }
+import ./timetable
 
 // The name and the address are the crew member's as they are now.
 pub data Notice is Row {
@@ -82,10 +83,10 @@ spec fn was_found(is_current: Bool) -> Bool {
 
 pub data Addressed { email: Text, letter: Letter }
 
-data Heading is Row { id: Int, title: Text, loaded_at: Moment, minimum_rest_minutes: Int }
+data Heading is Row { id: Int, title: Text, minimum_rest_minutes: Int }
 
-// Returns what to send, or none if it's no longer to be sent.
-pub fn begin_try(edit tx: Tx, id: Int) -> Addressed? {
+// Returns what the email has to say now, or none if it's no longer to be sent.
+pub fn review(edit tx: Tx, id: Int) -> Addressed? {
   claim before Delivery.review(_, is_current) { was_found(is_current) }
 
   if not change_delivery(edit tx, id, (state, is_current) => state.review(is_current)) {
@@ -94,21 +95,46 @@ pub fn begin_try(edit tx: Tx, id: Int) -> Addressed? {
 
   notice = row.required(tx.find<Notice>(with_crew(), id))
   heading = row.required(tx.find<Heading>(access.amendments(), notice.amendment_id))
+  minimum_rest = 1m * heading.minimum_rest_minutes
+
+  // One statement reads the whole diagram, so this needn't wait for the timetable's turn.
+  diagram = timetable.diagram_of(edit tx, notice.crew_id)
+  rests = reporting.still_short(diagram, minimum_rest, notice.rests.value)
+  if rests.is_empty() {
+    dismiss(edit tx, id)
+    return none
+  }
+
   Addressed {
     email: notice.email,
     letter: Letter {
       name: notice.name,
       amendment_id: notice.amendment_id,
       title: heading.title,
-      loaded_at: heading.loaded_at,
-      minimum_rest: 1m * heading.minimum_rest_minutes,
-      rests: notice.rests.value,
+      read_at: Clock.now(),
+      minimum_rest,
+      rests,
     },
   }
 }
 
-// Returns whether this try may complete the email, once the transaction has committed.
-pub fn clear(edit tx: Tx, id: Int, try_id: Str) -> Bool {
+fn dismiss(edit tx: Tx, id: Int) {
+  claim before Delivery.dismiss(_, is_current) { was_found(is_current) }
+
+  _ = change_delivery(edit tx, id, (state, is_current) => {
+    state.dismiss(is_current)
+    false
+  })
+}
+
+// The check at the last moment. Returns whether this try may complete an email that lists the rests
+// in `written`, once the transaction has committed.
+pub fn last_check(edit tx: Tx, id: Int, try_id: Str, written: [ShortRest]) -> Bool {
+  present = review(edit tx, id) else return false
+  present.letter.rests == written and clear(edit tx, id, try_id)
+}
+
+fn clear(edit tx: Tx, id: Int, try_id: Str) -> Bool {
   claim before Delivery.clear(_, cleared_id, is_current) {
     cleared_id == try_id and was_found(is_current)
   }

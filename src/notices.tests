@@ -111,6 +111,39 @@ test "a waiting email leaves out the rest before a duty that has been removed" {
   })
 }
 
+test "an email that changes after three days isn't given up, and says when it was written" {
+  with_played_relay(() => {
+    planner = planner_who_warned_bo()
+    relay.await_data()
+    scenarios.move_clock(73h)
+    _ = amend(planner, [("bo-2", "2027-06-02T09:00", "2027-06-02T17:00")])
+    expect not relay.take_text()
+    expect relay.accept_email().contains("These were your times at Thu 4 Mar 2027 10:00 GMT")
+  })
+}
+
+test "an email that's both superseded and no longer needed shows as superseded" {
+  with_played_relay(() => {
+    planner = planner_who_warned_bo()
+    relay.await_data()
+    Meanwhile.restore_rest.apply(planner)
+    _ = amend(planner, [], supersedes: 1)
+    expect not relay.take_text() and status_of(planner, 1) == "superseded"
+  })
+}
+
+test "an email goes by its amendment's minimum, though the setting has since changed" {
+  with_server(() => {
+    set_peer("smtp", :down)
+    planner = planner_who_warned_bo()
+    scenarios.wait(5s)
+    scenarios.kill()
+    scenarios.start(["MINIMUM_REST=9h"])
+    set_peer("smtp", :ok)
+    expect becomes_true(5m, () => status_of(planner, 1) == "sent")
+  })
+}
+
 // Each way that a planner can change Bo's diagram, once `planner_who_warned_bo` has.
 type Meanwhile =
   | lengthen_rest

@@ -1,4 +1,4 @@
-// A job for each notice, which emails it if its amendment is still current.
+// A job for each notice, which emails its rests as they now are, if its amendment is still current.
 import error
 import settings
 import smtp
@@ -78,13 +78,22 @@ fn Mailer.try_to_send(self, job: jobs.Job<Int>) -> EndedTry? {
   claim before notices.end_try(_, _, _, outcome) { outcome_of returned outcome }
 
   notice_id = job.value
-  notice = try db.transaction(tx => notices.begin_try(edit tx, notice_id))
+  notice = try db.transaction(tx => notices.review(edit tx, notice_id))
   try_id = "{uuid.v4(Random.bytes(16))}"
+  var is_stopped = false
   verdict = mail.try_send_smtp_if(@relay, job.idempotency_key, @email(notice), confirm: () => {
-    claim if succeeds and result { notices.clear(id: notice_id, try_id: try_id) returned true }
+    claim if succeeds and result {
+      notices.last_check(id: notice_id, try_id: try_id) returned true
+    }
 
-    db.transaction(tx => notices.clear(edit tx, notice_id, try_id))
+    is_stopped =
+      not db.transaction(tx => notices.last_check(edit tx, notice_id, try_id, notice.letter.rests))
+    not is_stopped
   })
+
+  // That's no fault of the relay's, so it's no reason to back off or to give up. The next try finds
+  // what's left to send.
+  if is_stopped { fail jobs.again_in(1s) }
 
   outcome = outcome_of(verdict, is_overdue: Clock.now() - job.added_at >= give_up_after)
   if outcome is :deferred {

@@ -17,8 +17,7 @@ spec fn is_contested(duty: Duty, amendment: Amendment) -> Bool {
     and duty.amendment_id != amendment.supersedes
 }
 
-// Fails if another current amendment has shifted the duty, since that one's email would go out with
-// times that no longer hold.
+// Fails if another current amendment has shifted the duty, since it can't run at the times of both.
 fn amend_duty(duty: Duty, amendment: Amendment) -> Duty {
   claim fails == is_contested(duty, amendment)
   claim if succeeds {

@@ -1,4 +1,4 @@
-// Which rests in a recomputed diagram the crew member is warned of, and with what times.
+// Which rests in a diagram the crew member is warned of, and with what times.
 import json { Json }
 import ./diagram { Diagram, Duty, Times, rest }
 import ./recompute { Amendment }
@@ -11,8 +11,8 @@ pub ShortRest is Json { is_saved = true }
 
 pub fn ShortRest.length(self) -> Duration { rest(@last.new_times, @next.new_times) }
 
-// What the superseded amendment reported to a crew member: the duties with a short rest after them,
-// those with one before them, and the old times that it gave for each.
+// What a notice reported to a crew member: the duties with a short rest after them, those with one
+// before them, and the old times that it gave for each.
 data Warned {
   after: Set<Text> = Set(),
   before: Set<Text> = Set(),
@@ -42,6 +42,11 @@ fn Warned.of(earlier: [ShortRest]) -> Warned {
   warned
 }
 
+// Either end of a reported rest will do, since a duty may have been added in the middle of it.
+fn Warned.covers(self, last: Duty, next: Duty) -> Bool {
+  @after.has(last.id) or @before.has(next.id)
+}
+
 // A duty that the amendment shifts is compared with its plan, since the crew member may never have
 // heard of the amendment that this one supersedes.
 fn baseline(duty: Duty, amendment: Amendment) -> Times {
@@ -67,11 +72,9 @@ fn needs_warning(last: Duty, next: Duty, amendment: Amendment, warned: Warned) -
   if length >= amendment.minimum_rest { return false }
 
   // An earlier warning is repeated, because superseding its amendment may have stopped the email.
-  // Either end of that rest will do, since a duty may have been added in the middle of it.
   has_shrunk(rest(last.previous, next.previous), length)
     or has_shrunk(rest(baseline(last, amendment), baseline(next, amendment)), length)
-    or warned.after.has(last.id)
-    or warned.before.has(next.id)
+    or warned.covers(last, next)
 }
 
 spec fn is_about(found: ShortRest, last: Duty, next: Duty) -> Bool {
@@ -197,6 +200,32 @@ pub fn short_rests(
         last: change_of(last, amendment, warned),
         next: change_of(next, amendment, warned),
       })
+    }
+  }
+
+  rests
+}
+
+fn Warned.present_change(self, duty: Duty) -> Change {
+  Change {
+    duty_id: duty.id,
+    old_times: @old_times.get(duty.id) else duty.planned,
+    new_times: duty.times,
+  }
+}
+
+// The rests that an email lists, given its notice's rests and the diagram as it now is.
+pub fn still_short(
+  present: Diagram,
+  minimum_rest: Duration,
+  noticed: [ShortRest],
+) -> List<ShortRest> {
+  warned = Warned.of(noticed)
+  var rests = List<ShortRest>()
+  for at in 1..present.duties.size {
+    (last, next) = (present.duties[at - 1], present.duties[at])
+    if warned.covers(last, next) and rest(last.times, next.times) < minimum_rest {
+      rests.push(ShortRest { last: warned.present_change(last), next: warned.present_change(next) })
     }
   }
 
