@@ -56,3 +56,35 @@ test "a rest that's long enough, or that the shift has lengthened, warns nobody"
     expect planner.get("/notices").int_at("items.size") == 0
   })
 }
+
+// Hours into 5 June 2027.
+fn hour(count: Int) -> Text { "2027-06-0{5 + count / 24}T{(count % 24).zero_pad(2)}:00" }
+
+// The rests in the notice of an amendment that shifts duty a, or none if it has no notice. Duty
+// b is added either before the load or after it. Both duties are then removed.
+fn warning(planner: TestClient, shifted_on: Int, added_on: Int, is_roster_first: Bool) -> Text? {
+  (on, off) = (hour(shifted_on), hour(shifted_on + 8))
+  (roster_on, roster_off) = (hour(added_on), hour(added_on + 8))
+  roster: [helpers.Timed] = [("b", roster_on, roster_off)]
+  _ = add_duties(planner, "di", [("a", "2027-06-06T12:00", "2027-06-06T20:00")])
+  if is_roster_first { expect add_duties(planner, "di", roster).status() == 204 }
+  id = amend(planner, [("a", on, off)]).int_at("id")
+  if not is_roster_first { expect add_duties(planner, "di", roster).status() < 300 }
+
+  report = planner.get("/amendments/{id}")
+  for duty in ["a", "b"] { _ = planner.delete("/duties/{duty}") }
+  _ = amend(planner, [], supersedes: id)
+  if report.int_at("notices.size") == 0 { none } else { report.json_at("notices.0.rests") }
+}
+
+test "a crew member gets the same warning, whether the roster or the amendment comes first" {
+  shifted_on = each(6, 34, 36, 38, 66)
+  with_server(() => {
+    planner = signed_in("admin")
+    _ = save_crew(planner, "di", "di@example.com")
+    for added_on in [14, 15, 16, 18, 26, 46, 54, 56, 57, 58] {
+      expect warning(planner, shifted_on, added_on, is_roster_first: false)
+        == warning(planner, shifted_on, added_on, is_roster_first: true)
+    }
+  })
+}

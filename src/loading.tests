@@ -166,15 +166,24 @@ fn expect_email(email: Reply, rests: [Warning]) {
   expect not rests.is_empty() and listed.join("\n") == expected.join("\n")
 }
 
+// This field of each of an amendment's notices.
+fn by_crew(report: Reply, field: Str) -> Map<Text, Text> {
+  var values = Map<Text, Text>()
+  for at in 0..report.int_at("notices.size") {
+    values[report.text_at("notices.{at}.crew_id")] = report.text_at("notices.{at}.{field}")
+  }
+
+  values
+}
+
 // Call this once the emails have gone, if none could go until the last change.
 fn Model.expect_emails(self, planner: TestClient, since: scenarios.Checkpoint) {
   for id, loaded in @amendments {
+    // Each notice still has its rests as they were first found.
     report = planner.get("/amendments/{id}")
-    var statuses = Map<Text, Text>()
-    for at in 0..report.int_at("notices.size") {
-      statuses[report.text_at("notices.{at}.crew_id")] = report.text_at("notices.{at}.status")
-    }
+    expect_notices(report, loaded.warnings.sorted_by(warning => copy warning.crew_id))
 
+    statuses = by_crew(report, "status")
     for crew_id, status in statuses {
       // That takes a try at a time when there's nothing to say, and tries come when they will.
       if status == "not_needed" {
@@ -185,7 +194,6 @@ fn Model.expect_emails(self, planner: TestClient, since: scenarios.Checkpoint) {
     }
 
     for crew_id in crew_ids {
-      expect statuses.has(crew_id) == loaded.warnings.any(warning => warning.crew_id == crew_id)
       emails = since.outgoing_calls("MAIL {crew_id}@example.com")
         .filter(email => email.contains("Amendment {id} ("))
       expect emails.size == Int(statuses.get(crew_id) is some("sent"))
@@ -248,13 +256,57 @@ fn Model.expect_amendments_hold(self, diagram: Reply) {
   }
 }
 
-fn Model.add(edit self, planner: TestClient, duty: Planned) {
-  (on, off) = (clock(duty.hours.on), clock(duty.hours.off))
-  status = helpers.add_duties(planner, duty.crew_id, [(duty.id, on, off)]).status()
-  @duties.push(duty)
-  is_amended = @amendments.any((_, loaded) => loaded.is_current and loaded.shifts.has(duty.id))
-  expect status == if @has_overlap() or is_amended { 409 } else { 204 }
-  if status == 409 { _ = @duties.pop() }
+// The rests that count between these added duties and shifted ones, each with its amendment's id.
+fn Model.rests_beside(self, crew_id: Str, added: [Text]) -> List<(Int, Warning)> {
+  duties = @diagram(crew_id)
+  shown = duties.map(duty => Shown { id: duty.id, was: duty.hours, now: @hours_of(duty.id) })
+  var rests = List<(Int, Warning)>()
+  for at in 1..shown.size {
+    (last, next) = (shown[at - 1], shown[at])
+    length = next.now.on - last.now.off
+    would_overlap = last.was.on < next.was.off and next.was.on < last.was.off
+    would_swap = next.was.off <= last.was.on
+    counts = length < 12 and (length < next.was.on - last.was.off or would_overlap or would_swap)
+    for (new, other) in [(at - 1, at), (at, at - 1)] {
+      if counts and added.has(duties[new].id) and duties[other].shifted_by is some(id) {
+        rests.push((id, Warning { crew_id, last, next }))
+      }
+    }
+  }
+
+  rests
+}
+
+// The duties are all one crew member's.
+fn Model.add(edit self, planner: TestClient, duties: [Planned]) {
+  (crew_id, ids) = (duties[0].crew_id, duties.map(duty => copy duty.id))
+  texts = duties.map(duty => (copy duty.id, clock(duty.hours.on), clock(duty.hours.off)))
+  reply = helpers.add_duties(planner, crew_id, texts.map(it => (it.0[..], it.1[..], it.2[..])))
+  @duties.extend(duties)
+  is_amended =
+    @amendments.any((_, loaded) => loaded.is_current and ids.any(id => loaded.shifts.has(id)))
+  if @has_overlap() or is_amended {
+    expect reply.status() == 409
+    @duties.retain(duty => not ids.has(duty.id))
+    return
+  }
+
+  rests = @rests_beside(crew_id, ids)
+  expect reply.status() == if rests.is_empty() { 204 } else { 200 }
+  if rests.is_empty() { return }
+  expect reply.int_at("short_rests.size") == rests.size
+  before = copy @amendments
+  for at, (id, warning) in rests {
+    var notice_id = "null"
+    if not before[id].warnings.any(earlier => earlier.crew_id == crew_id) {
+      @amendments[id].warnings.push(warning)
+      notice_id = by_crew(planner.get("/amendments/{id}"), "id")[crew_id]
+    }
+
+    minutes = 60 * (warning.next.now.on - warning.last.now.off)
+    expect reply.json_at("short_rests.{at}")
+      == "\{\"minutes\":{minutes},\"amendment_id\":{id},\"notice_id\":{notice_id}}"
+  }
 }
 
 fn Model.remove(edit self, planner: TestClient, id: Str) {
@@ -267,7 +319,7 @@ fn Model.remove(edit self, planner: TestClient, id: Str) {
 fn Model.reassign(edit self, planner: TestClient, edit rng: random.Rng) {
   duty = copy (rng.choice(@duties) else return)
   @remove(planner, duty.id)
-  @add(planner, Planned { id: duty.id, crew_id: crew_ids[rng.below(2)], hours: duty.hours })
+  @add(planner, [Planned { id: duty.id, crew_id: crew_ids[rng.below(2)], hours: duty.hours }])
 }
 
 fn Model.amend(edit self, planner: TestClient, shifts: Map<Text, Hours>, supersedes: Int?) {
@@ -284,16 +336,19 @@ fn Model.amend(edit self, planner: TestClient, shifts: Map<Text, Hours>, superse
 
 fn Model.take_random_step(edit self, planner: TestClient, edit rng: random.Rng) {
   if rng.below(5) == 0 {
-    id = "d{rng.below(8)}"
+    id = "d{rng.below(12)}"
     if @duties.any(duty => duty.id == id) {
       @remove(planner, id)
     } else {
-      on = 22 + rng.below(46)
-      @add(planner, Planned {
-        id,
-        crew_id: crew_ids[rng.below(2)],
-        hours: Hours { on, off: on + 2 },
-      })
+      // Sometimes another duty is added in the same request.
+      var ids: List<Text> = [id]
+      other = "d{rng.below(12)}"
+      if not @duties.any(duty => duty.id == other) { ids.push_unique(other) }
+      crew_id = crew_ids[rng.below(2)]
+      @add(planner, ids.map(new => {
+        on = 22 + rng.below(46)
+        Planned { id: new, crew_id, hours: Hours { on, off: on + 2 } }
+      }))
     }
 
     return
@@ -323,11 +378,8 @@ test "diagrams, notices and emails agree with a plain model" (seed: sim.Seed) {
 
       // The second rest is planned short.
       for on in [22, 42, 60] {
-        model.add(planner, Planned {
-          id: "d{model.duties.size}",
-          crew_id,
-          hours: Hours { on, off: on + 8 },
-        })
+        id = "d{model.duties.size}"
+        model.add(planner, [Planned { id, crew_id, hours: Hours { on, off: on + 8 } }])
       }
     }
 
