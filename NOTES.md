@@ -7,7 +7,6 @@
 - **Is a lost email better than a second copy?** The spec says "at most one", so yes. An email that may have gone is never sent again. It shows as `unconfirmed`, for a planner to follow up.
 - **Should crew hear that a later amendment has restored their rest?** The spec asks only for warnings, so no all-clear is sent.
 - **Which times are the "old" ones after a chain of amendments?** The service doesn't know which times a crew member last saw. It goes by the rule under "Other rules", so they can be those of a superseded amendment whose email never went.
-- **Should adding a duty next to a shifted one warn anybody?** It doesn't, even if the rest is short only because of the shift. That shows only in the diagram. The alternative is to refuse the duty until the amendment is loaded again.
 - **Should a load show crew who are still short, if it hasn't shrunk their rest?** It doesn't, unless it repeats a warning. So a reply with no notices doesn't mean that everyone it touched has the minimum.
 - **When should a warning stop being repeated?** Only when the rest is no longer short. One that was planned short is emailed again by every amendment in the chain, even once it's in the past. The alternative is to stop once an email with the same times has been sent.
 - **Should a reassigned duty keep its amendment?** The service refuses to add it until the amendment is superseded, which repeats that amendment's other warnings. The alternative is a route that moves a duty with its shift, and warns the new crew member.
@@ -22,6 +21,7 @@
 6. Only a signed-in planner can see or change crew, diagrams and amendments.
 7. If a current amendment shifts one of my duties, my diagram has that amendment's times.
 8. An email gives my rests and times as they are at its last check.
+9. If a duty is added beside my shifted one, and the shift leaves me short, the planner sees it.
 
 ## Other rules
 
@@ -29,7 +29,8 @@
 - Only one current amendment may shift a duty. Another gets 409 unless it supersedes that one.
 - An amendment that would make two duties overlap is refused as a whole, with 409. That includes an overlap caused by a duty going back to its plan.
 - A rest of exactly the minimum is enough. An amendment is judged by the minimum in force when it's loaded.
-- A diagram may be planned with a short rest. That shows in the diagram, but adding duties emails nobody, and an amendment reports such a rest only if it shrinks it. If two duties change places, the rest between them counts as new.
+- A diagram may be planned with a short rest. That shows in the diagram, and an amendment reports such a rest only if it shrinks it. If two duties change places, the rest between them counts as new.
+- A rest between an added duty and a shifted one counts if it's below that amendment's minimum, and either it's shorter than the shifted duty's planned times would leave, or at those times the two would overlap or change places. No other rest beside an added duty is reported.
 - A superseding amendment repeats the earlier one's warnings for rests that are still short, even if their emails have gone, and even if the rest has grown. If another duty has come between the two, the rest after the first and the rest before the second both count.
 - In a notice, the "old" times of a duty that the amendment shifts are its planned ones, since the crew member may never have heard of the superseded amendment. For a duty that goes back to its plan, they're the times that it had just before. One that doesn't move keeps the old times that the superseded amendment's warning gave it.
 - An email is worked out afresh at each try, including after a planner's retry. For each rest in its notice, it covers the rest that now follows the first duty, and the rest that now precedes the second. It lists those still below its amendment's minimum, each once, in time order. The notice itself keeps its rests as first found.

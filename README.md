@@ -51,11 +51,17 @@ All but `/login` and `/healthz` need a planner's token. Times are on the operato
 | `POST /planners`, `GET /planners`, `DELETE /planners/:id` | The admin adds (`name`, `password`), lists and disables planners |
 | `PUT /crew/:id`, `GET /crew` | Saves (`name`, `email`) and lists crew |
 | `GET /crew/:id` | The diagram as it now runs, with the rest before each duty |
-| `POST /crew/:id/duties`, `DELETE /duties/:id` | Adds and removes planned duties. A diagram holds up to 2,000 |
+| `POST /crew/:id/duties`, `DELETE /duties/:id` | Adds and removes planned duties. A diagram holds up to 2,000. Adding may reply with `short_rests`, as below |
 | `POST /amendments` | Loads a `title`, up to 2,000 `shifts`, and optionally the id that it `supersedes`. With an `idempotency-key` header, it's safe to repeat for a day |
 | `GET /amendments`, `GET /amendments/:id` | An amendment has a *notice* for each crew member whom it leaves short |
 | `GET /notices?status=…` | Finds notices by the status of their email |
 | `POST /notices/:id/retry` | Queues a `failed` email again, to the crew member's present address |
+
+Adding duties gets 204, unless an amendment's shift leaves a short rest beside one of them. They're still added, and the reply is then 200, with those rests in time order:
+
+    {"short_rests":[{"minutes":660,"amendment_id":1,"notice_id":7}]}
+
+The crew member gets a notice with that amendment's rests, which is emailed like any other. But if they already have one for the amendment, whatever its status, it stays as it is, and `notice_id` is null. There's no second email, so **if `notice_id` is null, contact the crew member yourself**.
 
 | An email's status | |
 |-|-|

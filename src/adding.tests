@@ -1,4 +1,5 @@
 // Adding duties beside one that an amendment has shifted.
+import tasks
 import server/scenarios { TestClient, becomes_true, checkpoint, consistently }
 import ./helpers { add_duties, amend, save_crew, signed_in, status_of, with_server }
 
@@ -54,6 +55,91 @@ test "a rest that's long enough, or that the shift has lengthened, warns nobody"
     expect add_duties(planner, "di", [("di-7", added.0, added.1)]).status() == 204
     expect consistently(1m, () => since.outgoing_calls("MAIL").is_empty())
     expect planner.get("/notices").int_at("items.size") == 0
+  })
+}
+
+test "a duty that's added in a shifted one's planned place has a new rest" {
+  with_server(() => {
+    planner = planner_who_shifted_di("02:00", "08:00")
+    added = add_duties(planner, "di", [("x", "2027-06-06T19:00", "2027-06-06T23:00")])
+    expect added.int_at("short_rests.0.minutes") == 11 * 60
+  })
+}
+
+test "each amendment goes by its own minimum, and has one notice for all of its rests" {
+  with_server(() => {
+    planner = planner_who_shifted_di("10:00", "22:00")
+    scenarios.kill()
+    scenarios.start(["MINIMUM_REST=10h"])
+    _ = add_duties(planner, "di", [("di-4", "2027-06-04T12:00", "2027-06-04T20:00")])
+    _ = amend(planner, [("di-4", "2027-06-04T10:00", "2027-06-05T06:00")])
+
+    // This leaves 11 hours before di-4, which is enough for amendment 2.
+    earliest: helpers.Timed = ("di-3", "2027-06-03T15:00", "2027-06-03T23:00")
+    added = add_duties(planner, "di", [day_after, earliest, day_before])
+    expect added.int_at("short_rests.size") == 3
+    for at, (minutes, amendment_id) in [(540, 2), (660, 1), (660, 1)] {
+      expect added.int_at("short_rests.{at}.minutes") == minutes
+      expect added.int_at("short_rests.{at}.amendment_id") == amendment_id
+      expect added.int_at("short_rests.{at}.notice_id")
+        == planner.get("/amendments/{amendment_id}").int_at("notices.0.id")
+    }
+
+    expect planner.get("/amendments/1").int_at("notices.0.rests.size") == 2
+  })
+}
+
+test "a notice that wasn't needed stays as it is when another duty is added" {
+  with_server(() => {
+    planner = planner_who_shifted_di("10:00", "22:00")
+    since = checkpoint()
+    scenarios.set_peer("smtp", :down)
+    _ = add_duties(planner, "di", [day_after])
+    scenarios.wait(2s)
+    _ = planner.delete("/duties/di-7")
+    scenarios.set_peer("smtp", :ok)
+    expect becomes_true(5m, () => status_of(planner, 1) == "not_needed")
+
+    expect add_duties(planner, "di", [day_after]).json_at("short_rests.0.notice_id") == "null"
+    expect consistently(1m, () => since.outgoing_calls("MAIL").is_empty())
+    expect status_of(planner, 1) == "not_needed"
+  })
+}
+
+test "a planner who repeats a request is shown its short rests again" {
+  with_server(() => {
+    planner = planner_who_shifted_di("10:00", "22:00").with_header("idempotency-key", "k")
+    replies = [1, 2].map(_ => add_duties(planner, "di", [day_after]))
+    expect replies.all(reply => reply.int_at("short_rests.0.notice_id") == 1)
+  })
+}
+
+test "when two planners add duties at once, both see their short rest, and one email goes" {
+  with_server(() => {
+    planner = planner_who_shifted_di("10:00", "22:00")
+    since = checkpoint()
+    days = [day_before, day_after]
+    replies =
+      simulate(only: [], () => tasks.map_index(2, i => add_duties(planner, "di", [days[i]])))
+    expect replies.map(reply => reply.json_at("short_rests.0.notice_id")).sorted() == ["1", "null"]
+    expect becomes_true(10s, () => status_of(planner, 1) == "sent")
+    expect since.outgoing_calls("MAIL").size == 1
+  })
+}
+
+test "when adding a duty races with superseding, the current amendment warns of it" {
+  with_server(() => {
+    planner = planner_who_shifted_di("10:00", "22:00")
+    _ = simulate(
+      only: [],
+      () => tasks.all(
+        () => add_duties(planner, "di", [day_after]),
+        () => amend(planner, [("di-6", "2027-06-06T10:00", "2027-06-06T23:00")], supersedes: 1),
+      ),
+    )
+
+    expect planner.get("/amendments/2").int_at("notices.0.rests.0.minutes") == 600
+    expect becomes_true(10s, () => status_of(planner, 2) == "sent")
   })
 }
 

@@ -8,6 +8,7 @@ import server/http { SignedIn }
 import server/owned
 import server/verbs { Verbs }
 import ./access
+import ./adding
 import ./diagram { Duty }
 import ./duty_times { WrittenTimes }
 import ./fields { Code, Line }
@@ -78,7 +79,20 @@ fn show_diagram(_: SignedIn<Text>, edit tx: Tx, id: Code) -> DiagramView {
 data NewDuty is Json { id: Code, sign_on: Text, sign_off: Text }
 data NewDuties is Json { duties: List<NewDuty> }
 
-fn add_duties(_: SignedIn<Text>, edit tx: Tx, id: Code, new: NewDuties) {
+data RestView { minutes: Int, amendment_id: Int, notice_id: Int? }
+RestView is Json { writes_null = true }
+
+// A plain Response wouldn't be kept for a request that repeats an idempotency key.
+data Added { short_rests: List<RestView> }
+
+Added is http.Reply {
+  fn respond(take self) -> http.Response {
+    if @short_rests.is_empty() { return http.empty(204) }
+    http.json(200, json.object().put("short_rests", @short_rests).finish())
+  }
+}
+
+fn add_duties(_: SignedIn<Text>, edit tx: Tx, id: Code, new: NewDuties) -> Added {
   _ = error.found(tx.find<Member>(access.crew(), id))
   var duties = List<Duty>(), ids = Set<Text>()
   for at, duty in new.duties {
@@ -91,8 +105,13 @@ fn add_duties(_: SignedIn<Text>, edit tx: Tx, id: Code, new: NewDuties) {
     )
   }
 
-  turn = access.take_turn(edit tx)
-  timetable.add_duties(edit tx, turn, id, duties)
+  short_rests = adding.add(edit tx, id, duties).map(found => RestView {
+    minutes: found.length / 1m,
+    amendment_id: found.amendment_id,
+    notice_id: found.notice_id,
+  })
+
+  Added { short_rests }
 }
 
 fn remove_duty(_: SignedIn<Text>, edit tx: Tx, id: Code) {

@@ -32,6 +32,12 @@ pub fn of_amendment(edit tx: Tx, id: Int) -> List<Notice> {
   tx.all<Notice>("select * from {with_crew()} where amendment_id = {id} order by crew_id")
 }
 
+pub fn exists(edit tx: Tx, amendment_id: Int, crew_id: Str) -> Bool {
+  tx.one<Int>(
+    "select id from {access.notices()} where amendment_id = {amendment_id} and crew_id = {crew_id}"
+  ) is not none
+}
+
 // Returns the notice's id.
 pub fn add(edit tx: Tx, amendment_id: Int, crew_id: Str, take rests: List<ShortRest>) -> Int {
   row.required(tx.execute_one<Int>("""

@@ -231,3 +231,29 @@ pub fn still_short(
 
   rests
 }
+
+// A short rest, and the amendment that leaves it short.
+pub data Blamed { amendment_id: Int, rest: ShortRest }
+
+fn change_from_plan(duty: Duty) -> Change {
+  Change { duty_id: duty.id, old_times: duty.planned, new_times: duty.times }
+}
+
+// The rests to report in a diagram that has just been given the duties in `added`, none of which is
+// shifted. `minimums` has the minimum rest of each amendment that shifts one of the others.
+pub fn beside_added(after: Diagram, added: [Duty], minimums: Map<Int, Duration>) -> List<Blamed> {
+  added_ids = Set.of(added.map(duty => copy duty.id))
+  var found = List<Blamed>()
+  for at in 1..after.duties.size {
+    (last, next) = (after.duties[at - 1], after.duties[at])
+    if not added_ids.has(last.id) and not added_ids.has(next.id) { continue }
+    amendment_id = (last.amendment_id else next.amendment_id) else continue
+    length = rest(last.times, next.times)
+    if length < minimums[amendment_id] and has_shrunk(rest(last.planned, next.planned), length) {
+      short = ShortRest { last: change_from_plan(last), next: change_from_plan(next) }
+      found.push(Blamed { amendment_id, rest: short })
+    }
+  }
+
+  found
+}

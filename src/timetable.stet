@@ -44,7 +44,8 @@ pub fn diagram_of(edit tx: Tx, crew_id: Str) -> Diagram {
 
 data NewDutyRow is Row { id: Text, crew_id: Text, sign_on: Moment, sign_off: Moment }
 
-pub fn add_duties(edit tx: Tx, turn: Turn, crew_id: Str, new: [Duty]) {
+// Returns the diagram with the new duties in it.
+pub fn add_duties(edit tx: Tx, turn: Turn, crew_id: Str, new: [Duty]) -> Diagram {
   rows = new.map(duty => NewDutyRow {
     id: duty.id,
     crew_id,
@@ -71,8 +72,9 @@ pub fn add_duties(edit tx: Tx, turn: Turn, crew_id: Str, new: [Duty]) {
     fail refusals.already_amended(AlreadyAmended { duty_id, amendment_id })
   }
 
-  _ = Diagram.of(existing + new) catch found { fail refusals.overlap(found) }
+  after = Diagram.of(existing + new) catch found { fail refusals.overlap(found) }
   _ = tx.insert_all(turn.duties(), rows)
+  after
 }
 
 pub fn remove_duty(edit tx: Tx, turn: Turn, id: Str) {
@@ -92,6 +94,18 @@ pub fn crew_shifted_by(edit tx: Tx, amendment_id: Int) -> List<Text> {
   tx.all<Text>(
     "select distinct crew_id from {access.duties()} where amendment_id = {amendment_id} order by crew_id"
   )
+}
+
+data MinimumRow is Row { id: Int, minimum_rest_minutes: Int }
+
+// The minimum rest of each amendment that shifts a duty in this diagram.
+pub fn minimum_rests(edit tx: Tx, diagram: Diagram) -> Map<Int, Duration> {
+  ids = diagram.duties.filter_map(duty => duty.amendment_id)
+  if ids.is_empty() { return Map() }
+  rows = tx.all<MinimumRow>(
+    "select id, minimum_rest_minutes from {access.amendments()} where id = any({ids})"
+  )
+  Map.of(rows, row => (row.id, 1m * row.minimum_rest_minutes))
 }
 
 data ShiftRow is Row { amendment_id: Int, duty_id: Text, sign_on: Moment, sign_off: Moment }

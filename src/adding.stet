@@ -1,0 +1,40 @@
+// Adding duties: one transaction saves them, and finds the rests beside them that a current
+// amendment leaves short.
+import server/db { Tx }
+import ./access
+import ./diagram { Duty }
+import ./notices
+import ./outbox
+import ./reporting { ShortRest }
+import ./timetable
+
+// `notice_id` is none if the crew member already had a notice, and so isn't emailed about this
+// rest.
+pub data Reported { length: Duration, amendment_id: Int, notice_id: Int? }
+
+// Returns the short rests in time order.
+pub fn add(edit tx: Tx, crew_id: Str, duties: [Duty]) -> List<Reported> {
+  turn = access.take_turn(edit tx)
+  after = timetable.add_duties(edit tx, turn, crew_id, duties)
+  found = reporting.beside_added(after, duties, timetable.minimum_rests(edit tx, after))
+
+  var notice_ids = Map<Int, Int?>()
+  for amendment_id, group in found.group_by(blamed => blamed.amendment_id) {
+    notice_ids[amendment_id] =
+      warn(edit tx, amendment_id, crew_id, group.map(blamed => copy blamed.rest))
+  }
+
+  found.map(blamed => Reported {
+    length: blamed.rest.length(),
+    amendment_id: blamed.amendment_id,
+    notice_id: notice_ids[blamed.amendment_id],
+  })
+}
+
+// Returns the new notice's id. Nobody else can add one meanwhile, since that takes the turn too.
+fn warn(edit tx: Tx, amendment_id: Int, crew_id: Str, rests: [ShortRest]) -> Int? {
+  if notices.exists(edit tx, amendment_id, crew_id) { return none }
+  notice_id = notices.add(edit tx, amendment_id, crew_id, rests)
+  outbox.queue(edit tx, amendment_id, notice_id)
+  notice_id
+}
