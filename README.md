@@ -88,10 +88,12 @@ The crew member gets a notice with that amendment's rests, which is emailed like
 
 **Emails**
 
-- A try tells the mail library to complete an email only after a last check has found it still queued, and found under a lock that the amendment is current.
+- Given a diagram and a notice's rests, an email lists exactly the rests that follow one's first duty or precede one's second, and are below the minimum. Each comes once, in time order, with the diagram's times and the old times that NOTES.md gives.
+- A try tells the mail library to complete an email only after a last check has found it still queued, found under a lock that the amendment is current, and then read a diagram that gives the very rests and times that the email was written from.
+- An email is dropped as `not_needed` only when that list is empty.
 - Under the rules for a notice's status, however tries overlap, fail or are retried:
-  - At most one copy of its email can reach the relay, and none has if it shows as `queued`, `superseded` or `failed`.
-  - It shows as `sent` only if the relay accepted it. `sent`, `superseded` and `unconfirmed` are final.
+  - At most one copy of its email can reach the relay, and none has if it shows as `queued`, `superseded`, `not_needed` or `failed`.
+  - It shows as `sent` only if the relay accepted it. `sent`, `superseded`, `not_needed` and `unconfirmed` are final.
   - A deferred email is queued again if its amendment is current, unless it has become `unconfirmed` or three days are up.
 - Those rules are given the relay's own word, which is trusted when it refuses or defers an email, and are told whether the lock showed the amendment as current.
 - When the end of a job or a planner's retry leaves a notice queued, another job is asked for.
@@ -113,7 +115,7 @@ These proofs stop at the database and the libraries. They show which functions a
 - Turning clock times into instants, across midnight and both changes of clocks, for every hour of four years. The zone data is built in, so rebuild if the law on clocks changes.
 - Finding the diagrams that an amendment touches and the earlier warnings, saving them, and what the planner is shown. The server is compared with a plain model on random amendments.
 - That removing and adding duties never leaves a diagram at odds with a current amendment.
-- The wording and address of the email.
+- The wording and address of the email, that it's worked out from the right diagram, notice and minimum, and that a copy which the last check stops is tried again. Tests read each email after random changes, and make each kind of change in the middle of one.
 - That the last check locks the right amendment and is committed in time, and that jobs are run. Tests supersede an amendment in the middle of an email, kill the server, cut off the database and the relay, and race two servers.
 - Signing in, that only the admin manages planners, that a stranger or a disabled planner can't tell from any reply that crew or amendments have been added, and planners who act at the same time.
 

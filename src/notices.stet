@@ -95,6 +95,23 @@ data Heading is Row { id: Int, title: Text, minimum_rest_minutes: Int }
 pub fn review(edit tx: Tx, id: Int) -> Addressed? {
   claim before Delivery.review(_, is_current) { was_found(is_current) }
 
+  // The diagram is read after any wait for the lock, and the email has what's still short in it.
+  claim before timetable.diagram_of(_, _) { last access.lock_amendment returned true }
+  claim if succeeds and result is some(to) {
+    last timetable.diagram_of returned diagram
+      and reporting.still_short(diagram, to.letter.minimum_rest, _) returned to.letter.rests
+      and not to.letter.rests.is_empty()
+  }
+
+  // An email that's still wanted is dropped only for having no rest to list.
+  claim before dismiss(_, _) {
+    last reporting.still_short returned rests and rests.is_empty()
+  }
+
+  claim if succeeds and result is none {
+    Delivery.review returned false or dismiss(_, id) returned _
+  }
+
   if not change_delivery(edit tx, id, (state, is_current) => state.review(is_current)) {
     return none
   }
@@ -126,6 +143,9 @@ pub fn review(edit tx: Tx, id: Int) -> Addressed? {
 
 fn dismiss(edit tx: Tx, id: Int) {
   claim before Delivery.dismiss(_, is_current) { was_found(is_current) }
+  claim if succeeds {
+    any save_delivery(_, _, after) returned _ { after.status is not :queued }
+  }
 
   _ = change_delivery(edit tx, id, (state, is_current) => {
     state.dismiss(is_current)
@@ -136,6 +156,17 @@ fn dismiss(edit tx: Tx, id: Int) {
 // The check at the last moment. Returns whether this try may complete an email that lists the rests
 // in `written`, once the transaction has committed.
 pub fn last_check(edit tx: Tx, id: Int, try_id: Str, written: [ShortRest]) -> Bool {
+  claim if succeeds { review(_, id) returned _ }
+  claim if succeeds {
+    any review returned found {
+      if found is some(present) and present.letter.rests == written {
+        clear(_, id, try_id) returned result
+      } else {
+        not result and clear never called
+      }
+    }
+  }
+
   present = review(edit tx, id) else return false
   present.letter.rests == written and clear(edit tx, id, try_id)
 }

@@ -58,6 +58,12 @@ data EndedTry { id: Text, outcome: Outcome }
 fn Mailer.try_to_send(self, job: jobs.Job<Int>) -> EndedTry? {
   claim mail.try_send_smtp_if.calls.size <= 1
 
+  // The rests that get the last check are those in the email.
+  claim before mail.try_send_smtp_if(_, _, message) { last Mailer.email returned message }
+  claim before notices.last_check(_, _, _, written) {
+    last Mailer.email(_, to) returned _ and to.letter.rests == written
+  }
+
   // The outcome is the relay's own word.
   claim if succeeds and result is some(ended) {
     any mail.try_send_smtp_if returned verdict { is_true_to(ended.outcome, verdict) }

@@ -214,12 +214,46 @@ fn Warned.present_change(self, duty: Duty) -> Change {
   }
 }
 
+spec fn is_before(first: ShortRest, second: ShortRest) -> Bool {
+  first.next.new_times.sign_on < second.next.new_times.sign_on
+}
+
+spec fn are_old_times_now(times: Times, duty: Duty, noticed: [ShortRest]) -> Bool {
+  if names(noticed, duty.id) {
+    gave_old_times(noticed, duty.id, times)
+  } else {
+    times == duty.planned
+  }
+}
+
 // The rests that an email lists, given its notice's rests and the diagram as it now is.
 pub fn still_short(
   present: Diagram,
   minimum_rest: Duration,
   noticed: [ShortRest],
 ) -> List<ShortRest> {
+  // Nobody is given times that no longer hold, or warned of a rest that isn't short.
+  claim every found in result {
+    0s <= found.length() < minimum_rest and any at in 1..present.duties.size {
+      (last, next) = (present.duties[at - 1], present.duties[at])
+      is_about(found, last, next)
+        and was_reported(noticed, last.id, next.id)
+        and are_old_times_now(found.last.old_times, last, noticed)
+        and are_old_times_now(found.next.old_times, next, noticed)
+    }
+  }
+
+  // No warning is dropped while its rest is short.
+  claim every at in 1..present.duties.size {
+    (last, next) = (present.duties[at - 1], present.duties[at])
+    gap(last.times, next.times) >= minimum_rest.micros()
+      or not was_reported(noticed, last.id, next.id)
+      or any found in result { is_about(found, last, next) }
+  }
+
+  // Each is listed once, in time order.
+  claim every at in 1..result.size { is_before(result[at - 1], result[at]) }
+
   warned = Warned.of(noticed)
   var rests = List<ShortRest>()
   for at in 1..present.duties.size {
