@@ -85,6 +85,8 @@ The crew member gets a notice with that amendment's rests, which is emailed like
 - A rest in a recomputed diagram is reported exactly when it's below the minimum, and has either shrunk or been reported by the superseded amendment. NOTES.md says what counts as those.
 - Each reported rest has its duties' real new times, and the old times that NOTES.md gives. It calls both duties unchanged only when it repeats a warning, and neither has moved from any old times that the warning gave it.
 - A load recomputes each diagram with the shifts that it was given, and looks in it for rests below the operator's minimum. If it finds any, it adds a notice with them, and asks for its email to be queued.
+- Adding duties looks in the new diagram, and returns every rest that it finds, in time order. Given that no added duty is shifted, it finds a rest exactly when that's between an added duty and a shifted one, and counts as NOTES.md says. Each has its duties' real times, and their planned ones as the old.
+- It adds a notice only after finding none for that crew member and amendment, and then asks for its email to be queued.
 
 **Emails**
 
@@ -114,6 +116,7 @@ These proofs stop at the database and the libraries. They show which functions a
 
 - Turning clock times into instants, across midnight and both changes of clocks, for every hour of four years. The zone data is built in, so rebuild if the law on clocks changes.
 - Finding the diagrams that an amendment touches and the earlier warnings, saving them, and what the planner is shown. The server is compared with a plain model on random amendments.
+- Looking up each amendment's minimum when duties are added, which of their rests go into which notice, and the reply. A warning is the same whether the roster or the amendment comes first.
 - That removing and adding duties never leaves a diagram at odds with a current amendment.
 - The wording and address of the email, that it's worked out from the right diagram, notice and minimum, and that a copy which the last check stops is tried again. Tests read each email after random changes, and make each kind of change in the middle of one.
 - That the last check locks the right amendment and is committed in time, and that jobs are run. Tests supersede an amendment in the middle of an email, kill the server, cut off the database and the relay, and race two servers.

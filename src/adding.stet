@@ -14,6 +14,22 @@ pub data Reported { length: Duration, amendment_id: Int, notice_id: Int? }
 
 // Returns the short rests in time order.
 pub fn add(edit tx: Tx, crew_id: Str, duties: [Duty]) -> List<Reported> {
+  // The planner is shown every rest that's found in the diagram with these duties.
+  claim if succeeds {
+    any timetable.add_duties returned diagram {
+      reporting.beside_added(diagram, duties, _) returned _
+    }
+  }
+
+  claim if succeeds {
+    any reporting.beside_added returned rests {
+      result.size == rests.size and every at in 0..rests.size {
+        result[at].length == rests[at].rest.length()
+          and result[at].amendment_id == rests[at].amendment_id
+      }
+    }
+  }
+
   turn = access.take_turn(edit tx)
   after = timetable.add_duties(edit tx, turn, crew_id, duties)
   found = reporting.beside_added(after, duties, timetable.minimum_rests(edit tx, after))
@@ -33,6 +49,16 @@ pub fn add(edit tx: Tx, crew_id: Str, duties: [Duty]) -> List<Reported> {
 
 // Returns the new notice's id. Nobody else can add one meanwhile, since that takes the turn too.
 fn warn(edit tx: Tx, amendment_id: Int, crew_id: Str, rests: [ShortRest]) -> Int? {
+  claim before notices.add(_, _, _, _) { notices.exists(_, amendment_id, crew_id) returned false }
+  claim if succeeds {
+    if result is some(id) {
+      notices.add(_, amendment_id, crew_id, rests) returned id
+        and outbox.queue(notice_id: id) called
+    } else {
+      notices.exists(_, amendment_id, crew_id) returned true
+    }
+  }
+
   if notices.exists(edit tx, amendment_id, crew_id) { return none }
   notice_id = notices.add(edit tx, amendment_id, crew_id, rests)
   outbox.queue(edit tx, amendment_id, notice_id)

@@ -273,9 +273,59 @@ fn change_from_plan(duty: Duty) -> Change {
   Change { duty_id: duty.id, old_times: duty.planned, new_times: duty.times }
 }
 
+// One of the two has been added, and this amendment shifts the other.
+spec fn is_beside_shift(last: Duty, next: Duty, added: [Duty], amendment_id: Int) -> Bool {
+  (is_among(last, added) and next.amendment_id == amendment_id)
+    or (is_among(next, added) and last.amendment_id == amendment_id)
+}
+
+spec fn is_among(duty: Duty, duties: [Duty]) -> Bool {
+  any other in duties { other.id == duty.id }
+}
+
+spec fn is_short_by_shift(last: Duty, next: Duty, minimum: Duration) -> Bool {
+  now = gap(last.times, next.times)
+  now < minimum.micros() and not (0 <= gap(last.planned, next.planned) <= now)
+}
+
 // The rests to report in a diagram that has just been given the duties in `added`, none of which is
 // shifted. `minimums` has the minimum rest of each amendment that shifts one of the others.
 pub fn beside_added(after: Diagram, added: [Duty], minimums: Map<Int, Duration>) -> List<Blamed> {
+  spec are_unshifted = every duty in after.duties {
+    not is_among(duty, added) or duty.amendment_id is none
+  }
+
+  // No false alarm: each is a real rest beside an added duty, which that amendment has left short.
+  claim if are_unshifted {
+    every blamed in result {
+      any at in 1..after.duties.size {
+        (last, next) = (after.duties[at - 1], after.duties[at])
+        is_about(blamed.rest, last, next)
+          and blamed.rest.last.old_times == last.planned
+          and blamed.rest.next.old_times == next.planned
+          and is_beside_shift(last, next, added, blamed.amendment_id)
+          and minimums.get(blamed.amendment_id) is some(minimum)
+          and is_short_by_shift(last, next, minimum)
+      }
+    }
+  }
+
+  // Nobody is left short unseen, unless the plan would leave them no more rest.
+  claim if are_unshifted {
+    every at in 1..after.duties.size {
+      (last, next) = (after.duties[at - 1], after.duties[at])
+      every id, minimum in minimums {
+        if is_beside_shift(last, next, added, id) and is_short_by_shift(last, next, minimum) {
+          any blamed in result {
+            blamed.amendment_id == id and is_about(blamed.rest, last, next)
+          }
+        }
+      }
+    }
+  }
+
+  claim every at in 1..result.size { is_before(result[at - 1].rest, result[at].rest) }
+
   added_ids = Set.of(added.map(duty => copy duty.id))
   var found = List<Blamed>()
   for at in 1..after.duties.size {
