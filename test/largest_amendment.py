@@ -1,8 +1,10 @@
 #!/usr/bin/env python3
 """Runs two copies of the built server on one database, beside a real SMTP relay. It loads the
 largest amendment, supersedes it while its emails are going out, and checks what the relay took.
+Then it adds the most duties that can each fall between shifted ones.
 
-One diagram is full. To fill them all, pass --full-diagrams, as slow/full_diagrams.sh does.
+One diagram is full. To fill them all, and have an amendment for each of those shifted duties, pass
+--full-diagrams, as slow/full_diagrams.sh does.
 """
 import collections, concurrent.futures, datetime, email, email.policy, json, os, re
 import socketserver, subprocess, sys, threading, time, urllib.error, urllib.request
@@ -100,7 +102,27 @@ def await_emails(token):
     def none_are(status):
         return not call("GET", f"/notices?status={status}&limit=1", token=token)["items"]
 
+    began = time.monotonic()
     wait_until(lambda: none_are("queued") and none_are("sending"), 240)
+    print(f"the emails took {time.monotonic() - began:.1f} s", flush=True)
+
+
+def add_between_shifts(token):
+    """Shifts every other day of a diagram, and then adds the days between."""
+    member, days = "roster", range(FULL_DIAGRAM)
+    call("PUT", f"/crew/{member}", {"name": "Di", "email": "di@example.com"}, token)
+    duties = [{"id": duty_id(member, day), **times(day)} for day in days]
+    call("POST", f"/crew/{member}/duties", {"duties": duties[::2]}, token, expect=[204])
+    shifts = [{"duty": duty_id(member, day), **times(day, "23:00")} for day in days[::2]]
+    groups = [[shift] for shift in shifts] if "--full-diagrams" in sys.argv else [shifts]
+    ids = [call("POST", "/amendments", {"title": "Works", "shifts": group}, token)["id"] for group in groups]
+
+    began = time.monotonic()
+    rests = call("POST", f"/crew/{member}/duties", {"duties": duties[1::2]}, token)["short_rests"]
+    print(f"adding {len(rests)} short rests took {time.monotonic() - began:.1f} s", flush=True)
+    assert len(rests) == len(shifts) and len({rest["notice_id"] for rest in rests}) == len(ids)
+    await_emails(token)
+    assert sorted(about for about, address in taken if address == "di@example.com") == ids
 
 
 def check():
@@ -138,6 +160,8 @@ def check():
     assert len(call("GET", "/crew/0", token=token)["duties"]) == FULL_DIAGRAM
     await_emails(token)
     assert addresses(third) == {"0@example.com"}
+
+    add_between_shifts(token)
     assert max(collections.Counter(taken).values()) == 1
 
 
