@@ -106,11 +106,13 @@ test "a notice that wasn't needed stays as it is when another duty is added" {
   })
 }
 
-test "a planner who repeats a request is shown its short rests again" {
+test "a planner who repeats a request gets the same reply, with any short rests" {
+  (sign_off, status) = each(("22:00", 200), ("21:00", 204))
   with_server(() => {
-    planner = planner_who_shifted_di("10:00", "22:00").with_header("idempotency-key", "k")
+    planner = planner_who_shifted_di("10:00", sign_off).with_header("idempotency-key", "k")
     replies = [1, 2].map(_ => add_duties(planner, "di", [day_after]))
-    expect replies.all(reply => reply.int_at("short_rests.0.notice_id") == 1)
+    expect replies.all(reply => reply.status() == status and reply.body == replies[0].body)
+    if status == 200 { expect replies[1].int_at("short_rests.0.notice_id") == 1 }
   })
 }
 
