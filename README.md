@@ -92,7 +92,7 @@ The crew member gets a notice with that amendment's rests, which is emailed like
 
 - Given a diagram and a notice's rests, an email lists exactly the rests that follow one's first duty or precede one's second, and are below the minimum. Each comes once, in time order, with the diagram's times and the old times that NOTES.md gives.
 - A try tells the mail library to complete an email only after a last check has found it still queued, found under a lock that the amendment is current, and then read a diagram that gives the very rests and times that the email was written from.
-- An email is dropped as `not_needed` only when that list is empty.
+- When a try writes or checks a queued email of a current amendment, it drops it exactly when that list is empty.
 - Under the rules for a notice's status, however tries overlap, fail or are retried:
   - At most one copy of its email can reach the relay, and none has if it shows as `queued`, `superseded`, `not_needed` or `failed`.
   - It shows as `sent` only if the relay accepted it. `sent`, `superseded`, `not_needed` and `unconfirmed` are final.

@@ -46,6 +46,10 @@ data NewDutyRow is Row { id: Text, crew_id: Text, sign_on: Moment, sign_off: Mom
 
 // Returns the diagram with the new duties in it.
 pub fn add_duties(edit tx: Tx, turn: Turn, crew_id: Str, new: [Duty]) -> Diagram {
+  claim if succeeds {
+    any diagram_of returned stored { is_permutation(result.duties, stored.duties + new) }
+  }
+
   rows = new.map(duty => NewDutyRow {
     id: duty.id,
     crew_id,
