@@ -18,6 +18,17 @@ const is_clear_of_other_duties: Literal = """
     '-infinity')
   """
 
+// The rule above, for the diagram of whoever now works the duty. It has taken that one's place.
+const is_clear_in_its_diagram: Literal = """
+  new.is_canceled or coalesce(new.shifted_on, new.sign_on) >= coalesce(
+    (select coalesce(shifted_off, sign_off) from duty
+      where coalesce(handed_to, crew_id) = coalesce(new.handed_to, new.crew_id)
+        and not is_canceled and id <> new.id
+        and coalesce(shifted_on, sign_on) < coalesce(new.shifted_off, new.sign_off)
+      order by coalesce(shifted_on, sign_on) desc limit 1),
+    '-infinity')
+  """
+
 pub type Migrations {}
 
 // At startup the server runs any of these that it hasn't run before. To change a table, add a step
@@ -114,6 +125,50 @@ pub Migrations is db.Schema {
     db.step(
       "index_shift_by_duty",
       "create index concurrently if not exists shift_by_duty on shift (duty_id)",
+    ),
+    // These keep a shift as it was loaded. One that gave no times has the duty's planned ones.
+    db.step(
+      "add_shift_forms",
+      """
+        alter table shift
+          add column crew_id text references crew,
+          add column has_times boolean not null default true,
+          add column is_canceled boolean not null default false
+        """,
+    ),
+    // A duty's crew_id stays as planned. It's in the diagram of `handed_to` if it has one, and in
+    // none if it's canceled. An older build would show it in its planned crew member's.
+    db.step(
+      "add_duty_away",
+      """
+        alter table duty
+          add column handed_to text references crew,
+          add column is_canceled boolean not null default false,
+          add constraint away_by_an_amendment
+            check (amendment_id is not null or (handed_to is null and not is_canceled))
+        """,
+    ).block_rollback(),
+    db.step(
+      "index_duty_as_worked",
+      """
+        create index duty_as_worked on duty (coalesce(handed_to, crew_id), coalesce(shifted_on, sign_on))
+          where not is_canceled;
+        create index duty_away on duty (crew_id) where handed_to is not null or is_canceled
+        """,
+    ),
+    db_rules.on_insert("new_duty_never_overlaps_as_worked", "duty", is_clear_in_its_diagram),
+    db_rules.on_update("moved_duty_never_overlaps_as_worked", "duty", is_clear_in_its_diagram),
+    db_rules.drop("new_duty_never_overlaps"),
+    db_rules.drop("moved_duty_never_overlaps"),
+    db_rules.on_update(
+      "duty_is_worked_as_amended",
+      "duty",
+      """
+        new.amendment_id is null or exists (
+          select 1 from shift where amendment_id = new.amendment_id and duty_id = new.id
+            and is_canceled = new.is_canceled
+            and nullif(crew_id, new.crew_id) is not distinct from new.handed_to)
+        """,
     ),
   ]
 }

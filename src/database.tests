@@ -91,6 +91,53 @@ test "the database keeps a shifted duty to its amendment, and off another duty" 
   })
 }
 
+// Amendment 1 hands a duty to this crew member at its planned times, or else cancels it.
+fn send_away(id: Str, crew_id: Str?) -> List<sql.Statement> {
+  is_canceled = crew_id is none
+  [
+    "insert into amendment (id, title, loaded_by, minimum_rest_minutes) select 1, 'Works', id, 720 from st_member",
+    "insert into shift select 1, id, sign_on, sign_off, {crew_id}, false, {is_canceled} from duty where id = {id}",
+    """
+      update duty set amendment_id = 1, shifted_on = sign_on, shifted_off = sign_off,
+        handed_to = {crew_id}, is_canceled = {is_canceled} where id = {id}
+      """,
+  ]
+}
+
+test "the database looks for overlaps in the diagram of whoever works a duty" {
+  with_server(() => {
+    planner = signed_in("admin")
+    for id in ["ann", "bo"] { add_driver(planner, id) }
+    expect is_refused("never_overlaps", send_away("bo-1", "ann"))
+
+    _ = planner.delete("/duties/ann-1")
+    expect refusal(send_away("bo-1", "ann")) is none
+    expect is_refused("never_overlaps", [new_duty("x", 19, 21)])
+  })
+}
+
+test "the database frees the place of a duty that's away, and keeps it where its amendment says" {
+  crew_id: Str? = each(some("cy"), none)
+  with_server(() => {
+    planner = signed_in("admin")
+    add_driver(planner, "ann")
+    _ = helpers.save_crew(planner, "cy", "cy@example.com")
+    expect refusal(send_away("ann-1", crew_id)) is none
+    expect is_refused("worked_as_amended", [
+      "update duty set handed_to = null, is_canceled = false",
+    ])
+    expect is_refused("a value is invalid", ["update duty set is_canceled = true"])
+
+    expect refusal([new_duty("x", 12, 20)]) is none
+    expect is_refused("never_overlaps", [
+      """
+        update duty set amendment_id = null, shifted_on = null, shifted_off = null,
+          handed_to = null, is_canceled = false
+        """,
+    ])
+  })
+}
+
 test "two duties can take each other's places in one amendment, and go back" {
   with_server(() => {
     planner = signed_in("admin")
