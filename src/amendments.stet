@@ -9,12 +9,13 @@ import server/owned
 import server/verbs { Verbs }
 import ./access
 import ./delivery { Status }
-import ./diagram { Times }
 import ./duty_times { WrittenTimes }
-import ./fields { Code, Line }
+import ./fields { Line }
 import ./loading
 import ./notices { Notice }
+import ./recompute { Shift }
 import ./reporting { Change }
+import ./shift_entry { Entry }
 import ./timetable
 
 const max_shifts = 2_000
@@ -29,8 +30,7 @@ pub fn add_routes(edit router: http.Router<Text>) {
   router.query("GET /amendments/:id", show)
 }
 
-data Shift is Json { duty: Code, sign_on: Text, sign_off: Text }
-data NewAmendment is Json { title: Line, shifts: List<Shift>, supersedes: Int? = none }
+data NewAmendment is Json { title: Line, shifts: List<Entry>, supersedes: Int? = none }
 
 fn load(planner: SignedIn<Text>, edit tx: Tx, new: NewAmendment) -> http.Noted<db.NoNote, Int> {
   error.check(new.shifts.size <= max_shifts, "an amendment shifts at most {max_shifts} duties")
@@ -39,13 +39,13 @@ fn load(planner: SignedIn<Text>, edit tx: Tx, new: NewAmendment) -> http.Noted<d
     "an amendment has to shift a duty, or supersede another",
   )
 
-  var shifts = Map<Text, Times>()
-  for at, shift in new.shifts {
-    if shifts.has(shift.duty) {
+  var shifts = Map<Text, Shift>()
+  for at, entry in new.shifts {
+    if shifts.has(entry.duty) {
       fail error.with_field(error.bad_request("is listed twice"), "shifts[{at}].duty")
     }
 
-    shifts[shift.duty] = duty_times.read("shifts[{at}]", shift.sign_on, shift.sign_off)
+    shifts[entry.duty] = entry.read("shifts[{at}]")
   }
 
   id = loading.load(edit tx, planner.id, loading.Draft {
@@ -85,7 +85,7 @@ data NoticeView is Json {
 
 data Report is Json {
   summary: format.Flat<Summary>,
-  shifts: List<Shift>,
+  shifts: List<Entry>,
   notices: List<NoticeView>,
 }
 
@@ -97,11 +97,7 @@ fn show(_: SignedIn<Text>, edit tx: Tx, id: Int) -> Report { error.found(report(
 
 fn report(edit tx: Tx, id: Int) -> Report? {
   summary = try tx.find<Summary>(access.amendments(), id)
-  shifts = timetable.shifts_of(edit tx, id).map((duty, times) => {
-    WrittenTimes { sign_on, sign_off } = duty_times.write(times)
-    Shift { duty, sign_on, sign_off }
-  })
-
+  shifts = timetable.shifts_of(edit tx, id).map((duty, shift) => Entry.of(duty, shift))
   Report {
     summary: format.Flat(summary),
     shifts,

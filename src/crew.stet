@@ -54,7 +54,16 @@ data DutyView {
 
 DutyView is Json { writes_null = true }
 
-data DiagramView is Json { id: Text, name: Text, email: Text, duties: List<DutyView> }
+data AwayView { id: Text, amendment_id: Int?, crew_id: Text? }
+AwayView is Json { writes_null = true }
+
+data DiagramView is Json {
+  id: Text,
+  name: Text,
+  email: Text,
+  duties: List<DutyView>,
+  away: List<AwayView>,
+}
 
 fn show_diagram(_: SignedIn<Text>, edit tx: Tx, id: Code) -> DiagramView {
   member = error.found(tx.find<Member>(access.crew(), id))
@@ -73,7 +82,13 @@ fn show_diagram(_: SignedIn<Text>, edit tx: Tx, id: Code) -> DiagramView {
     })
   }
 
-  DiagramView { id, name: member.name, email: member.email, duties }
+  away = current.away.map(duty => AwayView {
+    id: duty.id,
+    amendment_id: duty.amendment_id,
+    crew_id: duty.crew_id,
+  })
+
+  DiagramView { id, name: member.name, email: member.email, duties, away }
 }
 
 data NewDuty is Json { id: Code, sign_on: Text, sign_off: Text }
@@ -101,7 +116,7 @@ fn add_duties(_: SignedIn<Text>, edit tx: Tx, id: Code, new: NewDuties) -> Added
     }
 
     duties.push(
-      Duty.as_planned(duty.id, duty_times.read("duties[{at}]", duty.sign_on, duty.sign_off))
+      Duty.as_planned(duty.id, id, duty_times.read("duties[{at}]", duty.sign_on, duty.sign_off))
     )
   }
 

@@ -170,5 +170,6 @@ pub Migrations is db.Schema {
             and nullif(crew_id, new.crew_id) is not distinct from new.handed_to)
         """,
     ),
+    db.step("drop_duty_in_order", "drop index concurrently if exists duty_in_order"),
   ]
 }

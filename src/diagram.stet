@@ -3,28 +3,40 @@
 
 pub data Times { sign_on: Moment, sign_off: Moment } where sign_on < sign_off
 
-// - `times`: when it runs, which is `planned` unless the current amendment `amendment_id` shifts
-//   it.
-// - `previous` and `previous_amendment_id`: the same just before the amendment that's being loaded,
-//   if there is one.
+// - `crew_id` and `times`: who works it and when, which are as planned unless the current amendment
+//   `amendment_id` shifts it. A canceled duty has nobody, and its planned times.
+// - `previous_crew_id`, `previous` and `previous_amendment_id`: the same just before the amendment
+//   that's being loaded, if there is one.
 pub data Duty {
   id: Text,
+  crew_id: Text?,
   times: Times,
+  planned_crew_id: Text,
   planned: Times,
   amendment_id: Int?,
+  previous_crew_id: Text?,
   previous: Times,
   previous_amendment_id: Int?,
 }
 
-pub fn Duty.as_planned(id: Str, times: Times) -> Duty {
+pub fn Duty.as_planned(id: Str, crew_id: Str, times: Times) -> Duty {
   Duty {
     id,
+    crew_id,
     times,
+    planned_crew_id: crew_id,
     planned: times,
     amendment_id: none,
+    previous_crew_id: crew_id,
     previous: times,
     previous_amendment_id: none,
   }
+}
+
+fn Duty.is_worked_by(self, crew_id: Str) -> Bool { @crew_id is some(id) and id == crew_id }
+
+fn Duty.is_away_from(self, crew_id: Str) -> Bool {
+  @planned_crew_id == crew_id and not @is_worked_by(crew_id)
 }
 
 // The rest from one duty to the next. It's negative if they overlap, or are the other way round.
@@ -34,8 +46,13 @@ pub fn rest(last: Times, next: Times) -> Duration {
   next.sign_on - last.sign_off
 }
 
-// A valid diagram: each duty ends before, or just as, the next begins.
-pub type Diagram { pub readonly duties: List<Duty> }
+// A valid diagram: each duty ends before, or just as, the next begins. `duties` are those that the
+// crew member now works, and `away` has their planned ones that they don't, in planned order.
+pub type Diagram {
+  pub readonly crew_id: Text,
+  pub readonly duties: List<Duty>,
+  pub readonly away: List<Duty>,
+}
   claim every at in 1..@duties.size { @duties[at - 1].times.sign_off <= @duties[at].times.sign_on }
 
 pub data Overlap { first: Text, second: Text }
@@ -50,20 +67,38 @@ pub spec fn are_apart(duties: [Duty]) -> Bool {
   }
 }
 
-// Puts the duties in order. Fails if two overlap.
-pub fn Diagram.of(duties: [Duty]) -> Diagram {
-  claim if succeeds { is_permutation(result.duties, duties) }
-  claim if succeeds { are_apart(result.duties) }
-  claim if are_apart(duties) { succeeds }
+pub spec fn worked_by(crew_id: Str, duties: [Duty]) -> [Duty] {
+  duties.filter(duty => duty.crew_id is some(id) and id == crew_id)
+}
 
-  sorted = duties.sorted_by(duty => duty.times.sign_on)
+pub spec fn away_from(crew_id: Str, duties: [Duty]) -> [Duty] {
+  duties.filter(
+    duty => duty.planned_crew_id == crew_id and duty.crew_id != some(duty.planned_crew_id)
+  )
+}
+
+// Picks out this crew member's duties, and puts them in order. Fails if two that they work overlap.
+pub fn Diagram.of(crew_id: Str, duties: [Duty]) -> Diagram {
+  claim if succeeds { result.crew_id == crew_id }
+  claim if succeeds { is_permutation(result.duties, worked_by(crew_id, duties)) }
+  claim if succeeds { is_permutation(result.away, away_from(crew_id, duties)) }
+  claim if succeeds { are_apart(result.duties) }
+  claim if are_apart(worked_by(crew_id, duties)) { succeeds }
+
+  var sorted = duties.filter(duty => duty.is_worked_by(crew_id))
+  sorted.sort_by(duty => duty.times.sign_on)
   for at in 1..sorted.size {
     (last, next) = (sorted[at - 1], sorted[at])
     if rest(last.times, next.times) < 0s { fail Overlap { first: last.id, second: next.id } }
   }
 
-  Diagram { duties: sorted }
+  var away = duties.filter(duty => duty.is_away_from(crew_id))
+  away.sort_by(duty => (duty.planned.sign_on, duty.id[..]))
+  Diagram { crew_id, duties: sorted, away }
 }
+
+// The duties that count toward the limit on a diagram.
+pub fn Diagram.size(self) -> Int { @duties.size + @away.size }
 
 // The rest before the duty at this position. The first duty has none.
 pub fn Diagram.rest_before(self, at: Size) -> Duration? {

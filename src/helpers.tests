@@ -70,11 +70,13 @@ pub fn add_driver(planner: TestClient, id: Str) {
 }
 
 pub fn amend(planner: TestClient, shifts: [Timed], supersedes: Int? = none) -> Reply {
+  load(planner, times_json("duty", shifts), supersedes)
+}
+
+// `shifts` is a list in JSON.
+pub fn load(planner: TestClient, shifts: Str, supersedes: Int? = none) -> Reply {
   link = if supersedes is some(id) { ",\"supersedes\":{id}" } else { "" }
-  planner.post(
-    "/amendments",
-    "\{\"title\":\"Works at Crewe\",\"shifts\":{times_json("duty", shifts)}{link}}",
-  )
+  planner.post("/amendments", "\{\"title\":\"Works at Crewe\",\"shifts\":{shifts}{link}}")
 }
 
 // Has the first duty of a crew member from `add_driver` end at this time, and not at 20:00.

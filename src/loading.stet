@@ -5,16 +5,16 @@ import sql { Row }
 import server/db { Tx }
 import server/row
 import ./access { Turn }
-import ./diagram { Diagram, Duty, Overlap, Times }
+import ./diagram { Diagram, Duty, Overlap }
 import ./notices
 import ./outbox
 import ./policy
-import ./recompute { AlreadyAmended, Amendment }
+import ./recompute { AlreadyAmended, Amendment, Shift }
 import ./refusals
 import ./reporting { ShortRest }
 import ./timetable
 
-pub data Draft { title: Text, shifts: Map<Text, Times>, supersedes: Int? }
+pub data Draft { title: Text, shifts: Map<Text, Shift>, supersedes: Int? }
 
 spec fn is_as_loaded(amendment: Amendment, draft: Draft) -> Bool {
   amendment.shifts == draft.shifts
@@ -41,8 +41,8 @@ pub fn load(edit tx: Tx, planner_id: Str, draft: Draft) -> Int {
   }
 
   claim if succeeds { timetable.save_reassigned returned _ }
-  claim before timetable.save_reassigned(_, _, saved) {
-    every recompute.reassigned returned duties {
+  claim before timetable.save_reassigned(_, _, saved, shifts) {
+    shifts == draft.shifts and every recompute.reassigned returned duties {
       every duty in duties { saved.has(duty) }
     }
   }
@@ -77,7 +77,7 @@ pub fn load(edit tx: Tx, planner_id: Str, draft: Draft) -> Int {
     warn(edit tx, crew_id, after, amendment, earlier: warnings.get(crew_id) else [])
   }
 
-  timetable.save_reassigned(edit tx, turn, reassigned)
+  timetable.save_reassigned(edit tx, turn, reassigned, draft.shifts)
   id
 }
 

@@ -1,11 +1,14 @@
 // What an amendment does to one diagram.
-import ./diagram { Diagram, Duty, Times, are_apart }
+import ./diagram { Diagram, Duty, Times, are_apart, away_from, worked_by }
 
-// `shifts` has the new times, by duty.
+// What an amendment does to one duty.
+pub type Shift = move(Times) | cancel
+
+// `shifts` is by duty.
 pub data Amendment {
   id: Int,
   minimum_rest: Duration,
-  shifts: Map<Text, Times>,
+  shifts: Map<Text, Shift>,
   supersedes: Int? = none,
 }
 
@@ -17,41 +20,70 @@ spec fn is_contested(duty: Duty, amendment: Amendment) -> Bool {
     and duty.amendment_id != amendment.supersedes
 }
 
+spec fn is_as_planned(duty: Duty) -> Bool {
+  duty.amendment_id is none
+    and duty.crew_id == some(duty.planned_crew_id)
+    and duty.times == duty.planned
+}
+
 // Fails if another current amendment has shifted the duty, since it can't run at the times of both.
 fn amend_duty(duty: Duty, amendment: Amendment) -> Duty {
   claim fails == is_contested(duty, amendment)
   claim if succeeds {
     result.id == duty.id
+      and result.planned_crew_id == duty.planned_crew_id
       and result.planned == duty.planned
+      and result.previous_crew_id == duty.crew_id
       and result.previous == duty.times
       and result.previous_amendment_id == duty.amendment_id
   }
 
-  claim if succeeds and amendment.shifts.get(duty.id) is some(times) {
-    result.times == times and result.amendment_id == amendment.id
+  claim if succeeds and amendment.shifts.get(duty.id) is some(shift) {
+    result.amendment_id == amendment.id and match shift {
+      :move(times) => result.crew_id == some(duty.planned_crew_id) and result.times == times
+      :cancel => result.crew_id is none and result.times == duty.planned
+    }
   }
 
   claim if succeeds and not amendment.shifts.has(duty.id) {
     if amendment.supersedes is some(replaced) and duty.amendment_id == replaced {
-      result.times == duty.planned and result.amendment_id is none
+      is_as_planned(result)
     } else {
-      result.times == duty.times and result.amendment_id == duty.amendment_id
+      result.crew_id == duty.crew_id
+        and result.times == duty.times
+        and result.amendment_id == duty.amendment_id
     }
   }
 
-  var amended = Duty { ..duty, previous: duty.times, previous_amendment_id: duty.amendment_id }
+  var amended = Duty {
+    ..duty,
+    previous_crew_id: duty.crew_id,
+    previous: duty.times,
+    previous_amendment_id: duty.amendment_id,
+  }
+
   if amended.amendment_id is not none and amended.amendment_id == amendment.supersedes {
+    amended.crew_id = duty.planned_crew_id
     amended.times = duty.planned
     amended.amendment_id = none
   }
 
-  if amendment.shifts.get(duty.id) is some(times) {
+  if amendment.shifts.get(duty.id) is some(shift) {
     if amended.amendment_id is some(other) {
       fail AlreadyAmended { duty_id: duty.id, amendment_id: other }
     }
 
-    amended.times = times
     amended.amendment_id = amendment.id
+    match shift {
+      :move(times) => {
+        amended.crew_id = duty.planned_crew_id
+        amended.times = times
+      }
+      :cancel => {
+        amended.crew_id = none
+        amended.times = duty.planned
+      }
+    }
   }
 
   amended
@@ -59,45 +91,60 @@ fn amend_duty(duty: Duty, amendment: Amendment) -> Duty {
 
 // Fails with AlreadyAmended, or with Overlap.
 pub fn amend(before: Diagram, amendment: Amendment) -> Diagram {
+  spec given = before.duties + before.away
+
   // No duty is lost or repeated.
   claim if succeeds {
-    is_permutation(result.duties, before.duties.map(duty => amend_duty(duty, amendment)))
+    amended = given.map(duty => amend_duty(duty, amendment))
+    result.crew_id == before.crew_id
+      and is_permutation(result.duties, worked_by(before.crew_id, amended))
+      and is_permutation(result.away, away_from(before.crew_id, amended))
   }
 
   // A sound amendment is never refused.
-  claim if (every duty in before.duties { not is_contested(duty, amendment) })
-      and are_apart(before.duties.map(duty => amend_duty(duty, amendment))) {
+  claim if (every duty in given { not is_contested(duty, amendment) })
+      and are_apart(worked_by(before.crew_id, given.map(duty => amend_duty(duty, amendment)))) {
     succeeds
   }
 
-  // A new amendment changes no duty's times without changing its amendment, so saving the duties
-  // that `reassigned` returns saves this whole diagram.
+  // A new amendment changes no duty's crew member or times without changing its amendment, so
+  // saving the duties that `reassigned` returns saves this whole diagram.
   claim if succeeds and amendment.supersedes != amendment.id {
-    every duty in result.duties {
+    every duty in result.duties + result.away {
       if duty.amendment_id == duty.previous_amendment_id {
-        duty.times == duty.previous
+        duty.times == duty.previous and duty.crew_id == duty.previous_crew_id
       } else {
-        duty.amendment_id == amendment.id
-          or (duty.amendment_id is none and duty.times == duty.planned)
+        duty.amendment_id == amendment.id or is_as_planned(duty)
       }
     }
   }
 
   // Nobody is left working to an amendment that has been superseded.
   claim if succeeds and amendment.supersedes is some(replaced) and replaced != amendment.id {
-    every duty in result.duties { duty.amendment_id != replaced }
+    every duty in result.duties + result.away { duty.amendment_id != replaced }
   }
 
-  Diagram.of(before.duties.map(duty => amend_duty(duty, amendment)))
+  duties = before.duties + before.away
+  Diagram.of(before.crew_id, duties.map(duty => amend_duty(duty, amendment)))
 }
 
-// The duties that `amend` has shifted, or put back to their plan.
+// The duties that `amend` has shifted, canceled, or put back to their plan.
 pub fn reassigned(after: Diagram) -> List<Duty> {
   claim every duty in after.duties {
-    result.has(duty) == (duty.amendment_id != duty.previous_amendment_id)
+    if duty.amendment_id != duty.previous_amendment_id { result.has(duty) }
   }
 
-  claim every duty in result { after.duties.has(duty) }
+  claim every duty in after.away {
+    if duty.amendment_id != duty.previous_amendment_id and duty.crew_id is none { result.has(duty) }
+  }
 
-  after.duties.filter(duty => duty.amendment_id != duty.previous_amendment_id)
+  claim every duty in result {
+    duty.amendment_id != duty.previous_amendment_id
+      and (after.duties.has(duty) or (after.away.has(duty) and duty.crew_id is none))
+  }
+
+  after.duties.filter(duty => is_reassigned(duty))
+    + after.away.filter(duty => is_reassigned(duty) and duty.crew_id is none)
 }
+
+fn is_reassigned(duty: Duty) -> Bool { duty.amendment_id != duty.previous_amendment_id }

@@ -7,14 +7,15 @@ fn hours(on: Int, off: Int) -> Times {
 
 // Duties a and b, with this many hours of rest between them.
 fn plan(rest_hours: Int) -> Diagram {
-  Diagram.of([
-    Duty.as_planned("a", hours(12, 20)),
-    Duty.as_planned("b", hours(20 + rest_hours, 50)),
+  Diagram.of("ann", [
+    Duty.as_planned("a", "ann", hours(12, 20)),
+    Duty.as_planned("b", "ann", hours(20 + rest_hours, 50)),
   ])
 }
 
 fn shifting(id: Int, shifts: [(Text, Times)], supersedes: Int? = none) -> Amendment {
-  Amendment { id, minimum_rest: 12h, shifts: Map.of_pairs(shifts), supersedes }
+  moves = Map.of(shifts, ((duty, times)) => (copy duty, Shift.move(times)))
+  Amendment { id, minimum_rest: 12h, shifts: moves, supersedes }
 }
 
 fn reported(before: Diagram, amendment: Amendment) -> List<Duration> {

@@ -3,43 +3,51 @@ import error
 import sql { Row }
 import server/db { Tx }
 import ./access { Turn }
-import ./diagram { Diagram, Duty, Overlap, Times }
-import ./recompute { AlreadyAmended }
+import ./diagram { Diagram, Duty, Overlap, Times, worked_by }
+import ./recompute { AlreadyAmended, Shift }
 import ./refusals
 
 // About eight years of work. An amendment reads the whole of each diagram that it touches.
 pub const max_duties_in_diagram = 2_000
 
+// `crew_id`, `sign_on` and `sign_off` are as planned.
 data DutyRow is Row {
   id: Text,
-  planned_on: Moment,
-  planned_off: Moment,
+  crew_id: Text,
   sign_on: Moment,
   sign_off: Moment,
   amendment_id: Int?,
+  shifted_on: Moment?,
+  shifted_off: Moment?,
+  handed_to: Text?,
+  is_canceled: Bool,
 }
 
 fn DutyRow.to_duty(self) -> Duty {
-  times = Times { sign_on: @sign_on, sign_off: @sign_off }
-  planned = Times { sign_on: @planned_on, sign_off: @planned_off }
+  crew_id: Text? = if @is_canceled { none } else { @handed_to else @crew_id }
+  times = Times { sign_on: @shifted_on else @sign_on, sign_off: @shifted_off else @sign_off }
   Duty {
     id: @id,
+    crew_id,
     times,
-    planned,
+    planned_crew_id: @crew_id,
+    planned: Times { sign_on: @sign_on, sign_off: @sign_off },
     amendment_id: @amendment_id,
+    previous_crew_id: crew_id,
     previous: times,
     previous_amendment_id: @amendment_id,
   }
 }
 
 pub fn diagram_of(edit tx: Tx, crew_id: Str) -> Diagram {
+  // Each half of the condition has an index.
   rows = tx.all<DutyRow>("""
-    select id, amendment_id, sign_on as planned_on, sign_off as planned_off,
-      coalesce(shifted_on, sign_on) as sign_on, coalesce(shifted_off, sign_off) as sign_off
-    from {access.duties()} where crew_id = {crew_id}
+    select * from {access.duties()}
+    where (coalesce(handed_to, crew_id) = {crew_id} and not is_canceled)
+      or (crew_id = {crew_id} and (handed_to is not null or is_canceled))
     """)
   duties = rows.map(row => row.to_duty())
-  Diagram.of(duties) catch _ { panic("only valid diagrams are saved") }
+  Diagram.of(crew_id, duties) catch _ { panic("only valid diagrams are saved") }
 }
 
 data NewDutyRow is Row { id: Text, crew_id: Text, sign_on: Moment, sign_off: Moment }
@@ -47,7 +55,9 @@ data NewDutyRow is Row { id: Text, crew_id: Text, sign_on: Moment, sign_off: Mom
 // Returns the diagram with the new duties in it.
 pub fn add_duties(edit tx: Tx, turn: Turn, crew_id: Str, new: [Duty]) -> Diagram {
   claim if succeeds {
-    any diagram_of returned stored { is_permutation(result.duties, stored.duties + new) }
+    any diagram_of returned stored {
+      is_permutation(result.duties, worked_by(crew_id, stored.duties + stored.away + new))
+    }
   }
 
   rows = new.map(duty => NewDutyRow {
@@ -57,8 +67,8 @@ pub fn add_duties(edit tx: Tx, turn: Turn, crew_id: Str, new: [Duty]) -> Diagram
     sign_off: duty.times.sign_off,
   })
 
-  existing = diagram_of(edit tx, crew_id).duties
-  if existing.size + new.size > max_duties_in_diagram {
+  existing = diagram_of(edit tx, crew_id)
+  if existing.size() + new.size > max_duties_in_diagram {
     fail error.conflict(
       "a diagram holds at most {max_duties_in_diagram} duties",
       code: "diagram_full",
@@ -76,7 +86,10 @@ pub fn add_duties(edit tx: Tx, turn: Turn, crew_id: Str, new: [Duty]) -> Diagram
     fail refusals.already_amended(AlreadyAmended { duty_id, amendment_id })
   }
 
-  after = Diagram.of(existing + new) catch found { fail refusals.overlap(found) }
+  after = Diagram.of(crew_id, existing.duties + existing.away + new) catch found {
+    fail refusals.overlap(found)
+  }
+
   _ = tx.insert_all(turn.duties(), rows)
   after
 }
@@ -112,13 +125,36 @@ pub fn minimum_rests(edit tx: Tx, diagram: Diagram) -> Map<Int, Duration> {
   Map.of(rows, row => (row.id, 1m * row.minimum_rest_minutes))
 }
 
-data ShiftRow is Row { amendment_id: Int, duty_id: Text, sign_on: Moment, sign_off: Moment }
+data ShiftRow is Row {
+  amendment_id: Int,
+  duty_id: Text,
+  sign_on: Moment,
+  sign_off: Moment,
+  has_times: Bool,
+  is_canceled: Bool,
+}
 
-pub fn shifts_of(edit tx: Tx, amendment_id: Int) -> Map<Text, Times> {
+// `duty` is as the shift has left it.
+fn ShiftRow.of(amendment_id: Int, shift: Shift, duty: Duty) -> ShiftRow {
+  ShiftRow {
+    amendment_id,
+    duty_id: duty.id,
+    sign_on: duty.times.sign_on,
+    sign_off: duty.times.sign_off,
+    has_times: shift is :move(_),
+    is_canceled: shift is :cancel,
+  }
+}
+
+fn ShiftRow.to_shift(self) -> Shift {
+  if @is_canceled { :cancel } else { :move(Times { sign_on: @sign_on, sign_off: @sign_off }) }
+}
+
+pub fn shifts_of(edit tx: Tx, amendment_id: Int) -> Map<Text, Shift> {
   rows = tx.all<ShiftRow>(
     "select * from {access.shifts()} where amendment_id = {amendment_id} order by duty_id"
   )
-  Map.of(rows, row => (copy row.duty_id, Times { sign_on: row.sign_on, sign_off: row.sign_off }))
+  Map.of(rows, row => (copy row.duty_id, row.to_shift()))
 }
 
 fn current_shift_of_any(edit tx: Tx, duty_ids: [Text]) -> ShiftRow? {
@@ -128,23 +164,19 @@ fn current_shift_of_any(edit tx: Tx, duty_ids: [Text]) -> ShiftRow? {
     """)
 }
 
-// Saves these duties as they are: each runs at its own times under its amendment, or as planned if
-// it has none. They may be from many diagrams.
-pub fn save_reassigned(edit tx: Tx, turn: Turn, duties: [Duty]) {
-  shifts = duties.filter_map(duty => ShiftRow {
-    amendment_id: try duty.amendment_id,
-    duty_id: duty.id,
-    sign_on: duty.times.sign_on,
-    sign_off: duty.times.sign_off,
-  })
-
-  _ = tx.insert_all(turn.shifts(), shifts)
+// Saves these duties as they are: each follows its shift in `shifts`, or its plan if it has no
+// amendment. They may be from many diagrams.
+pub fn save_reassigned(edit tx: Tx, turn: Turn, duties: [Duty], shifts: Map<Text, Shift>) {
+  rows = duties.filter_map(duty => ShiftRow.of(try duty.amendment_id, shifts[duty.id], duty))
+  _ = tx.insert_all(turn.shifts(), rows)
   for amendment_id, group in duties.group_by(duty => duty.amendment_id) {
     ids = group.map(duty => copy duty.id)
+    canceled = group.filter(duty => duty.crew_id is none).map(duty => copy duty.id)
     tx.execute("""
-      update {turn.duties()} set amendment_id = {amendment_id}, (shifted_on, shifted_off) = (
-        select shift.sign_on, shift.sign_off from {access.shifts()}
-        where shift.amendment_id = {amendment_id} and shift.duty_id = duty.id)
+      update {turn.duties()} set amendment_id = {amendment_id}, is_canceled = (id = any({canceled})),
+        (shifted_on, shifted_off) = (
+          select shift.sign_on, shift.sign_off from {access.shifts()}
+          where shift.amendment_id = {amendment_id} and shift.duty_id = duty.id)
       where id = any({ids})
       """)
   }

@@ -1,0 +1,39 @@
+// Five crew in June 2027, for the scenes that hand duties over, cancel them and find cover.
+import server/scenarios { Reply, TestClient }
+import ./helpers { add_duties, save_crew, signed_in }
+
+pub const crew_ids: List<Str> = ["ann", "bo", "cy", "di", "ed"]
+
+// Ed has no duties.
+pub fn planner_with_roster() -> TestClient {
+  planner = signed_in("admin")
+  for id in crew_ids { _ = save_crew(planner, id, "{id}@example.com") }
+  duties: List<(Str, helpers.Timed)> = [
+    ("ann", ("A1", "2027-06-01T08:00", "2027-06-01T16:00")),
+    ("ann", ("A2", "2027-06-02T08:00", "2027-06-02T16:00")),
+    ("bo", ("B1", "2027-06-01T12:00", "2027-06-01T20:00")),
+    ("cy", ("C1", "2027-06-01T15:00", "2027-06-01T23:00")),
+    ("di", ("D2", "2027-06-02T10:00", "2027-06-02T18:00")),
+  ]
+
+  for (id, duty) in duties { expect add_duties(planner, id, [duty]).status() == 204 }
+  planner
+}
+
+pub fn cancel(planner: TestClient, duty: Str, supersedes: Int? = none) -> Reply {
+  helpers.load(planner, "[\{\"duty\":\"{duty}\",\"canceled\":true}]", supersedes)
+}
+
+pub fn withdraw(planner: TestClient, id: Int) -> Reply { helpers.load(planner, "[]", id) }
+
+// The ids of the duties that a crew member works.
+pub fn worked(planner: TestClient, id: Str) -> List<Text> {
+  diagram = planner.get("/crew/{id}")
+  List.filled_by(diagram.int_at("duties.size"), at => diagram.text_at("duties.{at}.id"))
+}
+
+pub fn away(planner: TestClient, id: Str) -> Text { planner.get("/crew/{id}").json_at("away") }
+
+pub fn all_diagrams(planner: TestClient) -> List<Text> {
+  crew_ids.map(id => planner.get("/crew/{id}").body)
+}

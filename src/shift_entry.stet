@@ -1,0 +1,55 @@
+// An entry in an amendment's `shifts`, as it's written in requests and replies.
+import error
+import json { Json }
+import ./diagram { Times }
+import ./duty_times { WrittenTimes }
+import ./fields { Code }
+import ./recompute { Shift }
+
+pub data Entry is Json {
+  duty: Code,
+  sign_on: Text? = none,
+  sign_off: Text? = none,
+  canceled: Bool? = none,
+}
+
+pub fn Entry.of(duty: Code, shift: Shift) -> Entry {
+  match shift {
+    :move(times) => Entry { duty }.with_times(times)
+    :cancel => Entry { duty, canceled: true }
+  }
+}
+
+fn Entry.with_times(self, times: Times) -> Entry {
+  WrittenTimes { sign_on, sign_off } = duty_times.write(times)
+  Entry { ..self, sign_on, sign_off }
+}
+
+// Fails with 400. `path` says where in the request the entry is, as in "shifts[2]".
+pub fn Entry.read(self, path: Str) -> Shift {
+  if @canceled is some(is_canceled) {
+    if not is_canceled {
+      fail invalid("{path}.canceled", "must be true, or be left out")
+    }
+
+    for (field, value) in [("sign_on", @sign_on), ("sign_off", @sign_off)] {
+      if value is not none {
+        fail invalid("{path}.{field}", "can't be given with canceled")
+      }
+    }
+
+    return :cancel
+  }
+
+  :move(@times(path))
+}
+
+fn Entry.times(self, path: Str) -> Times {
+  sign_on = @sign_on else fail invalid("{path}.sign_on", "is missing")
+  sign_off = @sign_off else fail invalid("{path}.sign_off", "is missing")
+  duty_times.read(path, sign_on, sign_off)
+}
+
+fn invalid(field: Str, reason: error.Sentence) -> error.Error {
+  error.with_field(error.bad_request(reason), field)
+}

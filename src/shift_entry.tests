@@ -1,0 +1,45 @@
+import server/scenarios
+import ./helpers { load, with_server }
+import ./roster { all_diagrams, planner_with_roster }
+
+with scenarios
+
+test "an amendment shows each form of entry back as it was loaded" {
+  with_server(() => {
+    planner = planner_with_roster()
+    entries = [
+      `{"duty":"A1","sign_on":"2027-06-01T07:00+01:00","sign_off":"2027-06-01T15:00+01:00"}`,
+      `{"duty":"A2","canceled":true}`,
+    ]
+
+    shifts = "[{entries.join(",")}]"
+    expect load(planner, shifts).json_at("shifts") == shifts
+    _ = planner.delete("/duties/A2")
+    expect planner.get("/amendments/1").json_at("shifts") == shifts
+  })
+}
+
+test "any other entry gets 400, naming the field, and loads nothing" {
+  with_server(() => {
+    planner = planner_with_roster()
+    before = all_diagrams(planner)
+    cases = [
+      (`{"duty":"A2"}`, "sign_on"),
+      (`{"duty":"A2","sign_on":"2027-06-02T09:00"}`, "sign_off"),
+      (`{"duty":"A2","canceled":false}`, "canceled"),
+      (`{"duty":"A2","canceled":true,"sign_off":"2027-06-02T17:00"}`, "sign_off"),
+      (
+        `{"duty":"A2","canceled":true,"sign_on":"2027-06-02T09:00","sign_off":"2027-06-02T17:00"}`,
+        "sign_on",
+      ),
+    ]
+
+    for (entry, field) in cases {
+      reply = load(planner, "[\{\"duty\":\"B1\",\"canceled\":true},{entry}]")
+      expect reply.status() == 400 and reply.contains("shifts[1].{field}")
+    }
+
+    expect all_diagrams(planner) == before
+    expect planner.get("/amendments").int_at("items.size") == 0
+  })
+}
