@@ -72,7 +72,9 @@ fn list(_: SignedIn<Text>, paging: owned.Wanted<100>) -> Page<Summary> {
   db.page<Summary>(access.amendments(), "id desc", paging.page())
 }
 
-data ChangeView is Json { duty: Text, old_times: WrittenTimes, new_times: WrittenTimes }
+data ChangeView { duty: Text, old_times: WrittenTimes?, new_times: WrittenTimes }
+ChangeView is Json { writes_null = true }
+
 data RestView is Json { minutes: Int, last: ChangeView, next: ChangeView }
 
 data NoticeView is Json {
@@ -124,7 +126,7 @@ fn notice_view(notice: Notice) -> NoticeView {
 fn change_view(change: Change) -> ChangeView {
   ChangeView {
     duty: change.duty_id,
-    old_times: duty_times.write(change.old_times),
+    old_times: change.old_times.map(times => duty_times.write(times)),
     new_times: duty_times.write(change.new_times),
   }
 }

@@ -43,8 +43,9 @@ fn describe_rest(local: Zone, found: ShortRest) -> Text {
 
 fn describe_change(local: Zone, change: Change) -> Text {
   new = span(local, change.new_times)
-  if change.old_times == change.new_times { return "  Duty {change.duty_id}\n    Unchanged: {new}" }
-  "  Duty {change.duty_id}\n    Old times: {span(local, change.old_times)}\n    New times: {new}"
+  was = change.old_times else return "  Duty {change.duty_id}\n    New to your diagram: {new}"
+  if was == change.new_times { return "  Duty {change.duty_id}\n    Unchanged: {new}" }
+  "  Duty {change.duty_id}\n    Old times: {span(local, was)}\n    New times: {new}"
 }
 
 fn span(local: Zone, times: Times) -> Text {

@@ -2,6 +2,7 @@
 import server/scenarios { TestClient, becomes_true, checkpoint, set_peer }
 import ./helpers { add_duties, amend, save_crew, signed_in, status_of, with_server }
 import ./relay { with_played_relay }
+import ./roster
 
 with scenarios
 
@@ -156,6 +157,7 @@ type Meanwhile =
   | remove_first
   | remove_second
   | replace_second
+  | cancel_second
 
 fn Meanwhile.apply(self, planner: TestClient) {
   if self is :replace_second { Meanwhile.remove_second.apply(planner) }
@@ -170,6 +172,7 @@ fn Meanwhile.apply(self, planner: TestClient) {
     :remove_first => planner.delete("/duties/bo-1")
     :remove_second => planner.delete("/duties/bo-2")
     :replace_second => add_duties(planner, "bo", [("x", "2027-06-02T08:00", "2027-06-02T16:00")])
+    :cancel_second => roster.cancel(planner, "bo-2")
   }
 
   expect reply.status() < 300

@@ -3,7 +3,8 @@ import json { Json }
 import ./diagram { Diagram, Duty, Times, rest }
 import ./recompute { Amendment }
 
-pub data Change { duty_id: Text, old_times: Times, new_times: Times }
+// A duty that's new to the crew member has no old times.
+pub data Change { duty_id: Text, old_times: Times?, new_times: Times }
 
 // A rest below the minimum, between two duties.
 pub data ShortRest { last: Change, next: Change }
@@ -12,11 +13,12 @@ pub ShortRest is Json { is_saved = true }
 pub fn ShortRest.length(self) -> Duration { rest(@last.new_times, @next.new_times) }
 
 // What a notice reported to a crew member: the duties with a short rest after them, those with one
-// before them, and the old times that it gave for each.
+// before them, the old times that it gave for each, and those that it showed as new.
 data Warned {
   after: Set<Text> = Set(),
   before: Set<Text> = Set(),
-  old_times: Map<Text, Times> = Map(),
+  old_times: Map<Text, Times?> = Map(),
+  new: Set<Text> = Set(),
 }
 
 fn Warned.of(earlier: [ShortRest]) -> Warned {
@@ -30,6 +32,7 @@ fn Warned.of(earlier: [ShortRest]) -> Warned {
 
   claim every id: Text { result.old_times.has(id) == names(earlier, id) }
   claim every id, times in result.old_times { gave_old_times(earlier, id, times) }
+  claim every id: Text { result.new.has(id) == gave_old_times(earlier, id, none) }
 
   var warned = Warned {}
   for found in earlier {
@@ -37,6 +40,8 @@ fn Warned.of(earlier: [ShortRest]) -> Warned {
     _ = warned.before.add(found.next.duty_id)
     warned.old_times[found.last.duty_id] = found.last.old_times
     warned.old_times[found.next.duty_id] = found.next.old_times
+    if found.last.old_times is none { _ = warned.new.add(found.last.duty_id) }
+    if found.next.old_times is none { _ = warned.new.add(found.next.duty_id) }
   }
 
   warned
@@ -53,15 +58,29 @@ fn baseline(duty: Duty, amendment: Amendment) -> Times {
   if duty.amendment_id == amendment.id { duty.planned } else { duty.previous }
 }
 
-fn change_of(duty: Duty, amendment: Amendment, warned: Warned) -> Change {
+fn is_new(duty: Duty) -> Bool { duty.crew_id != duty.previous_crew_id }
+
+fn old_times_of(duty: Duty, amendment: Amendment, warned: Warned) -> Times? {
+  if is_new(duty) { return none }
+
+  // A repeated warning still shows a duty as new, unless it moves.
+  if duty.times == duty.previous and warned.new.has(duty.id) { return none }
   var old_times = baseline(duty, amendment)
 
   // It may have been shifted back to its planned times.
   if old_times == duty.times { old_times = duty.previous }
 
   // The superseded amendment's email may have been stopped, and with it the news of a move.
-  if old_times == duty.times { old_times = warned.old_times.get(duty.id) else duty.times }
-  Change { duty_id: duty.id, old_times, new_times: duty.times }
+  if old_times == duty.times and warned.old_times.get(duty.id) is some(given) { return given }
+  old_times
+}
+
+fn change_of(duty: Duty, amendment: Amendment, warned: Warned) -> Change {
+  Change {
+    duty_id: duty.id,
+    old_times: old_times_of(duty, amendment, warned),
+    new_times: duty.times,
+  }
 }
 
 // If it was negative, the duties have changed places, and the rest between them is a new one.
@@ -70,6 +89,7 @@ fn has_shrunk(was: Duration, now: Duration) -> Bool { was < 0s or now < was }
 fn needs_warning(last: Duty, next: Duty, amendment: Amendment, warned: Warned) -> Bool {
   length = rest(last.times, next.times)
   if length >= amendment.minimum_rest { return false }
+  if is_new(last) or is_new(next) { return true }
 
   // An earlier warning is repeated, because superseding its amendment may have stopped the email.
   has_shrunk(rest(last.previous, next.previous), length)
@@ -90,10 +110,15 @@ spec fn unshifted(duty: Duty, amendment: Amendment) -> Times {
   if duty.amendment_id == amendment.id { duty.planned } else { duty.previous }
 }
 
-// The two were at least as close before, and would be with this amendment's duties as planned.
+spec fn counts_as_new(duty: Duty) -> Bool { duty.previous_crew_id != duty.crew_id }
+
+// Neither is new. The two were at least as close before, and would be with this amendment's duties
+// as planned.
 spec fn is_no_worse(last: Duty, next: Duty, amendment: Amendment) -> Bool {
   now = gap(last.times, next.times)
-  0 <= gap(last.previous, next.previous) <= now
+  not counts_as_new(last)
+    and not counts_as_new(next)
+    and 0 <= gap(last.previous, next.previous) <= now
     and 0 <= gap(unshifted(last, amendment), unshifted(next, amendment)) <= now
 }
 
@@ -109,7 +134,7 @@ spec fn names(earlier: [ShortRest], duty_id: Text) -> Bool {
   }
 }
 
-spec fn gave_old_times(earlier: [ShortRest], duty_id: Text, times: Times) -> Bool {
+spec fn gave_old_times(earlier: [ShortRest], duty_id: Text, times: Times?) -> Bool {
   any found in earlier {
     (found.last.duty_id == duty_id and found.last.old_times == times)
       or (found.next.duty_id == duty_id and found.next.old_times == times)
@@ -117,12 +142,16 @@ spec fn gave_old_times(earlier: [ShortRest], duty_id: Text, times: Times) -> Boo
 }
 
 spec fn are_old_times(
-  times: Times,
+  times: Times?,
   duty: Duty,
   amendment: Amendment,
   earlier: [ShortRest],
 ) -> Bool {
-  if duty.amendment_id == amendment.id and duty.times != duty.planned {
+  if counts_as_new(duty) {
+    times is none
+  } else if duty.times == duty.previous and gave_old_times(earlier, duty.id, none) {
+    times is none
+  } else if duty.amendment_id == amendment.id and duty.times != duty.planned {
     times == duty.planned
   } else if duty.times != duty.previous {
     times == duty.previous
@@ -165,7 +194,8 @@ pub fn short_rests(
         })
   }
 
-  // No needless warning: each rest has shrunk, or was reported by the superseded amendment.
+  // No needless warning: each rest has shrunk, is beside a new duty, or was reported by the
+  // superseded amendment.
   claim every found in result {
     was_reported(earlier, found.last.duty_id, found.next.duty_id)
       or any at in 1..after.duties.size {
@@ -177,7 +207,9 @@ pub fn short_rests(
   // A diagram that the amendment leaves alone is reported only to repeat an earlier warning.
   claim if earlier.is_empty()
       and after.duties.all(
-        duty => duty.previous == duty.times and duty.amendment_id != amendment.id
+        duty => duty.previous == duty.times
+          and duty.previous_crew_id == duty.crew_id
+          and duty.amendment_id != amendment.id
       ) {
     result.is_empty()
   }
@@ -188,6 +220,14 @@ pub fn short_rests(
     (last, next) = (after.duties[at - 1], after.duties[at])
     gap(last.times, next.times) >= amendment.minimum_rest.micros()
       or (is_no_worse(last, next, amendment) and not was_reported(earlier, last.id, next.id))
+      or any found in result { is_about(found, last, next) }
+  }
+
+  // Nobody is left short unwarned by a duty that they weren't working before.
+  claim every at in 1..after.duties.size {
+    (last, next) = (after.duties[at - 1], after.duties[at])
+    gap(last.times, next.times) >= amendment.minimum_rest.micros()
+      or (last.previous_crew_id == last.crew_id and next.previous_crew_id == next.crew_id)
       or any found in result { is_about(found, last, next) }
   }
 
@@ -209,7 +249,7 @@ pub fn short_rests(
 fn Warned.present_change(self, duty: Duty) -> Change {
   Change {
     duty_id: duty.id,
-    old_times: @old_times.get(duty.id) else duty.planned,
+    old_times: if @old_times.get(duty.id) is some(given) { given } else { duty.planned },
     new_times: duty.times,
   }
 }
@@ -218,7 +258,7 @@ spec fn is_before(first: ShortRest, second: ShortRest) -> Bool {
   first.next.new_times.sign_on < second.next.new_times.sign_on
 }
 
-spec fn are_old_times_now(times: Times, duty: Duty, noticed: [ShortRest]) -> Bool {
+spec fn are_old_times_now(times: Times?, duty: Duty, noticed: [ShortRest]) -> Bool {
   if names(noticed, duty.id) {
     gave_old_times(noticed, duty.id, times)
   } else {
