@@ -39,13 +39,15 @@ fn load(planner: SignedIn<Text>, edit tx: Tx, new: NewAmendment) -> http.Noted<d
     "an amendment has to shift a duty, or supersede another",
   )
 
+  named: List<Text> = new.shifts.filter_map(entry => entry.crew)
+  known_crew = Set.of(tx.all<Text>("select id from {access.crew()} where id = any({named})"))
   var shifts = Map<Text, Shift>()
   for at, entry in new.shifts {
     if shifts.has(entry.duty) {
       fail error.with_field(error.bad_request("is listed twice"), "shifts[{at}].duty")
     }
 
-    shifts[entry.duty] = entry.read("shifts[{at}]")
+    shifts[entry.duty] = entry.read("shifts[{at}]", known_crew)
   }
 
   id = loading.load(edit tx, planner.id, loading.Draft {

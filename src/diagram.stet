@@ -33,7 +33,7 @@ pub fn Duty.as_planned(id: Str, crew_id: Str, times: Times) -> Duty {
   }
 }
 
-fn Duty.is_worked_by(self, crew_id: Str) -> Bool { @crew_id is some(id) and id == crew_id }
+pub fn Duty.is_worked_by(self, crew_id: Str) -> Bool { @crew_id is some(id) and id == crew_id }
 
 fn Duty.is_away_from(self, crew_id: Str) -> Bool {
   @planned_crew_id == crew_id and not @is_worked_by(crew_id)

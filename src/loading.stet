@@ -12,7 +12,7 @@ import ./policy
 import ./recompute { AlreadyAmended, Amendment, Shift }
 import ./refusals
 import ./reporting { ShortRest }
-import ./timetable
+import ./timetable { max_duties_in_diagram }
 
 pub data Draft { title: Text, shifts: Map<Text, Shift>, supersedes: Int? }
 
@@ -28,11 +28,13 @@ pub fn load(edit tx: Tx, planner_id: Str, draft: Draft) -> Int {
 
   // Each diagram that's recomputed is checked for short rests.
   claim if succeeds {
-    after recompute_diagram(_, crew_id, _) returned diagram { warn(_, crew_id, diagram) returned _ }
+    after recompute_diagram(_, crew_id, _, _) returned diagram {
+      warn(_, crew_id, diagram) returned _
+    }
   }
 
   // Both go by what the planner loaded, and by the operator's minimum.
-  claim before recompute_diagram(_, _, amendment) { is_as_loaded(amendment, draft) }
+  claim before recompute_diagram(_, _, amendment, _) { is_as_loaded(amendment, draft) }
   claim before warn(_, _, _, amendment, _) { is_as_loaded(amendment, draft) }
 
   // What's saved is the recomputed duties.
@@ -65,14 +67,18 @@ pub fn load(edit tx: Tx, planner_id: Str, draft: Draft) -> Int {
     }
   }
 
-  touched.extend(timetable.crew_working(edit tx, draft.shifts.keys()))
+  listed = timetable.duties_named(edit tx, draft.shifts.keys())
+  arrivals = recompute.arrivals(listed, amendment)
+  touched.extend(listed.map(duty => copy duty.planned_crew_id))
+  touched.extend(arrivals.keys())
+
   var reassigned = List<Duty>()
   for crew_id in touched {
     invariant every recompute.reassigned returned duties {
       every duty in duties { reassigned.has(duty) }
     }
 
-    after = recompute_diagram(edit tx, crew_id, amendment)
+    after = recompute_diagram(edit tx, crew_id, amendment, arrivals.get(crew_id) else [])
     reassigned.append(recompute.reassigned(after))
     warn(edit tx, crew_id, after, amendment, earlier: warnings.get(crew_id) else [])
   }
@@ -97,19 +103,26 @@ fn supersede(edit tx: Tx, turn: Turn, id: Int, by: Int) {
   notices.mark_superseded(edit tx, id)
 }
 
-fn recompute_diagram(edit tx: Tx, crew_id: Str, amendment: Amendment) -> Diagram {
+fn recompute_diagram(edit tx: Tx, crew_id: Str, amendment: Amendment, arriving: [Duty]) -> Diagram {
   claim if succeeds { recompute.amend returned result }
-  claim before recompute.amend(stored, given) {
-    given == amendment and timetable.diagram_of(_, crew_id) returned stored
+  claim if succeeds { result.duties.size + result.away.size <= 2_000 }
+  claim before recompute.amend(stored, given, handed) {
+    given == amendment and handed == arriving and timetable.diagram_of(_, crew_id) returned stored
   }
 
   before = timetable.diagram_of(edit tx, crew_id)
-  recompute.amend(before, amendment) catch refusal {
+  after = recompute.amend(before, amendment, arriving) catch refusal {
     fail match refusal {
       Overlap(found) => refusals.overlap(found)
       AlreadyAmended(found) => refusals.already_amended(found)
     }
   }
+
+  if after.size() > max_duties_in_diagram {
+    fail refusals.diagram_full(crew_id, max_duties_in_diagram)
+  }
+
+  after
 }
 
 fn warn(edit tx: Tx, crew_id: Str, diagram: Diagram, amendment: Amendment, earlier: [ShortRest]) {

@@ -3,6 +3,7 @@ import server/request_search
 import server/scenarios { anonymous, checkpoint, kill, start }
 import server/two_worlds
 import ./helpers { add_driver, finish_at, signed_in, with_server }
+import ./roster
 
 with scenarios
 
@@ -53,6 +54,9 @@ fn set_up_planner(name: Str) -> Customer {
   add_driver(planner, name)
   first = finish_at(planner, name, "23:00").int_at("id")
   _ = finish_at(planner, name, "23:30", supersedes: first)
+
+  // The second duty ends up as planned, so that the search can amend it again.
+  _ = roster.withdraw(planner, roster.cancel(planner, "{name}-2").int_at("id"))
   Customer { people: [planner], staff: [admin], staff_only: ["/planners/*"] }
 }
 

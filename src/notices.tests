@@ -158,9 +158,11 @@ type Meanwhile =
   | remove_second
   | replace_second
   | cancel_second
+  | hand_over_second
 
 fn Meanwhile.apply(self, planner: TestClient) {
   if self is :replace_second { Meanwhile.remove_second.apply(planner) }
+  if self is :hand_over_second { _ = save_crew(planner, "ed", "ed@example.com") }
   reply = match self {
     :lengthen_rest => amend(planner, [("bo-2", "2027-06-02T09:59", "2027-06-02T16:00")])
     :shorten_rest => amend(planner, [("bo-2", "2027-06-01T22:00", "2027-06-02T16:00")])
@@ -173,6 +175,7 @@ fn Meanwhile.apply(self, planner: TestClient) {
     :remove_second => planner.delete("/duties/bo-2")
     :replace_second => add_duties(planner, "bo", [("x", "2027-06-02T08:00", "2027-06-02T16:00")])
     :cancel_second => roster.cancel(planner, "bo-2")
+    :hand_over_second => roster.hand_over(planner, "bo-2", "ed")
   }
 
   expect reply.status() < 300

@@ -1,7 +1,8 @@
-// Canceling duties by amendment, and bringing them back.
-import server/scenarios { TestClient, becomes_true, checkpoint }
-import ./helpers { add_duties, amend, status_of, with_server }
-import ./roster { all_diagrams, away, cancel, planner_with_roster, withdraw, worked }
+// Canceling duties and handing them over by amendment, and bringing them back.
+import tasks
+import server/scenarios { TestClient, becomes_true, checkpoint, consistently, set_peer }
+import ./helpers { add_duties, amend, load, status_of, with_server }
+import ./roster { all_diagrams, away, cancel, hand_over, planner_with_roster, withdraw, worked }
 
 with scenarios
 
@@ -21,6 +22,9 @@ test "a canceled duty is in nobody's diagram, and can't come back onto another" 
     refused = withdraw(planner, 1)
     expect refused.status() == 409 and refused.text_at("code") == "overlap"
     expect all_diagrams(planner) == before
+
+    expect hand_over(planner, "A2", "ed", supersedes: 1).status() == 201
+    expect worked(planner, "ed") == ["A2"] and worked(planner, "ann") == ["A1", "X"]
   })
 }
 
@@ -93,5 +97,121 @@ test "a repeated warning shows a duty as new until it moves" {
     expect amend(planner, [later], 5).json_at(old_times) == "null"
     expect amend(planner, [later], 6).json_at(old_times) == "null"
     expect withdraw(planner, 7).text_at("{old_times}.sign_on") == "2027-06-03T03:00+01:00"
+  })
+}
+
+test "handing a duty over cures a short rest, and taking it back warns again" {
+  with_server(() => {
+    planner = planner_with_roster()
+    since = checkpoint()
+    set_peer("smtp", :down)
+    late = amend(planner, [("A1", "2027-06-01T14:00", "2027-06-01T22:00")])
+    expect late.int_at("notices.0.rests.0.minutes") == 600
+    expect hand_over(planner, "A2", "bo").int_at("notices.size") == 0
+    expect worked(planner, "bo") == ["B1", "A2"]
+    expect planner.get("/crew/bo").int_at("duties.1.minutes_of_rest_before") == 720
+    expect away(planner, "ann") == `[{"id":"A2","amendment_id":2,"crew_id":"bo"}]`
+
+    set_peer("smtp", :ok)
+    expect becomes_true(5m, () => status_of(planner, 1) == "not_needed")
+    expect consistently(1m, () => since.outgoing_calls("MAIL").is_empty())
+
+    back = withdraw(planner, 2)
+    expect back.int_at("notices.size") == 1 and back.text_at("notices.0.crew_id") == "ann"
+    expect back.int_at("notices.0.rests.0.minutes") == 600
+    expect back.json_at("notices.0.rests.0.next.old_times") == "null"
+    expect only_email(planner, 3, since).contains("New to your diagram: Wed 2 Jun 2027 08:00 BST")
+  })
+}
+
+test "whoever is handed a duty is warned, by each amendment that hands it to them" {
+  with_server(() => {
+    planner = planner_with_roster()
+    since = checkpoint()
+    first = hand_over(planner, "A2", "cy")
+    expect first.int_at("notices.size") == 1 and first.int_at("notices.0.rests.0.minutes") == 540
+    email = only_email(planner, 1, since)
+    expect since.outgoing_calls("MAIL cy@example.com").size == 1
+    expect email.contains("Unchanged: Tue 1 Jun 2027 15:00 BST to Tue 1 Jun 2027 23:00 BST")
+    expect email.contains(
+      "New to your diagram: Wed 2 Jun 2027 08:00 BST to Wed 2 Jun 2027 16:00 BST"
+    )
+
+    later = `[{"duty":"A2","crew":"cy","sign_on":"2027-06-02T09:00","sign_off":"2027-06-02T17:00"}]`
+    second = load(planner, later, supersedes: 1)
+    expect second.int_at("notices.0.rests.0.minutes") == 600
+    expect second.json_at("notices.0.rests.0.next.old_times") == "null"
+
+    expect hand_over(planner, "A2", "ed", supersedes: 2).int_at("notices.size") == 0
+    expect roster.crew_ids.filter(id => worked(planner, id).has("A2")) == ["ed"]
+    expect planner.get("/crew/ed").text_at("duties.0.sign_on") == "2027-06-02T08:00+01:00"
+    expect planner.get("/crew/ed").text_at("duties.0.sign_off") == "2027-06-02T16:00+01:00"
+  })
+}
+
+test "a duty can't be handed onto another, but two people can swap" {
+  with_server(() => {
+    planner = planner_with_roster()
+    before = all_diagrams(planner)
+    refused = hand_over(planner, "A2", "di")
+    expect refused.status() == 409 and refused.text_at("code") == "overlap"
+    expect all_diagrams(planner) == before
+
+    swapped = load(planner, `[{"duty":"A2","crew":"di"},{"duty":"D2","crew":"ann"}]`)
+    expect swapped.int_at("notices.size") == 0
+    expect worked(planner, "ann") == ["A1", "D2"] and worked(planner, "di") == ["A2"]
+    expect planner.get("/crew/ann").int_at("duties.1.minutes_of_rest_before") == 1080
+
+    expect withdraw(planner, swapped.int_at("id")).status() == 201
+    expect all_diagrams(planner) == before
+  })
+}
+
+test "naming a duty's planned crew member makes an ordinary shift" {
+  with_server(() => {
+    planner = planner_with_roster()
+    early =
+      `[{"duty":"A2","crew":"ann","sign_on":"2027-06-02T03:00","sign_off":"2027-06-02T11:00"}]`
+    expect load(planner, early).text_at("notices.0.rests.0.next.old_times.sign_on")
+      == "2027-06-02T08:00+01:00"
+    expect away(planner, "ann") == "[]" and worked(planner, "ann") == ["A1", "A2"]
+  })
+}
+
+test "when two planners hand over at once, a duty goes to one person, and a person's duties are checked together" {
+  (other, to, code) = each(("A2", "bo", "already_amended"), ("D2", "ed", "overlap"))
+  with_server(() => {
+    planner = planner_with_roster()
+    wanted = [("A2", "ed"), (other, to)]
+    replies = simulate(
+      only: [],
+      () => tasks.map_index(2, i => hand_over(planner, wanted[i].0, wanted[i].1)),
+    )
+    expect replies.map(reply => reply.status()).sorted() == [201, 409]
+    expect replies.any(reply => reply.contains(code))
+    expect roster.crew_ids.flat_map(id => worked(planner, id)).sorted()
+      == ["A1", "A2", "B1", "C1", "D2"]
+  })
+}
+
+test "a duty counts toward the limit of its planned crew member, and of whoever it's handed to" {
+  with_server(() => {
+    planner = planner_with_roster()
+    roster.fill(planner, "bo", 1_999)
+    extra: helpers.Timed = ("X", "2027-07-01T08:00", "2027-07-01T16:00")
+    expect hand_over(planner, "A2", "bo").text_at("code") == "diagram_full"
+
+    // Bo's own duty still counts while it's away, and he has room to take it back.
+    lent = hand_over(planner, "B1", "ed").int_at("id")
+    expect hand_over(planner, "A2", "bo").text_at("code") == "diagram_full"
+    expect add_duties(planner, "bo", [extra]).text_at("code") == "diagram_full"
+    expect withdraw(planner, lent).status() == 201
+
+    // With room for one, he can be handed one, or another in its place.
+    _ = planner.delete("/duties/B1")
+    taken = hand_over(planner, "A2", "bo").int_at("id")
+    expect add_duties(planner, "bo", [extra]).text_at("code") == "diagram_full"
+    expect hand_over(planner, "A1", "bo").text_at("code") == "diagram_full"
+    expect hand_over(planner, "A1", "bo", supersedes: taken).status() == 201
   })
 }

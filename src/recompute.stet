@@ -1,8 +1,8 @@
 // What an amendment does to one diagram.
 import ./diagram { Diagram, Duty, Times, are_apart, away_from, worked_by }
 
-// What an amendment does to one duty.
-pub type Shift = move(Times) | cancel
+// What an amendment does to one duty. One that's handed over with no times has its planned ones.
+pub type Shift = move(Times) | hand_over(crew_id: Text, times: Times?) | cancel
 
 // `shifts` is by duty.
 pub data Amendment {
@@ -41,6 +41,8 @@ fn amend_duty(duty: Duty, amendment: Amendment) -> Duty {
   claim if succeeds and amendment.shifts.get(duty.id) is some(shift) {
     result.amendment_id == amendment.id and match shift {
       :move(times) => result.crew_id == some(duty.planned_crew_id) and result.times == times
+      :hand_over(crew_id, times) =>
+        result.crew_id == some(crew_id) and result.times == (times else duty.planned)
       :cancel => result.crew_id is none and result.times == duty.planned
     }
   }
@@ -79,6 +81,10 @@ fn amend_duty(duty: Duty, amendment: Amendment) -> Duty {
         amended.crew_id = duty.planned_crew_id
         amended.times = times
       }
+      :hand_over(crew_id, times) => {
+        amended.crew_id = crew_id
+        amended.times = times else duty.planned
+      }
       :cancel => {
         amended.crew_id = none
         amended.times = duty.planned
@@ -89,9 +95,24 @@ fn amend_duty(duty: Duty, amendment: Amendment) -> Duty {
   amended
 }
 
-// Fails with AlreadyAmended, or with Overlap.
-pub fn amend(before: Diagram, amendment: Amendment) -> Diagram {
-  spec given = before.duties + before.away
+// The duties that the amendment hands to each crew member, apart from those that their diagram
+// already has, whether as worked or as away.
+pub fn arrivals(listed: [Duty], amendment: Amendment) -> Map<Text, List<Duty>> {
+  var by_crew = Map<Text, List<Duty>>()
+  for duty in listed {
+    if amendment.shifts.get(duty.id) is some(:hand_over(crew_id, _))
+        and duty.planned_crew_id != crew_id
+        and not duty.is_worked_by(crew_id) {
+      by_crew.get_or_insert(crew_id, []).push(duty)
+    }
+  }
+
+  by_crew
+}
+
+// `arriving` has this crew member's `arrivals`. Fails with AlreadyAmended, or with Overlap.
+pub fn amend(before: Diagram, amendment: Amendment, arriving: [Duty] = []) -> Diagram {
+  spec given = before.duties + before.away + arriving
 
   // No duty is lost or repeated.
   claim if succeeds {
@@ -124,11 +145,12 @@ pub fn amend(before: Diagram, amendment: Amendment) -> Diagram {
     every duty in result.duties + result.away { duty.amendment_id != replaced }
   }
 
-  duties = before.duties + before.away
+  duties = before.duties + before.away + arriving
   Diagram.of(before.crew_id, duties.map(duty => amend_duty(duty, amendment)))
 }
 
-// The duties that `amend` has shifted, canceled, or put back to their plan.
+// The duties that `amend` has shifted, canceled, or put back to their plan. One that's handed to
+// someone else is left to their diagram.
 pub fn reassigned(after: Diagram) -> List<Duty> {
   claim every duty in after.duties {
     if duty.amendment_id != duty.previous_amendment_id { result.has(duty) }

@@ -19,6 +19,14 @@ pub fn duty_exists(id: Str) -> error.Error {
   ])
 }
 
+pub fn diagram_full(crew_id: Str, most: Int) -> error.Error {
+  error.with_sentence(
+    error.conflict(code: "diagram_full"),
+    `the diagram of {id} would hold more than {most} duties`,
+    [("most", "{most}"), ("id", crew_id)],
+  )
+}
+
 pub fn no_such_duty(id: Str) -> error.Error {
   error.with_sentence(error.bad_request(code: "no_such_duty"), `there's no duty {id}`, [("id", id)])
 }

@@ -58,10 +58,15 @@ fn baseline(duty: Duty, amendment: Amendment) -> Times {
   if duty.amendment_id == amendment.id { duty.planned } else { duty.previous }
 }
 
-fn is_new(duty: Duty) -> Bool { duty.crew_id != duty.previous_crew_id }
+fn is_new(duty: Duty, amendment: Amendment) -> Bool {
+  duty.crew_id != duty.previous_crew_id
+    or (duty.amendment_id == amendment.id and is_handed_over(duty))
+}
+
+fn is_handed_over(duty: Duty) -> Bool { not duty.is_worked_by(duty.planned_crew_id) }
 
 fn old_times_of(duty: Duty, amendment: Amendment, warned: Warned) -> Times? {
-  if is_new(duty) { return none }
+  if is_new(duty, amendment) { return none }
 
   // A repeated warning still shows a duty as new, unless it moves.
   if duty.times == duty.previous and warned.new.has(duty.id) { return none }
@@ -89,7 +94,7 @@ fn has_shrunk(was: Duration, now: Duration) -> Bool { was < 0s or now < was }
 fn needs_warning(last: Duty, next: Duty, amendment: Amendment, warned: Warned) -> Bool {
   length = rest(last.times, next.times)
   if length >= amendment.minimum_rest { return false }
-  if is_new(last) or is_new(next) { return true }
+  if is_new(last, amendment) or is_new(next, amendment) { return true }
 
   // An earlier warning is repeated, because superseding its amendment may have stopped the email.
   has_shrunk(rest(last.previous, next.previous), length)
@@ -110,14 +115,19 @@ spec fn unshifted(duty: Duty, amendment: Amendment) -> Times {
   if duty.amendment_id == amendment.id { duty.planned } else { duty.previous }
 }
 
-spec fn counts_as_new(duty: Duty) -> Bool { duty.previous_crew_id != duty.crew_id }
+spec fn is_someone_elses(duty: Duty) -> Bool { duty.crew_id != some(duty.planned_crew_id) }
+
+spec fn counts_as_new(duty: Duty, amendment: Amendment) -> Bool {
+  (duty.amendment_id == amendment.id and is_someone_elses(duty))
+    or duty.previous_crew_id != duty.crew_id
+}
 
 // Neither is new. The two were at least as close before, and would be with this amendment's duties
 // as planned.
 spec fn is_no_worse(last: Duty, next: Duty, amendment: Amendment) -> Bool {
   now = gap(last.times, next.times)
-  not counts_as_new(last)
-    and not counts_as_new(next)
+  not counts_as_new(last, amendment)
+    and not counts_as_new(next, amendment)
     and 0 <= gap(last.previous, next.previous) <= now
     and 0 <= gap(unshifted(last, amendment), unshifted(next, amendment)) <= now
 }
@@ -147,7 +157,7 @@ spec fn are_old_times(
   amendment: Amendment,
   earlier: [ShortRest],
 ) -> Bool {
-  if counts_as_new(duty) {
+  if counts_as_new(duty, amendment) {
     times is none
   } else if duty.times == duty.previous and gave_old_times(earlier, duty.id, none) {
     times is none

@@ -20,6 +20,20 @@ pub fn planner_with_roster() -> TestClient {
   planner
 }
 
+// Gives a crew member this many more duties, one each day from the start of 2030.
+pub fn fill(planner: TestClient, id: Str, count: Size) {
+  texts = List.filled_by(count, day => {
+    on = Moment.from_seconds(1_893_499_200) + 24h * day
+    ("{id}-{day}", "{on}", "{on + 1h}")
+  })
+
+  expect add_duties(planner, id, texts.map(it => (it.0[..], it.1[..], it.2[..]))).status() == 204
+}
+
+pub fn hand_over(planner: TestClient, duty: Str, to: Str, supersedes: Int? = none) -> Reply {
+  helpers.load(planner, "[\{\"duty\":\"{duty}\",\"crew\":\"{to}\"}]", supersedes)
+}
+
 pub fn cancel(planner: TestClient, duty: Str, supersedes: Int? = none) -> Reply {
   helpers.load(planner, "[\{\"duty\":\"{duty}\",\"canceled\":true}]", supersedes)
 }

@@ -8,6 +8,7 @@ import ./recompute { Shift }
 
 pub data Entry is Json {
   duty: Code,
+  crew: Code? = none,
   sign_on: Text? = none,
   sign_off: Text? = none,
   canceled: Bool? = none,
@@ -16,6 +17,8 @@ pub data Entry is Json {
 pub fn Entry.of(duty: Code, shift: Shift) -> Entry {
   match shift {
     :move(times) => Entry { duty }.with_times(times)
+    :hand_over(crew, some(times)) => Entry { duty, crew }.with_times(times)
+    :hand_over(crew, none) => Entry { duty, crew }
     :cancel => Entry { duty, canceled: true }
   }
 }
@@ -26,13 +29,13 @@ fn Entry.with_times(self, times: Times) -> Entry {
 }
 
 // Fails with 400. `path` says where in the request the entry is, as in "shifts[2]".
-pub fn Entry.read(self, path: Str) -> Shift {
+pub fn Entry.read(self, path: Str, known_crew: Set<Text>) -> Shift {
   if @canceled is some(is_canceled) {
     if not is_canceled {
       fail invalid("{path}.canceled", "must be true, or be left out")
     }
 
-    for (field, value) in [("sign_on", @sign_on), ("sign_off", @sign_off)] {
+    for (field, value) in [("crew", @crew), ("sign_on", @sign_on), ("sign_off", @sign_off)] {
       if value is not none {
         fail invalid("{path}.{field}", "can't be given with canceled")
       }
@@ -41,7 +44,10 @@ pub fn Entry.read(self, path: Str) -> Shift {
     return :cancel
   }
 
-  :move(@times(path))
+  crew = @crew else return :move(@times(path))
+  if not known_crew.has(crew) { fail invalid("{path}.crew", "isn't a crew member") }
+  if @sign_on is none and @sign_off is none { return :hand_over(crew, none) }
+  :hand_over(crew, @times(path))
 }
 
 fn Entry.times(self, path: Str) -> Times {

@@ -10,6 +10,9 @@ test "an amendment shows each form of entry back as it was loaded" {
     entries = [
       `{"duty":"A1","sign_on":"2027-06-01T07:00+01:00","sign_off":"2027-06-01T15:00+01:00"}`,
       `{"duty":"A2","canceled":true}`,
+      `{"duty":"B1","crew":"ed"}`,
+      `{"duty":"C1","crew":"cy"}`,
+      `{"duty":"D2","crew":"ed","sign_on":"2027-06-02T10:00+01:00","sign_off":"2027-06-02T18:00+01:00"}`,
     ]
 
     shifts = "[{entries.join(",")}]"
@@ -26,6 +29,10 @@ test "any other entry gets 400, naming the field, and loads nothing" {
     cases = [
       (`{"duty":"A2"}`, "sign_on"),
       (`{"duty":"A2","sign_on":"2027-06-02T09:00"}`, "sign_off"),
+      (`{"duty":"A2","crew":"nobody"}`, "crew"),
+      (`{"duty":"A2","crew":"ed","sign_on":"2027-06-02T09:00"}`, "sign_off"),
+      (`{"duty":"A2","crew":"ed","sign_off":"2027-06-02T17:00"}`, "sign_on"),
+      (`{"duty":"A2","canceled":true,"crew":"ed"}`, "crew"),
       (`{"duty":"A2","canceled":false}`, "canceled"),
       (`{"duty":"A2","canceled":true,"sign_off":"2027-06-02T17:00"}`, "sign_off"),
       (

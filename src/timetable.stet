@@ -98,19 +98,20 @@ pub fn remove_duty(edit tx: Tx, turn: Turn, id: Str) {
   tx.must_change("delete from {turn.duties()} where id = {id}")
 }
 
-data Assignment is Row { id: Text, crew_id: Text }
-
-// Whose these duties are. Fails with 400 if one doesn't exist.
-pub fn crew_working(edit tx: Tx, duty_ids: [Text]) -> List<Text> {
-  found = tx.all<Assignment>("select id, crew_id from {access.duties()} where id = any({duty_ids})")
-  crew = Map.of(found, duty => (copy duty.id, copy duty.crew_id))
-  duty_ids.map(id => copy (crew.get(id) else fail refusals.no_such_duty(id)))
+// Fails with 400 if one doesn't exist.
+pub fn duties_named(edit tx: Tx, ids: [Text]) -> List<Duty> {
+  rows = tx.all<DutyRow>("select * from {access.duties()} where id = any({ids})")
+  found = Map.of(rows, row => (copy row.id, row.to_duty()))
+  ids.map(id => copy (found.get(id) else fail refusals.no_such_duty(id)))
 }
 
+// Those whom its duties are planned for, or handed to.
 pub fn crew_shifted_by(edit tx: Tx, amendment_id: Int) -> List<Text> {
-  tx.all<Text>(
-    "select distinct crew_id from {access.duties()} where amendment_id = {amendment_id} order by crew_id"
-  )
+  tx.all<Text>("""
+    select crew_id from {access.duties()} where amendment_id = {amendment_id}
+    union select coalesce(handed_to, crew_id) from {access.duties()} where amendment_id = {amendment_id}
+    order by crew_id
+    """)
 }
 
 data MinimumRow is Row { id: Int, minimum_rest_minutes: Int }
@@ -130,6 +131,7 @@ data ShiftRow is Row {
   duty_id: Text,
   sign_on: Moment,
   sign_off: Moment,
+  crew_id: Text?,
   has_times: Bool,
   is_canceled: Bool,
 }
@@ -141,13 +143,17 @@ fn ShiftRow.of(amendment_id: Int, shift: Shift, duty: Duty) -> ShiftRow {
     duty_id: duty.id,
     sign_on: duty.times.sign_on,
     sign_off: duty.times.sign_off,
-    has_times: shift is :move(_),
+    crew_id: if shift is :hand_over(crew_id, _) { crew_id } else { none },
+    has_times: shift is :move(_) | :hand_over(_, some(_)),
     is_canceled: shift is :cancel,
   }
 }
 
 fn ShiftRow.to_shift(self) -> Shift {
-  if @is_canceled { :cancel } else { :move(Times { sign_on: @sign_on, sign_off: @sign_off }) }
+  if @is_canceled { return :cancel }
+  times = Times { sign_on: @sign_on, sign_off: @sign_off }
+  crew_id = @crew_id else return :move(times)
+  :hand_over(crew_id, if @has_times { times } else { none })
 }
 
 pub fn shifts_of(edit tx: Tx, amendment_id: Int) -> Map<Text, Shift> {
@@ -174,8 +180,8 @@ pub fn save_reassigned(edit tx: Tx, turn: Turn, duties: [Duty], shifts: Map<Text
     canceled = group.filter(duty => duty.crew_id is none).map(duty => copy duty.id)
     tx.execute("""
       update {turn.duties()} set amendment_id = {amendment_id}, is_canceled = (id = any({canceled})),
-        (shifted_on, shifted_off) = (
-          select shift.sign_on, shift.sign_off from {access.shifts()}
+        (shifted_on, shifted_off, handed_to) = (
+          select shift.sign_on, shift.sign_off, nullif(shift.crew_id, duty.crew_id) from {access.shifts()}
           where shift.amendment_id = {amendment_id} and shift.duty_id = duty.id)
       where id = any({ids})
       """)
