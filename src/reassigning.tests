@@ -215,3 +215,41 @@ test "a duty counts toward the limit of its planned crew member, and of whoever 
     expect hand_over(planner, "A1", "bo", supersedes: taken).status() == 201
   })
 }
+
+test "a duty that's added beside a handed one has its short rest reported" {
+  with_server(() => {
+    planner = planner_with_roster()
+    _ = hand_over(planner, "A2", "ed")
+    since = checkpoint()
+    added = add_duties(planner, "ed", [("E3", "2027-06-03T03:00", "2027-06-03T11:00")])
+    expect added.status() == 200
+    expect added.json_at("short_rests") == `[{"minutes":660,"amendment_id":1,"notice_id":1}]`
+    expect only_email(planner, 1, since).contains("New to your diagram: Wed 2 Jun 2027 08:00 BST")
+
+    // He has had this amendment's email, so only the planner is told of the next.
+    again = add_duties(planner, "ed", [("E1", "2027-06-01T15:00", "2027-06-01T23:00")])
+    expect again.json_at("short_rests") == `[{"minutes":540,"amendment_id":1,"notice_id":null}]`
+
+    expect planner.delete("/duties/A2").status() == 204
+    expect worked(planner, "ed") == ["E1", "E3"] and away(planner, "ann") == "[]"
+  })
+}
+
+test "an email shows a handed duty as new, though its notice doesn't name it" {
+  with_server(() => {
+    planner = planner_with_roster()
+    since = checkpoint()
+    set_peer("smtp", :down)
+    _ = amend(planner, [("A1", "2027-06-01T15:00", "2027-06-01T23:00")])
+    _ = load(planner, `[{"duty":"A2","crew":"di"},{"duty":"D2","crew":"ann"}]`)
+    set_peer("smtp", :ok)
+
+    expect becomes_true(5m, () => [1, 2].all(id => status_of(planner, id) == "sent"))
+    emails = since.outgoing_calls("MAIL ann@example.com")
+    expect emails.size == 2
+    for email in emails {
+      expect email.contains("You have 11h 00m of rest") and not email.contains("Duty A2")
+      expect email.contains("New to your diagram: Wed 2 Jun 2027 10:00 BST")
+    }
+  })
+}

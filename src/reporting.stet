@@ -256,12 +256,19 @@ pub fn short_rests(
   rests
 }
 
+// A duty that's handed over wasn't in this crew member's plan, so it's shown as new.
+fn change_from_plan(duty: Duty) -> Change {
+  old_times = if is_handed_over(duty) { none } else { some(duty.planned) }
+  Change { duty_id: duty.id, old_times, new_times: duty.times }
+}
+
 fn Warned.present_change(self, duty: Duty) -> Change {
-  Change {
-    duty_id: duty.id,
-    old_times: if @old_times.get(duty.id) is some(given) { given } else { duty.planned },
-    new_times: duty.times,
-  }
+  old_times = @old_times.get(duty.id) else return change_from_plan(duty)
+  Change { duty_id: duty.id, old_times, new_times: duty.times }
+}
+
+spec fn are_own_planned_times(times: Times?, duty: Duty) -> Bool {
+  if is_someone_elses(duty) { times is none } else { times == duty.planned }
 }
 
 spec fn is_before(first: ShortRest, second: ShortRest) -> Bool {
@@ -272,7 +279,7 @@ spec fn are_old_times_now(times: Times?, duty: Duty, noticed: [ShortRest]) -> Bo
   if names(noticed, duty.id) {
     gave_old_times(noticed, duty.id, times)
   } else {
-    times == duty.planned
+    are_own_planned_times(times, duty)
   }
 }
 
@@ -319,10 +326,6 @@ pub fn still_short(
 // A short rest, and the amendment that leaves it short.
 pub data Blamed { amendment_id: Int, rest: ShortRest }
 
-fn change_from_plan(duty: Duty) -> Change {
-  Change { duty_id: duty.id, old_times: duty.planned, new_times: duty.times }
-}
-
 // One of the two has been added, and this amendment shifts the other.
 spec fn is_beside_shift(last: Duty, next: Duty, added: [Duty], amendment_id: Int) -> Bool {
   (is_among(last, added) and next.amendment_id == amendment_id)
@@ -335,7 +338,10 @@ spec fn is_among(duty: Duty, duties: [Duty]) -> Bool {
 
 spec fn is_short_by_shift(last: Duty, next: Duty, minimum: Duration) -> Bool {
   now = gap(last.times, next.times)
-  now < minimum.micros() and not (0 <= gap(last.planned, next.planned) <= now)
+  now < minimum.micros()
+    and (is_someone_elses(last)
+      or is_someone_elses(next)
+      or not (0 <= gap(last.planned, next.planned) <= now))
 }
 
 // The rests to report in a diagram that has just been given the duties in `added`, none of which is
@@ -351,8 +357,8 @@ pub fn beside_added(after: Diagram, added: [Duty], minimums: Map<Int, Duration>)
       any at in 1..after.duties.size {
         (last, next) = (after.duties[at - 1], after.duties[at])
         is_about(blamed.rest, last, next)
-          and blamed.rest.last.old_times == last.planned
-          and blamed.rest.next.old_times == next.planned
+          and are_own_planned_times(blamed.rest.last.old_times, last)
+          and are_own_planned_times(blamed.rest.next.old_times, next)
           and is_beside_shift(last, next, added, blamed.amendment_id)
           and minimums.get(blamed.amendment_id) is some(minimum)
           and is_short_by_shift(last, next, minimum)
@@ -360,7 +366,7 @@ pub fn beside_added(after: Diagram, added: [Duty], minimums: Map<Int, Duration>)
     }
   }
 
-  // Nobody is left short unseen, unless the plan would leave them no more rest.
+  // Nobody is left short unseen, unless both duties are planned for them, with no more rest.
   claim if are_unshifted {
     every at in 1..after.duties.size {
       (last, next) = (after.duties[at - 1], after.duties[at])
@@ -383,7 +389,10 @@ pub fn beside_added(after: Diagram, added: [Duty], minimums: Map<Int, Duration>)
     if not added_ids.has(last.id) and not added_ids.has(next.id) { continue }
     amendment_id = (last.amendment_id else next.amendment_id) else continue
     length = rest(last.times, next.times)
-    if length < minimums[amendment_id] and has_shrunk(rest(last.planned, next.planned), length) {
+    is_unplanned = is_handed_over(last)
+      or is_handed_over(next)
+      or has_shrunk(rest(last.planned, next.planned), length)
+    if length < minimums[amendment_id] and is_unplanned {
       short = ShortRest { last: change_from_plan(last), next: change_from_plan(next) }
       found.push(Blamed { amendment_id, rest: short })
     }
