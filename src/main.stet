@@ -12,6 +12,7 @@ import server/session { Sessions }
 import server/session_sql
 import ./access
 import ./amendments
+import ./cover
 import ./crew
 import ./database
 import ./follow_up
@@ -40,6 +41,7 @@ fn add_routes(edit router: http.Router<Text>, mailer: Mailer) {
 
   planners.add_routes(edit router)
   crew.add_routes(edit router)
+  cover.add_routes(edit router)
   amendments.add_routes(edit router)
   follow_up.add_routes(edit router)
   router.background(() => mailer.run())

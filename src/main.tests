@@ -14,7 +14,10 @@ test "someone who isn't signed in can't see or change anything" {
     _ = finish_at(planner, "ann", "23:00")
 
     for stranger in [anonymous(), anonymous().with_header("authorization", "Bearer made-up")] {
-      for path in ["/crew", "/crew/ann", "/amendments", "/amendments/1", "/notices", "/planners"] {
+      for path in [
+        "/crew", "/crew/ann", "/duties/ann-1/cover", "/amendments", "/amendments/1", "/notices",
+        "/planners",
+      ] {
         expect stranger.get(path).status() == 401
       }
 

@@ -98,6 +98,10 @@ pub fn remove_duty(edit tx: Tx, turn: Turn, id: Str) {
   tx.must_change("delete from {turn.duties()} where id = {id}")
 }
 
+pub fn find_duty(edit tx: Tx, id: Str) -> Duty? {
+  tx.find<DutyRow>(access.duties(), id).map(row => row.to_duty())
+}
+
 // Fails with 400 if one doesn't exist.
 pub fn duties_named(edit tx: Tx, ids: [Text]) -> List<Duty> {
   rows = tx.all<DutyRow>("select * from {access.duties()} where id = any({ids})")
