@@ -1,5 +1,6 @@
 // Compares the whole server with a slow model of the rules in NOTES.md, which shares no code with
 // it. Every time is an hour from the start of 26 March 2027, and the clocks go forward at hour 49.
+import json
 import random
 import sim
 import server/scenarios { Reply, TestClient, becomes_true, checkpoint, set_peer }
@@ -7,16 +8,19 @@ import ./helpers { signed_in, with_server }
 
 with scenarios
 
-const crew_ids: List<Text> = ["ann", "bo"]
+const crew_ids: List<Text> = ["ann", "bo", "cy"]
 
 data Hours { on: Int, off: Int }
 data Planned { id: Text, crew_id: Text, hours: Hours, shifted_by: Int? = none }
-data Shown { id: Text, was: Hours, now: Hours }
+data Listed { crew_id: Text? = none, hours: Hours? = none, is_canceled: Bool = false }
+
+// `was` is none if the duty is shown as new.
+data Shown { id: Text, was: Hours?, now: Hours }
 data Warning { crew_id: Text, last: Shown, next: Shown }
 
 // `restored` has the crew whose email has had nothing to say at some time since it was queued.
 data Loaded {
-  shifts: Map<Text, Hours>,
+  shifts: Map<Text, Listed>,
   is_current: Bool = true,
   warnings: List<Warning> = [],
   restored: Set<Text> = Set(),
@@ -25,24 +29,45 @@ data Loaded {
 // The amendments are by their ids, in which a refused one leaves a gap.
 data Model { duties: List<Planned> = [], amendments: Map<Int, Loaded> = Map(), last_id: Int = 0 }
 
-fn Model.hours_of(self, id: Str) -> Hours {
-  duty = @duties.first_where(duty => duty.id == id) else panic("it's a duty")
-  if duty.shifted_by is some(by) { @amendments[by].shifts[id] } else { duty.hours }
+fn Model.duty(self, id: Str) -> Planned {
+  @duties.first_where(duty => duty.id == id) else panic("it's a duty")
 }
+
+fn Model.hours_of(self, id: Str) -> Hours {
+  duty = @duty(id)
+  by = duty.shifted_by else return duty.hours
+  @amendments[by].shifts[id].hours else duty.hours
+}
+
+fn Model.worker_of(self, id: Str) -> Text? {
+  duty = @duty(id)
+  by = duty.shifted_by else return duty.crew_id
+  listed = @amendments[by].shifts[id]
+  if listed.is_canceled { none } else { listed.crew_id else duty.crew_id }
+}
+
+fn Model.works(self, crew_id: Str, id: Str) -> Bool { @worker_of(id) is some(it) and it == crew_id }
 
 fn Model.diagram(self, crew_id: Str) -> List<Planned> {
-  @duties.filter(duty => duty.crew_id == crew_id).sorted_by(duty => @hours_of(duty.id).on)
+  @duties.filter(duty => @works(crew_id, duty.id)).sorted_by(duty => @hours_of(duty.id).on)
 }
 
+fn overlap(x: Hours, y: Hours) -> Bool { x.on < y.off and y.on < x.off }
+
 fn Model.has_overlap(self) -> Bool {
-  @duties.any(a => @duties.any(b => {
-    (x, y) = (@hours_of(a.id), @hours_of(b.id))
-    a.id != b.id and a.crew_id == b.crew_id and x.on < y.off and y.on < x.off
-  }))
+  crew_ids.any(crew_id => {
+    duties = @diagram(crew_id)
+    duties.any(a => duties.any(b => a.id != b.id and overlap(@hours_of(a.id), @hours_of(b.id))))
+  })
+}
+
+// A duty's planned hours, unless it's planned for someone else.
+fn Planned.hours_for(self, crew_id: Str) -> Hours? {
+  if @crew_id == crew_id { @hours } else { none }
 }
 
 // Returns none if it's refused.
-fn Model.amended(self, shifts: Map<Text, Hours>, supersedes: Int?) -> Model? {
+fn Model.amended(self, shifts: Map<Text, Listed>, supersedes: Int?) -> Model? {
   id = @last_id
   var after = copy self, earlier = List<Warning>()
   after.amendments[id] = Loaded { shifts }
@@ -73,7 +98,7 @@ fn Model.warnings(
   self,
   after: Model,
   crew_id: Str,
-  shifts: Map<Text, Hours>,
+  shifts: Map<Text, Listed>,
   earlier: [Warning],
 ) -> List<Warning> {
   duties = after.diagram(crew_id)
@@ -81,18 +106,33 @@ fn Model.warnings(
   unshifted = duties.map(duty => if shifts.has(duty.id) { duty.hours } else { @hours_of(duty.id) })
   told = earlier.flat_map(warning => [copy warning.last, copy warning.next])
 
+  is_new = duties.map(
+    duty => (shifts.has(duty.id) and duty.crew_id != crew_id) or not @works(crew_id, duty.id)
+  )
+
   var shown = List<Shown>()
   for at, duty in duties {
     now = after.hours_of(duty.id)
-    was = [unshifted[at], previous[at], told.first_where(it => it.id == duty.id)?.was else now]
-    shown.push(Shown { id: duty.id, was: was.first_where(hours => hours != now) else now, now })
+    given: Hours? = if told.first_where(it => it.id == duty.id) is some(it) { it.was } else { now }
+    was: List<Hours?> = [unshifted[at], previous[at], given]
+    if is_new[at] or (given is none and now == previous[at]) {
+      shown.push(Shown { id: duty.id, was: none, now })
+    } else {
+      shown.push(Shown {
+        id: duty.id,
+        was: was.first_where(hours => hours != now) else some(now),
+        now,
+      })
+    }
   }
 
   var warnings = List<Warning>()
   for at in 1..shown.size {
     (last, next) = (shown[at - 1], shown[at])
     length = next.now.on - last.now.off
-    is_news = [previous, unshifted].any(was => not (0 <= was[at].on - was[at - 1].off <= length))
+    is_news = is_new[at - 1]
+      or is_new[at]
+      or [previous, unshifted].any(was => not (0 <= was[at].on - was[at - 1].off <= length))
     is_repeat = earlier.any(warning => warning.last.id == last.id or warning.next.id == next.id)
     if length < 12 and (is_news or is_repeat) { warnings.push(Warning { crew_id, last, next }) }
   }
@@ -106,7 +146,11 @@ fn Model.email(self, id: Int, crew_id: Str) -> List<Warning> {
   told = noticed.flat_map(warning => [copy warning.last, copy warning.next])
   shown = @diagram(crew_id).map(duty => Shown {
     id: duty.id,
-    was: told.first_where(it => it.id == duty.id)?.was else duty.hours,
+    was: if told.first_where(it => it.id == duty.id) is some(it) {
+      it.was
+    } else {
+      duty.hours_for(crew_id)
+    },
     now: @hours_of(duty.id),
   })
 
@@ -153,11 +197,13 @@ fn expect_email(email: Reply, rests: [Warning]) {
     expected.push("You have {next.now.on - last.now.off}h 00m of rest between these duties:")
     for duty in [last, next] {
       expected.push("  Duty {duty.id}")
-      if duty.was == duty.now {
-        expected.push("    Unchanged: {in_words(duty.now)}")
-      } else {
-        expected.push("    Old times: {in_words(duty.was)}")
-        expected.push("    New times: {in_words(duty.now)}")
+      match duty.was {
+        none => expected.push("    New to your diagram: {in_words(duty.now)}")
+        some(was) if was == duty.now => expected.push("    Unchanged: {in_words(duty.now)}")
+        some(was) => {
+          expected.push("    Old times: {in_words(was)}")
+          expected.push("    New times: {in_words(duty.now)}")
+        }
       }
     }
   }
@@ -221,8 +267,12 @@ fn expect_notices(reply: Reply, warnings: [Warning]) {
       expect reply.int_at("{path}.minutes") == 60 * (warning.next.now.on - warning.last.now.off)
       for (side, duty) in [("last", warning.last), ("next", warning.next)] {
         expect reply.text_at("{path}.{side}.duty") == duty.id
-        expect_hours(reply, "{path}.{side}.old_times", duty.was)
         expect_hours(reply, "{path}.{side}.new_times", duty.now)
+        if duty.was is some(was) {
+          expect_hours(reply, "{path}.{side}.old_times", was)
+        } else {
+          expect reply.json_at("{path}.{side}.old_times") == "null"
+        }
       }
     }
   }
@@ -239,18 +289,48 @@ fn Model.expect_diagrams(self, planner: TestClient) {
       expect_hours(reply, "duties.{at}", @hours_of(duty.id))
     }
 
+    away = @duties.filter(duty => duty.crew_id == crew_id and not @works(crew_id, duty.id))
+    expect reply.int_at("away.size") == away.size
+    for at, duty in away.sorted_by(duty => (duty.hours.on, copy duty.id)) {
+      expect reply.text_at("away.{at}.id") == duty.id
+      expect reply.int_at("away.{at}.amendment_id") == duty.shifted_by
+      expect reply.json_at("away.{at}.crew_id")
+        == (@worker_of(duty.id).map(id => json.quote(id)) else "null")
+    }
+
     @expect_amendments_hold(reply)
   }
+}
+
+fn Model.expect_cover(self, planner: TestClient, id: Str) {
+  hours = @hours_of(id)
+  var expected = List<Text>()
+  for crew_id in crew_ids {
+    others = @diagram(crew_id).map(duty => @hours_of(duty.id))
+    if @works(crew_id, id) or others.any(other => overlap(other, hours)) { continue }
+    before = others.map(other => hours.on - other.off).filter(rest => rest >= 0).min()
+    after = others.map(other => other.on - hours.off).filter(rest => rest >= 0).min()
+    if [before, after].any(rest => rest is some(length) and length < 12) { continue }
+    minutes = [before, after].map(rest => rest.map(length => "{60 * length}") else "null")
+    expected.push(
+      "\{\"id\":\"{crew_id}\",\"name\":\"Driver {crew_id}\",\"minutes_before\":{minutes[0]},\"minutes_after\":{minutes[1]}}"
+    )
+  }
+
+  expect planner.get("/duties/{id}/cover").json_at("items") == "[{expected.join(",")}]"
 }
 
 // No diagram contradicts a current amendment. This goes by what the planners loaded, and not by the
 // model's rules.
 fn Model.expect_amendments_hold(self, diagram: Reply) {
   for at in 0..diagram.int_at("duties.size") {
+    duty = @duty(diagram.text_at("duties.{at}.id"))
     for id, loaded in @amendments {
-      if loaded.is_current and loaded.shifts.get(diagram.text_at("duties.{at}.id")) is some(hours) {
+      if loaded.is_current and loaded.shifts.get(duty.id) is some(listed) {
         expect diagram.json_at("duties.{at}.amendment_id") == "{id}"
-        expect_hours(diagram, "duties.{at}", hours)
+        expect not listed.is_canceled
+          and diagram.text_at("id") == (listed.crew_id else duty.crew_id)
+        expect_hours(diagram, "duties.{at}", listed.hours else duty.hours)
       }
     }
   }
@@ -259,14 +339,17 @@ fn Model.expect_amendments_hold(self, diagram: Reply) {
 // The rests that count between these added duties and shifted ones, each with its amendment's id.
 fn Model.rests_beside(self, crew_id: Str, added: [Text]) -> List<(Int, Warning)> {
   duties = @diagram(crew_id)
-  shown = duties.map(duty => Shown { id: duty.id, was: duty.hours, now: @hours_of(duty.id) })
+  shown =
+    duties.map(duty => Shown { id: duty.id, was: duty.hours_for(crew_id), now: @hours_of(duty.id) })
   var rests = List<(Int, Warning)>()
   for at in 1..shown.size {
     (last, next) = (shown[at - 1], shown[at])
     length = next.now.on - last.now.off
-    would_overlap = last.was.on < next.was.off and next.was.on < last.was.off
-    would_swap = next.was.off <= last.was.on
-    counts = length < 12 and (length < next.was.on - last.was.off or would_overlap or would_swap)
+    (first, second) = (duties[at - 1].hours, duties[at].hours)
+    would_swap = second.off <= first.on
+    is_handed = duties[at - 1].crew_id != crew_id or duties[at].crew_id != crew_id
+    counts = length < 12
+      and (is_handed or length < second.on - first.off or overlap(first, second) or would_swap)
     for (new, other) in [(at - 1, at), (at, at - 1)] {
       if counts and added.has(duties[new].id) and duties[other].shifted_by is some(id) {
         rests.push((id, Warning { crew_id, last, next }))
@@ -322,9 +405,19 @@ fn Model.reassign(edit self, planner: TestClient, edit rng: random.Rng) {
   @add(planner, [Planned { id: duty.id, crew_id: crew_ids[rng.below(2)], hours: duty.hours }])
 }
 
-fn Model.amend(edit self, planner: TestClient, shifts: Map<Text, Hours>, supersedes: Int?) {
-  texts = shifts.map((id, hours) => (copy id, clock(hours.on), clock(hours.off)))
-  reply = helpers.amend(planner, texts.map(it => (it.0[..], it.1[..], it.2[..])), supersedes)
+fn Model.amend(edit self, planner: TestClient, shifts: Map<Text, Listed>, supersedes: Int?) {
+  entries = shifts.map((id, listed) => {
+    var entry = json.object().put("duty", id)
+    if listed.crew_id is some(crew_id) { entry = entry.put("crew", crew_id) }
+    if listed.hours is some(hours) {
+      entry = entry.put("sign_on", clock(hours.on)).put("sign_off", clock(hours.off))
+    }
+
+    if listed.is_canceled { entry = entry.put("canceled", true) }
+    entry.finish()
+  })
+
+  reply = helpers.load(planner, "[{entries.join(",")}]", supersedes)
   @last_id += 1
   after = @amended(shifts, supersedes)
   expect reply.status() == if after is none { 409 } else { 201 }
@@ -334,7 +427,7 @@ fn Model.amend(edit self, planner: TestClient, shifts: Map<Text, Hours>, superse
   @note_restored()
 }
 
-fn Model.take_random_step(edit self, planner: TestClient, edit rng: random.Rng) {
+fn Model.take_random_step(edit self, planner: TestClient, edit rng: random.Rng, can_leave: Bool) {
   if rng.below(5) == 0 {
     id = "d{rng.below(12)}"
     if @duties.any(duty => duty.id == id) {
@@ -344,7 +437,7 @@ fn Model.take_random_step(edit self, planner: TestClient, edit rng: random.Rng) 
       var ids: List<Text> = [id]
       other = "d{rng.below(12)}"
       if not @duties.any(duty => duty.id == other) { ids.push_unique(other) }
-      crew_id = crew_ids[rng.below(2)]
+      crew_id = crew_ids[rng.below(if can_leave { 3 } else { 2 })]
       @add(planner, ids.map(new => {
         on = 22 + rng.below(46)
         Planned { id: new, crew_id, hours: Hours { on, off: on + 2 } }
@@ -356,18 +449,24 @@ fn Model.take_random_step(edit self, planner: TestClient, edit rng: random.Rng) 
 
   // Most supersede one of the latest amendments, so that chains form.
   supersedes = if rng.below(3) == 0 { none } else { rng.choice(@amendments.keys().last_items(3)) }
-  var shifts = Map<Text, Hours>()
+  var shifts = Map<Text, Listed>()
   for _ in 0..rng.below(3) {
     duty = rng.choice(@duties) else break
     by = [-22, -4, -2, 0, 2, 4, 22][rng.below(7)]
-    shifts[duty.id] = Hours { on: duty.hours.on + by, off: duty.hours.off + by }
+    hours = Hours { on: duty.hours.on + by, off: duty.hours.off + by }
+    shifts[duty.id] = match if can_leave { rng.below(5) } else { 0 } {
+      0 | 1 => Listed { hours }
+      2 => Listed { is_canceled: true }
+      3 => Listed { crew_id: crew_ids[rng.below(3)] }
+      else => Listed { crew_id: crew_ids[rng.below(3)], hours }
+    }
   }
 
   if supersedes is not none or not shifts.is_empty() { @amend(planner, shifts, supersedes) }
 }
 
-test "diagrams, notices and emails agree with a plain model" (seed: sim.Seed) {
-  set_time_limit(5m)
+// `can_leave` says whether amendments also hand duties over and cancel them.
+fn compare_with_model(seed: sim.Seed, can_leave: Bool) {
   with_server(() => {
     planner = signed_in("admin")
     since = checkpoint()
@@ -375,8 +474,10 @@ test "diagrams, notices and emails agree with a plain model" (seed: sim.Seed) {
     var model = Model {}, rng = random.new(seed)
     for crew_id in crew_ids {
       _ = helpers.save_crew(planner, crew_id, "{crew_id}@example.com")
+    }
 
-      // The second rest is planned short.
+    // Cy begins with no duties. The others' second rest is planned short.
+    for crew_id in crew_ids[..2] {
       for on in [22, 42, 60] {
         id = "d{model.duties.size}"
         model.add(planner, [Planned { id, crew_id, hours: Hours { on, off: on + 8 } }])
@@ -384,9 +485,10 @@ test "diagrams, notices and emails agree with a plain model" (seed: sim.Seed) {
     }
 
     for _ in 0..25 {
-      model.take_random_step(planner, edit rng)
+      model.take_random_step(planner, edit rng, can_leave)
       if rng.below(12) == 0 { model.reassign(planner, edit rng) }
       model.expect_diagrams(planner)
+      if rng.choice(model.duties) is some(duty) { model.expect_cover(planner, duty.id) }
     }
 
     // Only now can any email go, so each has to give the diagram as it has ended up.
@@ -400,4 +502,14 @@ test "diagrams, notices and emails agree with a plain model" (seed: sim.Seed) {
 
     model.expect_emails(planner, since)
   })
+}
+
+test "diagrams, notices and emails agree with a plain model" (seed: sim.Seed) {
+  set_time_limit(5m)
+  compare_with_model(seed, can_leave: false)
+}
+
+test "they agree with the model when duties are handed over and canceled too" (seed: sim.Seed) {
+  set_time_limit(5m)
+  compare_with_model(seed, can_leave: true)
 }
