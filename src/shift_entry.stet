@@ -51,8 +51,8 @@ pub fn Entry.read(self, path: Str, known_crew: Set<Text>) -> Shift {
 }
 
 fn Entry.times(self, path: Str) -> Times {
-  sign_on = @sign_on else fail invalid("{path}.sign_on", "is missing")
-  sign_off = @sign_off else fail invalid("{path}.sign_off", "is missing")
+  sign_on = @sign_on else fail invalid("{path}.sign_on", "is needed")
+  sign_off = @sign_off else fail invalid("{path}.sign_off", "is needed")
   duty_times.read(path, sign_on, sign_off)
 }
 

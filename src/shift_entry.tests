@@ -46,6 +46,7 @@ test "any other entry gets 400, naming the field, and loads nothing" {
       expect reply.status() == 400 and reply.contains("shifts[1].{field}")
     }
 
+    expect load(planner, `[{"duty":"A2"}]`).text_at("error") == "shifts[0].sign_on: is needed"
     expect all_diagrams(planner) == before
     expect planner.get("/amendments").int_at("items.size") == 0
   })
