@@ -19,6 +19,9 @@ Candidate is Json { writes_null = true }
 
 fn list(_: SignedIn<Text>, edit tx: Tx, id: Code, paging: owned.Wanted<100>) -> Page<Candidate> {
   duty = error.found(timetable.find_duty(edit tx, id))
+
+  // Postgres expects to count every diagram, and can spend most of a second compiling the query.
+  _ = tx.one<Text>("select set_config('jit', 'off', true)")
   tx.page<Candidate>(candidates(duty, policy.current().minimum_rest), "id", paging.page())
 }
 
@@ -47,8 +50,7 @@ fn candidates(duty: Duty, minimum_rest: Duration) -> sql.Rows<Candidate> {
       when crew.id = {duty.planned_crew_id} then true
       else {max_duties_in_diagram} > (
         select count(*) from {access.duties()}
-        where (coalesce(handed_to, crew_id) = crew.id and not is_canceled)
-          or (crew_id = crew.id and (handed_to is not null or is_canceled)))
+        where coalesce(handed_to, crew_id) = crew.id or (crew_id = crew.id and handed_to is not null))
       end
     """
 }

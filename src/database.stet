@@ -148,12 +148,13 @@ pub Migrations is db.Schema {
             check (amendment_id is not null or (handed_to is null and not is_canceled))
         """,
     ).block_rollback(),
+    // The first has canceled duties too, since Postgres ignores a partial index's statistics.
     db.step(
       "index_duty_as_worked",
       """
-        create index duty_as_worked on duty (coalesce(handed_to, crew_id), coalesce(shifted_on, sign_on))
-          where not is_canceled;
-        create index duty_away on duty (crew_id) where handed_to is not null or is_canceled
+        create index duty_as_worked on duty (coalesce(handed_to, crew_id), coalesce(shifted_on, sign_on));
+        create index duty_handed_over on duty (crew_id) where handed_to is not null;
+        analyze duty
         """,
     ),
     db_rules.on_insert("new_duty_never_overlaps_as_worked", "duty", is_clear_in_its_diagram),

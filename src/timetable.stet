@@ -43,8 +43,7 @@ pub fn diagram_of(edit tx: Tx, crew_id: Str) -> Diagram {
   // Each half of the condition has an index.
   rows = tx.all<DutyRow>("""
     select * from {access.duties()}
-    where (coalesce(handed_to, crew_id) = {crew_id} and not is_canceled)
-      or (crew_id = {crew_id} and (handed_to is not null or is_canceled))
+    where coalesce(handed_to, crew_id) = {crew_id} or (crew_id = {crew_id} and handed_to is not null)
     """)
   duties = rows.map(row => row.to_duty())
   Diagram.of(crew_id, duties) catch _ { panic("only valid diagrams are saved") }

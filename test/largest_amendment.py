@@ -1,16 +1,18 @@
 #!/usr/bin/env python3
 """Runs two copies of the built server on one database, beside a real SMTP relay. It loads the
 largest amendment, supersedes it while its emails are going out, and checks what the relay took.
-Then it adds the most duties that can each fall between shifted ones.
+Then it adds the most duties that can each fall between shifted ones, finds cover among all the crew,
+and hands over and cancels the most duties.
 
-One diagram is full. To fill them all, and have an amendment for each of those shifted duties, pass
---full-diagrams, as slow/full_diagrams.sh does.
+One diagram is full, and the others have a month's roster. To fill them all, and have an amendment
+for each of those shifted duties, pass --full-diagrams, as slow/full_diagrams.sh does.
 """
 import collections, concurrent.futures, datetime, email, email.policy, json, os, re
 import socketserver, subprocess, sys, threading, time, urllib.error, urllib.request
 
 CREW = 2000
 FULL_DIAGRAM = 2000
+MONTH = 31
 PASSWORD = "a password for this test"
 PORTS = [int(os.environ["PORT"]), int(os.environ["PORT"]) + 1]
 
@@ -81,16 +83,23 @@ def times(day, sign_off="16:00"):
     return {"sign_on": f"{date}T08:00", "sign_off": f"{date}T{sign_off}"}
 
 
+def days_of(member):
+    return FULL_DIAGRAM if member == 0 or "--full-diagrams" in sys.argv else MONTH
+
+
 def add_member(token, member):
-    days = FULL_DIAGRAM if member == 0 or "--full-diagrams" in sys.argv else 2
     details = {"name": f"Driver {member}", "email": f"{member}@example.com"}
     call("PUT", f"/crew/{member}", details, token)
-    duties = [{"id": duty_id(member, day), **times(day)} for day in range(days)]
+    duties = [{"id": duty_id(member, day), **times(day)} for day in range(days_of(member))]
     call("POST", f"/crew/{member}/duties", {"duties": duties}, token)
 
 
 def amend(token, duties, sign_off, supersedes=None, **options):
     shifts = [{"duty": duty_id(member, day), **times(day, sign_off)} for member, day in duties]
+    return load(token, shifts, supersedes, **options)
+
+
+def load(token, shifts, supersedes=None, **options):
     body = {"title": "Works at Crewe", "shifts": shifts, "supersedes": supersedes}
     began = time.monotonic()
     report = call("POST", "/amendments", body, token, **options)
@@ -123,6 +132,54 @@ def add_between_shifts(token):
     assert len(rests) == len(shifts) and len({rest["notice_id"] for rest in rests}) == len(ids)
     await_emails(token)
     assert sorted(about for about, address in taken if address == "di@example.com") == ids
+
+
+def cover(token, duty):
+    """Returns the ids on all of the pages."""
+    ids, after, slowest = [], "", 0
+    while after is not None:
+        began = time.monotonic()
+        page = call("GET", f"/duties/{duty}/cover?after={after}", token=token)
+        slowest = max(slowest, time.monotonic() - began)
+        ids += [member["id"] for member in page["items"]]
+        after = page.get("next")
+    print(f"the slowest page of {len(ids)} crew for cover took {slowest:.2f} s", flush=True)
+    assert slowest < 1 or "--full-diagrams" in sys.argv
+    return ids
+
+
+def find_cover(token):
+    assert cover(token, duty_id(1, 10)) == []
+
+    # Nobody else works on this day, so it's left to who has room.
+    call("PUT", "/crew/late", {"name": "Ed", "email": "ed@example.com"}, token)
+    call("POST", "/crew/late/duties", {"duties": [{"id": "late", **times(FULL_DIAGRAM + 1)}]}, token)
+    with_room = [str(member) for member in range(CREW) if days_of(member) < FULL_DIAGRAM]
+    assert sorted(cover(token, "late")) == sorted(with_room)
+
+
+def hand_over_most(token, supersedes):
+    """Each crew member hands a duty to the next. Then those are canceled, and then brought back."""
+    members = range(CREW)
+    shifts = [
+        {"duty": duty_id(member, 10), "crew": str((member + 1) % CREW), **times(10, "23:00")}
+        for member in members
+    ]
+    assert load(token, shifts, supersedes, expect=[409])["code"] == "diagram_full"
+    for member in members:
+        if days_of(member) == FULL_DIAGRAM:
+            call("DELETE", f"/duties/{duty_id(member, FULL_DIAGRAM - 1)}", token=token)
+
+    handed = load(token, shifts, supersedes)
+    assert [notice["rests"][0]["last"]["old_times"] for notice in handed["notices"]] == [None] * CREW
+    await_emails(token)
+    assert len({address for about, address in taken if about == handed["id"]}) == CREW
+    assert [duty["crew_id"] for duty in call("GET", "/crew/0", token=token)["away"]] == ["1"]
+
+    canceled = load(token, [{"duty": shift["duty"], "canceled": True} for shift in shifts], handed["id"])
+    assert not canceled["notices"] and len(cover(token, duty_id(1, 10))) == CREW + 1
+    assert not load(token, [], canceled["id"])["notices"]
+    assert call("GET", "/crew/0", token=token)["away"] == []
 
 
 def check():
@@ -162,6 +219,8 @@ def check():
     assert addresses(third) == {"0@example.com"}
 
     add_between_shifts(token)
+    find_cover(token)
+    hand_over_most(token, supersedes=third["id"])
     assert max(collections.Counter(taken).values()) == 1
 
 
