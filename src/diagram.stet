@@ -78,22 +78,27 @@ pub spec fn away_from(crew_id: Str, duties: [Duty]) -> [Duty] {
 }
 
 // Picks out this crew member's duties, and puts them in order. Fails if two that they work overlap.
-pub fn Diagram.of(crew_id: Str, duties: [Duty]) -> Diagram {
+pub fn Diagram.of(crew_id: Str, take duties: List<Duty>) -> Diagram {
   claim if succeeds { result.crew_id == crew_id }
-  claim if succeeds { is_permutation(result.duties, worked_by(crew_id, duties)) }
-  claim if succeeds { is_permutation(result.away, away_from(crew_id, duties)) }
-  claim if succeeds { are_apart(result.duties) }
-  claim if are_apart(worked_by(crew_id, duties)) { succeeds }
+  claim if succeeds {
+    is_permutation(result.duties, worked_by(crew_id, old duties))
+  }
 
-  var sorted = duties.filter(duty => duty.is_worked_by(crew_id))
+  claim if succeeds { is_permutation(result.away, away_from(crew_id, old duties)) }
+  claim if succeeds { are_apart(result.duties) }
+  claim if are_apart(worked_by(crew_id, old duties)) { succeeds }
+
+  var away = duties.filter(duty => duty.is_away_from(crew_id))
+  away.sort_by(duty => (duty.planned.sign_on, duty.id[..]))
+
+  var sorted = duties
+  sorted.retain(duty => duty.is_worked_by(crew_id))
   sorted.sort_by(duty => duty.times.sign_on)
   for at in 1..sorted.size {
     (last, next) = (sorted[at - 1], sorted[at])
     if rest(last.times, next.times) < 0s { fail Overlap { first: last.id, second: next.id } }
   }
 
-  var away = duties.filter(duty => duty.is_away_from(crew_id))
-  away.sort_by(duty => (duty.planned.sign_on, duty.id[..]))
   Diagram { crew_id, duties: sorted, away }
 }
 

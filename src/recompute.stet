@@ -145,8 +145,9 @@ pub fn amend(before: Diagram, amendment: Amendment, arriving: [Duty] = []) -> Di
     every duty in result.duties + result.away { duty.amendment_id != replaced }
   }
 
-  duties = before.duties + before.away + arriving
-  Diagram.of(before.crew_id, duties.map(duty => amend_duty(duty, amendment)))
+  var duties = before.duties.map(duty => amend_duty(duty, amendment))
+  duties.append((before.away + arriving).map(duty => amend_duty(duty, amendment)))
+  Diagram.of(before.crew_id, duties)
 }
 
 // The duties that `amend` has shifted, canceled, or put back to their plan. One that's handed to
