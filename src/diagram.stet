@@ -55,6 +55,12 @@ pub type Diagram {
 }
   claim every at in 1..@duties.size { @duties[at - 1].times.sign_off <= @duties[at].times.sign_on }
 
+  // Nobody is shown someone else's duty, or a canceled one, as theirs to work.
+  claim every duty in @duties { duty.crew_id == some(@crew_id) }
+  claim every duty in @away {
+    duty.planned_crew_id == @crew_id and duty.crew_id != some(@crew_id)
+  }
+
 pub data Overlap { first: Text, second: Text }
 
 spec fn overlap(a: Duty, b: Duty) -> Bool {

@@ -37,6 +37,17 @@ pub fn load(edit tx: Tx, planner_id: Str, draft: Draft) -> Int {
   claim before recompute_diagram(_, _, amendment, _) { is_as_loaded(amendment, draft) }
   claim before warn(_, _, _, amendment, _) { is_as_loaded(amendment, draft) }
 
+  // Whoever is handed a duty has their diagram recomputed with it.
+  claim before recompute.arrivals(listed, amendment) {
+    is_as_loaded(amendment, draft) and timetable.duties_named returned listed
+  }
+
+  claim if succeeds {
+    any recompute.arrivals returned by_crew {
+      every crew_id, duties in by_crew { recompute_diagram(_, crew_id, _, duties) returned _ }
+    }
+  }
+
   // What's saved is the recomputed duties.
   claim if succeeds {
     after recompute_diagram returned diagram { recompute.reassigned(diagram) returned _ }
@@ -78,6 +89,10 @@ pub fn load(edit tx: Tx, planner_id: Str, draft: Draft) -> Int {
       every duty in duties { reassigned.has(duty) }
     }
 
+    invariant every receiver, duties in arrivals {
+      _rest.has(receiver) or recompute_diagram(_, receiver, _, duties) returned _
+    }
+
     after = recompute_diagram(edit tx, crew_id, amendment, arrivals.get(crew_id) else [])
     reassigned.append(recompute.reassigned(after))
     warn(edit tx, crew_id, after, amendment, earlier: warnings.get(crew_id) else [])
@@ -106,6 +121,10 @@ fn supersede(edit tx: Tx, turn: Turn, id: Int, by: Int) {
 fn recompute_diagram(edit tx: Tx, crew_id: Str, amendment: Amendment, arriving: [Duty]) -> Diagram {
   claim if succeeds { recompute.amend returned result }
   claim if succeeds { result.duties.size + result.away.size <= 2_000 }
+  claim before refusals.diagram_full(_, _) {
+    any recompute.amend returned diagram { diagram.duties.size + diagram.away.size > 2_000 }
+  }
+
   claim before recompute.amend(stored, given, handed) {
     given == amendment and handed == arriving and timetable.diagram_of(_, crew_id) returned stored
   }

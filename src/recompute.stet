@@ -95,9 +95,24 @@ fn amend_duty(duty: Duty, amendment: Amendment) -> Duty {
   amended
 }
 
+spec fn is_in_diagram(duty: Duty, crew_id: Text) -> Bool {
+  duty.planned_crew_id == crew_id or duty.crew_id == some(crew_id)
+}
+
 // The duties that the amendment hands to each crew member, apart from those that their diagram
 // already has, whether as worked or as away.
 pub fn arrivals(listed: [Duty], amendment: Amendment) -> Map<Text, List<Duty>> {
+  // A duty that leaves one diagram isn't lost on its way to another, or given to it twice.
+  claim every duty in listed {
+    if amendment.shifts.get(duty.id) is some(:hand_over(crew_id, _)) {
+      is_in_diagram(duty, crew_id) or (result.get(crew_id) is some(duties) and duties.has(duty))
+    }
+  }
+
+  claim every crew_id, duties in result {
+    every duty in duties { listed.has(duty) and not is_in_diagram(duty, crew_id) }
+  }
+
   var by_crew = Map<Text, List<Duty>>()
   for duty in listed {
     if amendment.shifts.get(duty.id) is some(:hand_over(crew_id, _))
