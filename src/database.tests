@@ -171,6 +171,8 @@ test "a duty that the first release shifted keeps its times" {
     () => {
       planner = signed_in("admin")
       expect planner.get("/crew/ann").text_at("duties.0.sign_off") == "2027-03-02T23:00+00:00"
+      expect planner.get("/amendments/1").json_at("shifts")
+        == `[{"duty":"ann-1","sign_on":"2027-03-02T15:00+00:00","sign_off":"2027-03-02T23:00+00:00"}]`
       expect amend(planner, [], supersedes: 1).status() == 201
       expect planner.get("/crew/ann").text_at("duties.0.sign_off") == "2027-03-02T20:00+00:00"
     },
