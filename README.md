@@ -1,6 +1,6 @@
 # Crew Rest Amendment Notifier
 
-An HTTP service on Postgres. A planner loads a timetable amendment, and the service recomputes each diagram that it touches, shows which crew fall below the minimum rest, and emails each of them the old and new times. An email goes out only if its amendment is still current, and gives the rests and times as they are then. Any number of copies can share the database.
+An HTTP service on Postgres. A planner loads a timetable amendment, and the service recomputes each diagram that it touches, shows which crew fall below the minimum rest, and emails each of them the old and new times. An email goes out only if its amendment is still current, and gives the rests and times as they are then. To cure a short rest, a planner can find cover for a duty and hand it over, or cancel it. Any number of copies can share the database.
 
 ## Running it
 
@@ -21,7 +21,7 @@ With `DATABASE_URL` naming a database on Postgres 14 or later:
 | `MINIMUM_REST` | Such as `11h30m`. The default is `12h` |
 | `HOST`, `PORT`, `HOSTS` | Where it listens (127.0.0.1:8080), and the names that it answers to. Put TLS in front of it |
 
-To upgrade, stop the older copies first. A release without the status `not_needed` can't show or supersede an amendment that has such a notice. The first release can't load amendments once the database has been migrated, and won't start again.
+To upgrade, stop the older copies first. A release from before duties could be handed over would show them in the wrong diagram, and won't start again once the database has been migrated.
 
 In another shell, give a driver two duties, and then make the first one end later:
 
@@ -40,9 +40,15 @@ In another shell, give a driver two duties, and then make the first one end late
 
     api /amendments --json '{"title":"Works canceled","supersedes":1,"shifts":[]}'
 
+To see who could take Ann's second duty, and then hand it to one of them:
+
+    api /crew/D2077 -X PUT --json '{"name":"Bo Ray","email":"bo@example.com"}'
+    api /duties/LE102/cover
+    api /amendments --json '{"title":"Cover for Ann","shifts":[{"duty":"LE102","crew":"D2077"}]}'
+
 ## Routes
 
-All but `/login` and `/healthz` need a planner's token. Times are on the operator's clocks, unless they have an offset, as in `2027-10-31T01:30+01:00`. Lists of crew, amendments and notices take `limit`, and `after` with the last page's `next`.
+All but `/login` and `/healthz` need a planner's token. Times are on the operator's clocks, unless they have an offset, as in `2027-10-31T01:30+01:00`. Lists of crew, cover, amendments and notices take `limit`, and `after` with the last page's `next`.
 
 | Route | |
 |-|-|
@@ -50,12 +56,21 @@ All but `/login` and `/healthz` need a planner's token. Times are on the operato
 | `POST /password` | `old_password`, `new_password` |
 | `POST /planners`, `GET /planners`, `DELETE /planners/:id` | The admin adds (`name`, `password`), lists and disables planners |
 | `PUT /crew/:id`, `GET /crew` | Saves (`name`, `email`) and lists crew |
-| `GET /crew/:id` | The diagram as it now runs, with the rest before each duty |
-| `POST /crew/:id/duties`, `DELETE /duties/:id` | Adds and removes planned duties. A diagram holds up to 2,000. Adding may reply with `short_rests`, as below |
+| `GET /crew/:id` | The diagram as it now runs, with the rest before each duty. `away` has their planned duties that are handed over or canceled, each with its `id`, `amendment_id` and `crew_id`, which is null if it's canceled |
+| `POST /crew/:id/duties`, `DELETE /duties/:id` | Adds and removes planned duties. A diagram holds up to 2,000, counting those that are away. Adding may reply with `short_rests`, as below |
+| `GET /duties/:id/cover` | The crew who have room for the duty, no overlap, and the minimum rest on both sides, apart from whoever works it now. Each has `id`, `name`, `minutes_before` and `minutes_after`, which are null where no duty lies on that side. Grade and route knowledge are for the planner to judge |
 | `POST /amendments` | Loads a `title`, up to 2,000 `shifts`, and optionally the id that it `supersedes`. With an `idempotency-key` header, it's safe to repeat for a day |
 | `GET /amendments`, `GET /amendments/:id` | An amendment has a *notice* for each crew member whom it leaves short |
 | `GET /notices?status=…` | Finds notices by the status of their email |
 | `POST /notices/:id/retry` | Queues a `failed` email again, to the crew member's present address |
+
+| An entry in `shifts` has `duty`, and | |
+|-|-|
+| `sign_on` and `sign_off` | Its planned crew member works it at those times |
+| `crew`, with both times or neither | It's handed to that crew member, at those times or its planned ones |
+| `"canceled": true` | It's in nobody's diagram |
+
+In a notice, `old_times` is null for a duty that's new to the crew member, such as one that's handed to them or comes back.
 
 Adding duties gets 204, unless an amendment's shift leaves a short rest beside one of them. They're still added, and the reply is then 200, with those rests in time order:
 
@@ -76,16 +91,18 @@ The crew member gets a notice with that amendment's rests, which is emailed like
 
 **Diagrams**
 
-- Rest is the next sign-on minus the last sign-off, and is never negative in a valid diagram. Duties make a valid diagram exactly when no two overlap.
-- Recomputing a diagram loses no duty. Shifted duties get their new times and belong to the new amendment, the superseded amendment's others go back to their plan and belong to none, and the remainder stay as they were. It fails only for an overlap, or a duty that another current amendment shifts.
-- A load takes its turn before it reads a diagram, and hands on every recomputed duty that has changed to be saved.
+- Rest is the next sign-on minus the last sign-off, and is never negative in a valid diagram. Duties make a valid diagram exactly when no two that its crew member works overlap.
+- A diagram has each of the duties that it was given for its crew member to work, once, and no others. Their planned ones that someone else or nobody works are in `away`.
+- In a recomputed diagram, the listed duties get their new crew member and times, or are canceled, and belong to the new amendment. The superseded amendment's others go back to their planned crew member and times and belong to none, and the remainder stay as they were. Recomputing fails only for an overlap, or a duty that another current amendment shifts.
+- A load recomputes the diagram of whoever is handed a duty that they didn't have, with that duty in it. It refuses a recomputed diagram as full exactly when that has over 2,000 duties, counting those that are away.
+- A load takes its turn before it reads a diagram. It hands on to be saved every changed duty that's worked in a recomputed diagram, or canceled from one.
 
 **Warnings**
 
-- A rest in a recomputed diagram is reported exactly when it's below the minimum, and has either shrunk or been reported by the superseded amendment. NOTES.md says what counts as those.
-- Each reported rest has its duties' real new times, and the old times that NOTES.md gives. It calls both duties unchanged only when it repeats a warning, and neither has moved from any old times that the warning gave it.
+- A rest in a recomputed diagram is reported exactly when it's below the minimum, and has shrunk, is beside a new duty, or was reported by the superseded amendment. NOTES.md says what counts as those.
+- Each reported rest has its duties' real new times, and the old times that NOTES.md gives, which are none for a new duty. It calls both duties unchanged only when it repeats a warning, and neither has moved from any old times that the warning gave it.
 - A load recomputes each diagram with the shifts that it was given, and looks in it for rests below the operator's minimum. If it finds any, it adds a notice with them, and asks for its email to be queued.
-- Adding duties looks in the new diagram, and returns every rest that it finds, in time order. Given that no added duty is shifted, it finds a rest exactly when that's between an added duty and a shifted one, and counts as NOTES.md says. Each has its duties' real times, and their planned ones as the old.
+- Adding duties looks in the new diagram, and returns every rest that it finds, in time order. Given that no added duty is shifted, it finds a rest exactly when that's between an added duty and a shifted one, and counts as NOTES.md says. Each has its duties' real times, and their planned ones as the old, or none for one that's handed over.
 - It adds a notice only after finding none for that crew member and amendment, and then asks for its email to be queued.
 
 **Emails**
@@ -108,14 +125,17 @@ These proofs stop at the database and the libraries. They show which functions a
 
 ## What's checked as it runs
 
-- Before each commit, the database refuses a new or moved duty that overlaps another, a shifted duty whose times aren't its amendment's, and superseding an amendment that still shifts a duty.
+- Before each commit, the database refuses a new or moved duty that overlaps another in the diagram of whoever works it, a shifted duty whose times aren't its amendment's, a change that leaves a duty with someone other than its amendment says, and superseding an amendment that still shifts a duty.
+- A duty is one row, which names at most one crew member to work it, so it can't be in two diagrams.
 - A unique key allows one notice for each crew member and amendment.
 - The server checks a diagram for overlaps whenever it reads or changes one.
 
 ## What's only tested
 
 - Turning clock times into instants, across midnight and both changes of clocks, for every hour of four years. The zone data is built in, so rebuild if the law on clocks changes.
-- Finding the diagrams that an amendment touches and the earlier warnings, saving them, and what the planner is shown. The server is compared with a plain model on random amendments.
+- Finding the diagrams that an amendment touches and the earlier warnings, saving them, and what the planner is shown. The server is compared with a plain model on random amendments, which also hand duties over and cancel them.
+- Reading the entries in `shifts` and showing them back, the order of `away`, and the limit on a diagram when duties are added.
+- Cover, which is one SQL query. It's compared with that model, and with what handing the duty to each crew member really does. A script times it with 2,000 crew and a month's roster.
 - Looking up each amendment's minimum when duties are added, which of their rests go into which notice, and the reply. A warning is the same whether the roster or the amendment comes first.
 - That removing and adding duties never leaves a diagram at odds with a current amendment.
 - The wording and address of the email, that it's worked out from the right diagram, notice and minimum, and that a copy which the last check stops is tried again. Tests read each email after random changes, and make each kind of change in the middle of one.
