@@ -2,7 +2,7 @@
 
 ## Open questions about the spec
 
-None.
+- **What should removing a crew member do to a duty that's handed over, to them or from them?** The ticket doesn't say. Its amendment says who works it (rule 7), so it can't go back to its plan, and it can't be left with someone who has no diagram (rule 10). Deleting it would take a duty from a colleague unseen. So for now the removal gets 409, however old the duty is, until the planner supersedes that amendment or removes the duty.
 
 ## Rules that must always hold
 
@@ -18,6 +18,8 @@ None.
 10. Every duty is in exactly one diagram, or in none while it's canceled.
 11. If a duty that's handed or returned to me leaves me short, the planner sees it and my email is queued.
 12. Cover lists exactly those who could take the duty, as the diagrams stand.
+13. Someone who has been removed is never offered as cover, and no email passes its last check for them while they're removed.
+14. Removing someone loses no amendment and no notice.
 
 ## Other rules
 
@@ -45,6 +47,8 @@ None.
 - Rests in the past are treated like any other.
 - A clock time that's skipped, or that happens twice, is refused unless it has an offset. Times are whole minutes on the operator's clocks, up to the year 9998. In London that rules out any before December 1847.
 - A duty's id is unique across all crew and dates. Removing a duty removes it wherever it is. To change whom it's planned for, remove it and add it again. Adding it gets 409 while a current amendment lists it, so first supersede that amendment with one that leaves it out, which repeats its other warnings.
+- Removing a crew member removes the duties that are planned for them, including shifted and canceled ones, and changes nobody else's diagram. Their address is erased. Their id and name stay in amendments and notices, which show the new name if they come back under one.
+- A removal ends their queued emails as `not_needed` at once, and so does retrying a `failed` one while they're removed. Coming back doesn't revive those. A `failed` one that's retried after they're back is worked out afresh, like any other.
 - Cover goes by the minimum that's now in force. It doesn't allow for what else would change if the duty's amendment were superseded, as it has to be before the duty can be handed over.
 - Duties in `away` with the same planned sign-on are in the order of their ids.
 - All planners see and change everything. A disabled planner's amendments stay in force.
