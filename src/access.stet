@@ -56,7 +56,8 @@ type Timetable {}
 Timetable is tables.Shared { name = "timetable" }
 
 // Changes to the timetable take turns, across all copies of the server, so that a diagram which
-// one has checked is still valid when it commits. Take the turn before reading any diagram.
+// one has checked is still valid when it commits. Take the turn before reading any diagram, or
+// checking that someone is a crew member.
 pub check Turn {}
 
 pub fn take_turn(edit tx: Tx) -> Turn {

@@ -1,7 +1,7 @@
 // Adding duties: one transaction saves them, and finds the rests beside them that a current
 // amendment leaves short.
 import server/db { Tx }
-import ./access
+import ./access { Turn }
 import ./diagram { Duty }
 import ./notices
 import ./outbox
@@ -13,7 +13,7 @@ import ./timetable
 pub data Reported { length: Duration, amendment_id: Int, notice_id: Int? }
 
 // Returns the short rests in time order.
-pub fn add(edit tx: Tx, crew_id: Str, duties: [Duty]) -> List<Reported> {
+pub fn add(edit tx: Tx, turn: Turn, crew_id: Str, duties: [Duty]) -> List<Reported> {
   // The planner is shown every rest that's found in the diagram with these duties.
   claim if succeeds {
     any timetable.add_duties returned diagram {
@@ -30,7 +30,6 @@ pub fn add(edit tx: Tx, crew_id: Str, duties: [Duty]) -> List<Reported> {
     }
   }
 
-  turn = access.take_turn(edit tx)
   after = timetable.add_duties(edit tx, turn, crew_id, duties)
   found = reporting.beside_added(after, duties, timetable.minimum_rests(edit tx, after))
 

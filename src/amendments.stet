@@ -33,14 +33,17 @@ pub fn add_routes(edit router: http.Router<Text>) {
 data NewAmendment is Json { title: Line, shifts: List<Entry>, supersedes: Int? = none }
 
 fn load(planner: SignedIn<Text>, edit tx: Tx, new: NewAmendment) -> http.Noted<db.NoNote, Int> {
+  claim before timetable.diagram_of(_, _) { access.take_turn returned _ }
+
   error.check(new.shifts.size <= max_shifts, "an amendment shifts at most {max_shifts} duties")
   error.check(
     not new.shifts.is_empty() or new.supersedes is not none,
     "an amendment has to shift a duty, or supersede another",
   )
 
+  turn = access.take_turn(edit tx)
   named: List<Text> = new.shifts.filter_map(entry => entry.crew)
-  known_crew = Set.of(tx.all<Text>("select id from {access.crew()} where id = any({named})"))
+  known_crew = timetable.crew_among(edit tx, turn, named)
   var shifts = Map<Text, Shift>()
   for at, entry in new.shifts {
     if shifts.has(entry.duty) {
@@ -50,7 +53,7 @@ fn load(planner: SignedIn<Text>, edit tx: Tx, new: NewAmendment) -> http.Noted<d
     shifts[entry.duty] = entry.read("shifts[{at}]", known_crew)
   }
 
-  id = loading.load(edit tx, planner.id, loading.Draft {
+  id = loading.load(edit tx, turn, planner.id, loading.Draft {
     title: new.title,
     shifts,
     supersedes: new.supersedes,

@@ -108,7 +108,8 @@ Added is http.Reply {
 }
 
 fn add_duties(_: SignedIn<Text>, edit tx: Tx, id: Code, new: NewDuties) -> Added {
-  _ = error.found(tx.find<Member>(access.crew(), id))
+  turn = access.take_turn(edit tx)
+  if not timetable.crew_among(edit tx, turn, [id]).has(id) { fail error.not_found() }
   var duties = List<Duty>(), ids = Set<Text>()
   for at, duty in new.duties {
     if not ids.add(duty.id) {
@@ -120,7 +121,7 @@ fn add_duties(_: SignedIn<Text>, edit tx: Tx, id: Code, new: NewDuties) -> Added
     )
   }
 
-  short_rests = adding.add(edit tx, id, duties).map(found => RestView {
+  short_rests = adding.add(edit tx, turn, id, duties).map(found => RestView {
     minutes: found.length / 1m,
     amendment_id: found.amendment_id,
     notice_id: found.notice_id,

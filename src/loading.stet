@@ -23,9 +23,7 @@ spec fn is_as_loaded(amendment: Amendment, draft: Draft) -> Bool {
 }
 
 // Returns the new amendment's id. If any diagram would be invalid, it fails and saves nothing.
-pub fn load(edit tx: Tx, planner_id: Str, draft: Draft) -> Int {
-  claim before timetable.diagram_of(_, _) { access.take_turn returned _ }
-
+pub fn load(edit tx: Tx, turn: Turn, planner_id: Str, draft: Draft) -> Int {
   // Each diagram that's recomputed is checked for short rests.
   claim if succeeds {
     after recompute_diagram(_, crew_id, _, _) returned diagram {
@@ -60,7 +58,6 @@ pub fn load(edit tx: Tx, planner_id: Str, draft: Draft) -> Int {
     }
   }
 
-  turn = access.take_turn(edit tx)
   minimum_rest = policy.current().minimum_rest
   id = row.required(tx.execute_one<Int>("""
     insert into {turn.amendments()} (title, loaded_by, minimum_rest_minutes)

@@ -39,6 +39,11 @@ fn DutyRow.to_duty(self) -> Duty {
   }
 }
 
+// Which of these are crew members. That holds for as long as the turn does.
+pub fn crew_among(edit tx: Tx, _: Turn, ids: [Text]) -> Set<Text> {
+  Set.of(tx.all<Text>("select id from {access.crew()} where id = any({ids})"))
+}
+
 pub fn diagram_of(edit tx: Tx, crew_id: Str) -> Diagram {
   // Each half of the condition has an index.
   rows = tx.all<DutyRow>("""
