@@ -8,7 +8,10 @@ import server/tables
 pub type Crew {}
 Crew is tables.Shared { name = "crew" }
 
-pub fn crew() -> sql.Writable<Crew, sql.Everyone> { Crew.rows() }
+pub fn crew() -> sql.Rows<Crew> { Crew.rows().where("email is not null").read_only() }
+
+// This also has those who have been removed, whose rows stay for their shifts and notices.
+pub fn crew_on_record() -> sql.Writable<Crew, sql.Everyone> { Crew.rows() }
 
 pub type Duties {}
 

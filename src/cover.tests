@@ -1,17 +1,8 @@
-import server/scenarios { TestClient }
+import server/scenarios
 import ./helpers { add_duties, amend, with_server }
-import ./roster { cancel, hand_over, planner_with_roster }
+import ./roster { cancel, cover, hand_over, planner_with_roster }
 
 with scenarios
-
-// Each candidate's id, and their minutes of rest before and after.
-fn cover(planner: TestClient, duty: Str) -> List<Text> {
-  page = planner.get("/duties/{duty}/cover")
-  List.filled_by(page.int_at("items.size"), at => {
-    rests = ["before", "after"].map(side => page.json_at("items.{at}.minutes_{side}"))
-    "{page.text_at("items.{at}.id")} {rests.join(" ")}"
-  })
-}
 
 test "cover lists those with enough rest and no overlap, a page at a time" {
   with_server(() => {

@@ -17,6 +17,7 @@ import ./timetable
 
 pub fn add_routes(edit router: http.Router<Text>) {
   router.change("PUT /crew/:id", save_member)
+  router.change("DELETE /crew/:id", remove_member)
   router.read("GET /crew", list_members)
   router.query("GET /crew/:id", show_diagram)
   router.with(
@@ -32,15 +33,29 @@ data Details is Json { name: Line, email: Email }
 
 fn save_member(_: SignedIn<Text>, edit tx: Tx, id: Code, details: Details) {
   tx.execute("""
-    insert into {access.crew()} (id, name, email) values ({id}, {details.name}, {details.email})
+    insert into {access.crew_on_record()} (id, name, email)
+    values ({id}, {details.name}, {details.email})
     on conflict (id) do update set name = excluded.name, email = excluded.email
     """)
 }
 
+fn remove_member(_: SignedIn<Text>, edit tx: Tx, id: Code) {
+  turn = access.take_turn(edit tx)
+  timetable.remove_diagram(edit tx, turn, id)
+  tx.must_change(
+    "update {access.crew_on_record()} set email = null where id = {id} and email is not null"
+  )
+}
+
 data Member is Json, Row { id: Text, name: Text, email: Text }
 
+// The check of this SQL only knows that there's an address if it's told so here.
+fn members() -> sql.Rows<Member> {
+  "select id, name, email from {access.crew()} where email is not null"
+}
+
 fn list_members(_: SignedIn<Text>, paging: owned.Wanted<100>) -> Page<Member> {
-  db.page<Member>(access.crew(), "id", paging.page())
+  db.page<Member>(members(), "id", paging.page())
 }
 
 data DutyView {
@@ -66,7 +81,7 @@ data DiagramView is Json {
 }
 
 fn show_diagram(_: SignedIn<Text>, edit tx: Tx, id: Code) -> DiagramView {
-  member = error.found(tx.find<Member>(access.crew(), id))
+  member = error.found(tx.find<Member>(members(), id))
   current = timetable.diagram_of(edit tx, id)
   var duties = List<DutyView>()
   for at, duty in current.duties {

@@ -172,5 +172,17 @@ pub Migrations is db.Schema {
         """,
     ),
     db.step("drop_duty_in_order", "drop index concurrently if exists duty_in_order"),
+    // Someone who has been removed has no address. An older build would offer them as cover.
+    db.step("allow_removed_crew", "alter table crew alter column email drop not null")
+      .block_rollback(),
+    db_rules.on_update(
+      "removed_crew_have_no_duties",
+      "crew",
+      """
+        new.email is not null or not exists (
+          select 1 from duty
+          where coalesce(handed_to, crew_id) = new.id or (crew_id = new.id and handed_to is not null))
+        """,
+    ),
   ]
 }

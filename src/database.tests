@@ -138,6 +138,21 @@ test "the database frees the place of a duty that's away, and keeps it where its
   })
 }
 
+test "the database refuses to remove someone who works a duty, or has one planned" {
+  id = each("ann", "cy")
+  with_server(() => {
+    planner = signed_in("admin")
+    add_driver(planner, "ann")
+    _ = helpers.save_crew(planner, "cy", "cy@example.com")
+    _ = planner.delete("/duties/ann-2")
+    expect refusal(send_away("ann-1", "cy")) is none
+
+    removal: sql.Statement = "update crew set email = null where id = {id}"
+    expect is_refused("have_no_duties", [removal])
+    expect refusal(["delete from duty", removal]) is none
+  })
+}
+
 test "two duties can take each other's places in one amendment, and go back" {
   with_server(() => {
     planner = signed_in("admin")

@@ -3,7 +3,7 @@ import json { Json }
 import sql { Row }
 
 // - `sending`: a try has been cleared to complete the email, and hasn't reported back.
-// - `not_needed`: a try found that none of its rests was still short.
+// - `not_needed`: a try found that none of its rests was still short, or its reader was removed.
 // - `failed`: the relay certainly didn't take it, and no more tries are due.
 // - `unconfirmed`: the relay may have taken it, so it's never tried again.
 pub type Status = queued | sending | sent | superseded | not_needed | failed | unconfirmed
@@ -29,7 +29,7 @@ pub fn Delivery.supersede(edit self) {
   if @status is :queued { @status = :superseded }
 }
 
-// Call this when none of the notice's rests is still short.
+// Call this when none of the notice's rests is still short, or its reader has been removed.
 pub fn Delivery.dismiss(edit self, is_current: Bool) {
   claim if old @status is :queued {
     if is_current { @status is :not_needed } else { @status is :superseded }

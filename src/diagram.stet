@@ -111,6 +111,12 @@ pub fn Diagram.of(crew_id: Str, take duties: List<Duty>) -> Diagram {
 // The duties that count toward the limit on a diagram.
 pub fn Diagram.size(self) -> Int { @duties.size + @away.size }
 
+// A duty that's handed to this crew member, or else one that's handed from them.
+pub fn Diagram.first_handed_over(self) -> read Duty? {
+  @duties.first_where(duty => duty.planned_crew_id != @crew_id)
+    else @away.first_where(duty => duty.crew_id is not none)
+}
+
 // The rest before the duty at this position. The first duty has none.
 pub fn Diagram.rest_before(self, at: Size) -> Duration? {
   require at < @duties.size

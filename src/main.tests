@@ -27,7 +27,10 @@ test "someone who isn't signed in can't see or change anything" {
         expect stranger.post(path, "\{}").status() == 401
       }
 
-      for path in ["/duties/ann-1", "/planners/1"] { expect stranger.delete(path).status() == 401 }
+      for path in ["/crew/ann", "/duties/ann-1", "/planners/1"] {
+        expect stranger.delete(path).status() == 401
+      }
+
       expect stranger.put("/crew/ann", "\{}").status() == 401
     }
   })

@@ -10,13 +10,14 @@ import ./letter { Letter }
 import ./reporting { ShortRest }
 import ./timetable
 
-// The name and the address are the crew member's as they are now.
+// The name and the address are the crew member's as they are now. One who has been removed has no
+// address.
 pub data Notice is Row {
   id: Int,
   amendment_id: Int,
   crew_id: Text,
   name: Text,
-  email: Text,
+  email: Text?,
   status: Status,
   rests: json.AsText<List<ShortRest>>,
 }
@@ -24,9 +25,11 @@ pub data Notice is Row {
 fn with_crew() -> sql.Rows<Notice> {
   """
     select notice.id, amendment_id, crew_id, name, email, status, rests
-    from {access.notices()} join {access.crew()} on crew.id = crew_id
+    from {access.notices()} join {access.crew_on_record()} on crew.id = crew_id
     """
 }
+
+fn find(edit tx: Tx, id: Int) -> Notice { row.required(tx.find<Notice>(with_crew(), id)) }
 
 pub fn of_amendment(edit tx: Tx, id: Int) -> List<Notice> {
   tx.all<Notice>("select * from {with_crew()} where amendment_id = {id} order by crew_id")
@@ -103,9 +106,10 @@ pub fn review(edit tx: Tx, id: Int) -> Addressed? {
       and not to.letter.rests.is_empty()
   }
 
-  // An email that's still wanted is dropped only for having no rest to list.
+  // An email that's still wanted is dropped only for having no reader, or no rest to list.
   claim before dismiss(_, _) {
-    last reporting.still_short returned rests and rests.is_empty()
+    (last find returned found and found.email is none)
+      or (last reporting.still_short returned rests and rests.is_empty())
   }
 
   claim if succeeds and result is none {
@@ -116,7 +120,12 @@ pub fn review(edit tx: Tx, id: Int) -> Addressed? {
     return none
   }
 
-  notice = row.required(tx.find<Notice>(with_crew(), id))
+  notice = find(edit tx, id)
+  email = notice.email else {
+    dismiss(edit tx, id)
+    return none
+  }
+
   heading = row.required(tx.find<Heading>(access.amendments(), notice.amendment_id))
   minimum_rest = 1m * heading.minimum_rest_minutes
 
@@ -129,7 +138,7 @@ pub fn review(edit tx: Tx, id: Int) -> Addressed? {
   }
 
   Addressed {
-    email: notice.email,
+    email,
     letter: Letter {
       name: notice.name,
       amendment_id: notice.amendment_id,

@@ -39,6 +39,14 @@ pub fn already_amended(found: AlreadyAmended) -> error.Error {
   )
 }
 
+pub fn handed_over(duty_id: Str, amendment_id: Int) -> error.Error {
+  error.with_sentence(
+    error.conflict(code: "handed_over"),
+    `amendment {other} hands duty {id} over, so first supersede that amendment or remove the duty`,
+    [("other", "{amendment_id}"), ("id", duty_id)],
+  )
+}
+
 // The server's reply to any failure.
 pub fn respond(request: http.Request, failure: error.Error) -> http.Response {
   (sentence, values) = failure.sentence() else return http.json_errors(request, failure)

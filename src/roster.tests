@@ -48,6 +48,15 @@ pub fn worked(planner: TestClient, id: Str) -> List<Text> {
 
 pub fn away(planner: TestClient, id: Str) -> Text { planner.get("/crew/{id}").json_at("away") }
 
+// Each candidate's id, and their minutes of rest before and after.
+pub fn cover(planner: TestClient, duty: Str) -> List<Text> {
+  page = planner.get("/duties/{duty}/cover")
+  List.filled_by(page.int_at("items.size"), at => {
+    rests = ["before", "after"].map(side => page.json_at("items.{at}.minutes_{side}"))
+    "{page.text_at("items.{at}.id")} {rests.join(" ")}"
+  })
+}
+
 pub fn all_diagrams(planner: TestClient) -> List<Text> {
   crew_ids.map(id => planner.get("/crew/{id}").body)
 }

@@ -102,6 +102,17 @@ pub fn remove_duty(edit tx: Tx, turn: Turn, id: Str) {
   tx.must_change("delete from {turn.duties()} where id = {id}")
 }
 
+// Fails with 409 if a duty is handed over, to this crew member or from them. It's in a colleague's
+// diagram too, and has to be worked as its amendment says.
+pub fn remove_diagram(edit tx: Tx, turn: Turn, crew_id: Str) {
+  if diagram_of(edit tx, crew_id).first_handed_over() is some(duty) {
+    amendment_id = duty.amendment_id else panic("only an amendment hands a duty over")
+    fail refusals.handed_over(duty.id, amendment_id)
+  }
+
+  tx.execute("delete from {turn.duties()} where coalesce(handed_to, crew_id) = {crew_id}")
+}
+
 pub fn find_duty(edit tx: Tx, id: Str) -> Duty? {
   tx.find<DutyRow>(access.duties(), id).map(row => row.to_duty())
 }

@@ -1,0 +1,166 @@
+// Removing a crew member who has left.
+import tasks
+import server/scenarios { Reply, TestClient, anonymous, becomes_true }
+import ./helpers { add_duties, amend, save_crew, signed_in, status_of, with_server }
+import ./roster { away, cancel, cover, hand_over, withdraw, worked }
+
+with scenarios
+
+const a1: helpers.Timed = ("A1", "2027-06-01T08:00", "2027-06-01T16:00")
+const a2: helpers.Timed = ("A2", "2027-06-02T08:00", "2027-06-02T16:00")
+const b1: helpers.Timed = ("B1", "2027-06-01T12:00", "2027-06-01T20:00")
+
+// This leaves Ann 600 minutes of rest.
+const late_a1: helpers.Timed = ("A1", "2027-06-01T14:00", "2027-06-01T22:00")
+
+// Ed has no duties.
+fn planner_with_three_crew() -> TestClient {
+  planner = signed_in("admin")
+  for id in ["ann", "bo", "ed"] { _ = save_crew(planner, id, "{id}@example.com") }
+  expect add_duties(planner, "ann", [a1, a2]).status() == 204
+  expect add_duties(planner, "bo", [b1]).status() == 204
+  planner
+}
+
+fn remove(planner: TestClient, id: Str) -> Reply { planner.delete("/crew/{id}") }
+
+fn crew_list(planner: TestClient) -> List<Text> {
+  page = planner.get("/crew")
+  List.filled_by(page.int_at("items.size"), at => page.text_at("items.{at}.id"))
+}
+
+test "someone who's removed is in neither the crew list nor cover" {
+  with_server(() => {
+    admin = planner_with_three_crew()
+    _ = helpers.add_planner(admin, "pat")
+    planner = signed_in("pat")
+    expect cover(planner, "A2") == ["bo 720 null", "ed null null"]
+    expect remove(planner, "ed").status() == 204
+    expect cover(planner, "A2") == ["bo 720 null"]
+
+    for id in ["ed", "nobody"] { expect remove(planner, id).status() == 404 }
+    expect remove(anonymous(), "bo").status() == 401
+    expect crew_list(planner) == ["ann", "bo"]
+  })
+}
+
+test "their duties are gone, they can't be given more, and the ids can be used again" {
+  with_server(() => {
+    planner = planner_with_three_crew()
+    expect remove(planner, "bo").status() == 204
+    expect planner.get("/crew/bo").status() == 404
+    expect add_duties(planner, "bo", [("B2", b1.1, b1.2)]).status() == 404
+    expect planner.get("/duties/B1/cover").status() == 404
+    expect amend(planner, [b1]).status() == 400
+
+    handed = hand_over(planner, "A2", "bo")
+    expect handed.status() == 400 and handed.body == hand_over(planner, "A2", "nobody").body
+    expect add_duties(planner, "ed", [b1]).status() == 204
+  })
+}
+
+test "an amendment still shows their shift and their notice, and can be withdrawn" {
+  with_server(() => {
+    planner = planner_with_three_crew()
+    _ = amend(planner, [late_a1])
+    expect becomes_true(10s, () => status_of(planner, 1) == "sent")
+    before = ["/amendments/1", "/notices"].map(path => planner.get(path).body)
+    expect remove(planner, "ann").status() == 204
+    expect ["/amendments/1", "/notices"].map(path => planner.get(path).body) == before
+
+    report = planner.get("/amendments/1")
+    expect report.text_at("shifts.0.sign_off") == "2027-06-01T22:00+01:00"
+    expect report.int_at("notices.0.rests.0.minutes") == 600 and status_of(planner, 1) == "sent"
+
+    withdrawn = withdraw(planner, 1)
+    expect withdrawn.status() == 201 and withdrawn.int_at("notices.size") == 0
+  })
+}
+
+test "someone who comes back has their new address, and an empty diagram" {
+  with_server(() => {
+    planner = planner_with_three_crew()
+    expect remove(planner, "bo").status() == 204
+    expect save_crew(planner, "bo", "bo.ray@example.com").status() == 204
+    expect planner.get("/crew").json_at("items.1")
+      == `{"id":"bo","name":"Driver bo","email":"bo.ray@example.com"}`
+    expect worked(planner, "bo").is_empty() and away(planner, "bo") == "[]"
+    expect cover(planner, "A2") == ["bo null null", "ed null null"]
+  })
+}
+
+test "shifted and canceled duties go too, and their ids wait for the amendment to be superseded" {
+  with_server(() => {
+    planner = planner_with_three_crew()
+    _ = cancel(planner, "A1")
+    _ = hand_over(planner, "A2", "ann")
+    expect remove(planner, "ann").status() == 204
+    _ = save_crew(planner, "ann", "ann@example.com")
+    expect away(planner, "ann") == "[]"
+
+    for at, duty in [a1, a2] {
+      expect add_duties(planner, "ed", [duty]).text_at("code") == "already_amended"
+      expect withdraw(planner, at + 1).status() == 201
+      expect add_duties(planner, "ed", [duty]).status() == 204
+    }
+
+    expect worked(planner, "ann").is_empty()
+  })
+}
+
+test "neither end of a hand-over is removed until it's withdrawn, or the duty is removed" {
+  (id, is_withdrawn) = (each("ann", "ed"), each(true, false))
+  with_server(() => {
+    planner = planner_with_three_crew()
+    _ = hand_over(planner, "A2", "ed")
+    before = roster.all_diagrams(planner)
+    refused = remove(planner, id)
+    expect refused.status() == 409 and refused.text_at("code") == "handed_over"
+    expect refused.contains("amendment 1 hands duty A2 over")
+    expect roster.all_diagrams(planner) == before
+
+    _ = if is_withdrawn { withdraw(planner, 1) } else { planner.delete("/duties/A2") }
+    expect remove(planner, id).status() == 204
+    expect planner.get("/amendments/1").json_at("shifts") == `[{"duty":"A2","crew":"ed"}]`
+  })
+}
+
+test "when two planners remove someone at once, one gets 404" {
+  with_server(() => {
+    planner = planner_with_three_crew()
+    statuses = simulate(only: [], () => tasks.map_index(2, _ => remove(planner, "ann").status()))
+    expect statuses.sorted() == [204, 404]
+  })
+}
+
+test "a duty that's added during a removal is refused, or goes with the rest" {
+  with_server(() => {
+    planner = planner_with_three_crew()
+    (removed, added) = simulate(
+      only: [],
+      () => tasks.all(
+        () => remove(planner, "ed").status(),
+        () => add_duties(planner, "ed", [("E1", a1.1, a1.2)]).status(),
+      ),
+    )
+
+    expect removed == 204 and added is 204 | 404
+    expect planner.get("/duties/E1/cover").status() == 404
+  })
+}
+
+test "when a hand-over races with a removal, one is refused" {
+  id = each("ann", "ed")
+  with_server(() => {
+    planner = planner_with_three_crew()
+    statuses = simulate(
+      only: [],
+      () => tasks.all(
+        () => remove(planner, id).status(),
+        () => hand_over(planner, "A2", "ed").status(),
+      ),
+    )
+
+    expect statuses is (204, 400) | (409, 201)
+  })
+}
