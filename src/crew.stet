@@ -12,6 +12,7 @@ import ./adding
 import ./diagram { Duty }
 import ./duty_times { WrittenTimes }
 import ./fields { Code, Line }
+import ./notices
 import ./policy
 import ./timetable
 
@@ -45,6 +46,8 @@ fn remove_member(_: SignedIn<Text>, edit tx: Tx, id: Code) {
   tx.must_change(
     "update {access.crew_on_record()} set email = null where id = {id} and email is not null"
   )
+
+  notices.dismiss_all_to(edit tx, id)
 }
 
 data Member is Json, Row { id: Text, name: Text, email: Text }

@@ -3,7 +3,7 @@ import json { Json }
 import sql { Row }
 
 // - `sending`: a try has been cleared to complete the email, and hasn't reported back.
-// - `not_needed`: a try found that none of its rests was still short, or its reader was removed.
+// - `not_needed`: its reader was removed, or a try found that none of its rests was still short.
 // - `failed`: the relay certainly didn't take it, and no more tries are due.
 // - `unconfirmed`: the relay may have taken it, so it's never tried again.
 pub type Status = queued | sending | sent | superseded | not_needed | failed | unconfirmed

@@ -1,7 +1,10 @@
 // Removing a crew member who has left.
 import tasks
-import server/scenarios { Reply, TestClient, anonymous, becomes_true }
+import server/db
+import server/scenarios { Reply, TestClient, anonymous, becomes_true, checkpoint, set_peer, wait }
+import server/test_db
 import ./helpers { add_duties, amend, save_crew, signed_in, status_of, with_server }
+import ./relay { with_played_relay }
 import ./roster { away, cancel, cover, hand_over, withdraw, worked }
 
 with scenarios
@@ -162,5 +165,133 @@ test "when a hand-over races with a removal, one is refused" {
     )
 
     expect statuses is (204, 400) | (409, 201)
+  })
+}
+
+// ## Their emails
+
+test "a waiting email ends as not needed unless it was superseded first, and a colleague's goes" {
+  is_superseded = each(false, true)
+  with_server(() => {
+    planner = planner_with_three_crew()
+    helpers.add_driver(planner, "cy")
+    since = checkpoint()
+    set_peer("smtp", :down)
+    _ = amend(planner, [late_a1])
+    _ = helpers.finish_at(planner, "cy", "23:00")
+    if is_superseded { _ = withdraw(planner, 1) }
+    expect remove(planner, "ann").status() == 204
+    set_peer("smtp", :ok)
+
+    expect becomes_true(5m, () => status_of(planner, 2) == "sent")
+    wait(1m)
+    expect since.outgoing_calls("MAIL ann@example.com").is_empty()
+    expect status_of(planner, 1) == if is_superseded { "superseded" } else { "not_needed" }
+  })
+}
+
+fn planner_whose_email_to_ann_failed() -> TestClient {
+  planner = planner_with_three_crew()
+  _ = amend(planner, [late_a1])
+  _ = relay.await_recipient()
+  _ = relay.say("550 5.1.1 no such user")
+  expect becomes_true(1m, () => status_of(planner, 1) == "failed")
+  planner
+}
+
+test "a failed email stays failed, and retrying it sends nothing" {
+  with_played_relay(() => {
+    planner = planner_whose_email_to_ann_failed()
+    expect remove(planner, "ann").status() == 204
+    expect status_of(planner, 1) == "failed"
+
+    expect planner.post("/notices/1/retry", "").status() == 204
+    expect status_of(planner, 1) == "not_needed" and relay.stays_away()
+  })
+}
+
+test "a retry that races with a removal sends nothing" {
+  with_played_relay(() => {
+    planner = planner_whose_email_to_ann_failed()
+    statuses = simulate(
+      only: [],
+      () => tasks.all(
+        () => remove(planner, "ann").status(),
+        () => planner.post("/notices/1/retry", "").status(),
+      ),
+    )
+
+    expect statuses == (204, 204) and status_of(planner, 1) == "not_needed"
+  })
+}
+
+test "coming back doesn't revive an email, even if its rest is short again" {
+  with_server(() => {
+    planner = planner_with_three_crew()
+    since = checkpoint()
+    set_peer("smtp", :down)
+    _ = amend(planner, [late_a1])
+    wait(1m)
+    _ = remove(planner, "ann")
+    _ = save_crew(planner, "ann", "ann@example.com")
+    expect add_duties(planner, "ann", [("A3", late_a1.1, late_a1.2), a2]).status() == 204
+    set_peer("smtp", :ok)
+
+    // She's warned of a new amendment like anyone else.
+    _ = amend(planner, [("A3", "2027-06-01T15:00", "2027-06-01T23:00")])
+    expect becomes_true(15m, () => status_of(planner, 2) == "sent")
+    expect status_of(planner, 1) == "not_needed" and since.outgoing_calls("MAIL").size == 1
+  })
+}
+
+test "an email whose reader is removed while it's being sent is never completed" {
+  with_played_relay(() => {
+    planner = planner_with_three_crew()
+    _ = amend(planner, [late_a1])
+    relay.await_data()
+    expect remove(planner, "ann").status() == 204
+    expect not relay.take_text()
+    expect status_of(planner, 1) == "not_needed" and relay.stays_away()
+  })
+}
+
+test "an email that was past its last check isn't tried again if the relay defers it" {
+  is_accepted = each(true, false)
+  with_played_relay(() => {
+    planner = planner_with_three_crew()
+    _ = amend(planner, [late_a1])
+    relay.await_data()
+    expect relay.take_text()
+    expect remove(planner, "ann").status() == 204
+    _ = relay.say(if is_accepted { "250 taken" } else { "451 try later" })
+    expect relay.stays_away()
+    expect status_of(planner, 1) == if is_accepted { "sent" } else { "not_needed" }
+  })
+}
+
+test "a removal waits for a last check that has already found them to be crew" {
+  with_played_relay(() => {
+    planner = planner_with_three_crew()
+    _ = amend(planner, [late_a1])
+    relay.await_data()
+    with db.Pool = db.new_pool(), db.Db = test_db.of_scene() {
+      // This holds the check up after it has read everything, and before it saves its answer.
+      _ = tasks.all(
+        () => db.transaction_no_retry(tx => {
+          tx.execute("lock table notice in share mode")
+          _ = tx.one<Int>("select 1")
+          wait(2s)
+        }),
+        () => {
+          wait(500ms)
+          expect relay.say("354 go on", patience: 5s).contains("10h 00m of rest")
+        },
+        () => {
+          wait(1s)
+          expect remove(planner, "ann").status() == 204
+          expect status_of(planner, 1) == "sending"
+        },
+      )
+    }
   })
 }

@@ -162,6 +162,18 @@ fn dismiss(edit tx: Tx, id: Int) {
   })
 }
 
+// Call this in the turn that removes a crew member. It ends their queued emails, so that coming
+// back doesn't revive them. It also locks those that could be queued again, so any last check of
+// theirs either commits before the removal does, or sees it.
+pub fn dismiss_all_to(edit tx: Tx, crew_id: Str) {
+  for id in tx.all<Int>("""
+    select id from {access.notices()}
+    where crew_id = {crew_id} and status in ('queued', 'sending', 'failed') order by amendment_id
+    """) {
+    dismiss(edit tx, id)
+  }
+}
+
 // The check at the last moment. Returns whether this try may complete an email that lists the rests
 // in `written`, once the transaction has committed.
 pub fn last_check(edit tx: Tx, id: Int, try_id: Str, written: [ShortRest]) -> Bool {
@@ -213,10 +225,13 @@ pub fn end_try(edit tx: Tx, id: Int, try_id: Str, outcome: Outcome) -> Bool {
   change_delivery(edit tx, id, (state, is_current) => state.end_try(try_id, outcome, is_current))
 }
 
-// Returns whether the notice has been queued again, and so needs a job.
+// Returns whether the notice has been queued again, and so needs a job. If its reader has been
+// removed, it's then dismissed at once, since they may be back before the job runs.
 pub fn retry(edit tx: Tx, id: Int) -> Bool {
   claim before Delivery.retry(_, is_current) { was_found(is_current) }
   claim if succeeds { Delivery.retry returned result }
 
-  change_delivery(edit tx, id, (state, is_current) => state.retry(is_current))
+  is_retried = change_delivery(edit tx, id, (state, is_current) => state.retry(is_current))
+  if is_retried and find(edit tx, id).email is none { dismiss(edit tx, id) }
+  is_retried
 }
