@@ -18,16 +18,23 @@ data Listed { crew_id: Text? = none, hours: Hours? = none, is_canceled: Bool = f
 data Shown { id: Text, was: Hours?, now: Hours }
 data Warning { crew_id: Text, last: Shown, next: Shown }
 
-// `restored` has the crew whose email has had nothing to say at some time since it was queued.
+// `restored` has the crew whose email has had nothing to say at some time since it was queued, and
+// `dropped` those who were removed while it was waiting.
 data Loaded {
   shifts: Map<Text, Listed>,
   is_current: Bool = true,
   warnings: List<Warning> = [],
   restored: Set<Text> = Set(),
+  dropped: Set<Text> = Set(),
 }
 
 // The amendments are by their ids, in which a refused one leaves a gap.
-data Model { duties: List<Planned> = [], amendments: Map<Int, Loaded> = Map(), last_id: Int = 0 }
+data Model {
+  duties: List<Planned> = [],
+  amendments: Map<Int, Loaded> = Map(),
+  last_id: Int = 0,
+  removed: Set<Text> = Set(),
+}
 
 fn Model.duty(self, id: Str) -> Planned {
   @duties.first_where(duty => duty.id == id) else panic("it's a duty")
@@ -231,8 +238,10 @@ fn Model.expect_emails(self, planner: TestClient, since: scenarios.Checkpoint) {
 
     statuses = by_crew(report, "status")
     for crew_id, status in statuses {
-      // That takes a try at a time when there's nothing to say, and tries come when they will.
-      if status == "not_needed" {
+      if loaded.dropped.has(crew_id) {
+        expect status == "not_needed"
+      } else if status == "not_needed" {
+        // That takes a try at a time when there's nothing to say, and tries come when they will.
         expect loaded.restored.has(crew_id)
       } else {
         expect status == if loaded.is_current { "sent" } else { "superseded" }
@@ -281,6 +290,8 @@ fn expect_notices(reply: Reply, warnings: [Warning]) {
 fn Model.expect_diagrams(self, planner: TestClient) {
   for crew_id in crew_ids {
     (reply, duties) = (planner.get("/crew/{crew_id}"), @diagram(crew_id))
+    expect reply.status() == if @removed.has(crew_id) { 404 } else { 200 }
+    if @removed.has(crew_id) { continue }
     expect reply.int_at("duties.size") == duties.size
     for at, duty in duties {
       expect reply.text_at("duties.{at}.id") == duty.id
@@ -306,6 +317,7 @@ fn Model.expect_cover(self, planner: TestClient, id: Str) {
   hours = @hours_of(id)
   var expected = List<Text>()
   for crew_id in crew_ids {
+    if @removed.has(crew_id) { continue }
     others = @diagram(crew_id).map(duty => @hours_of(duty.id))
     if @works(crew_id, id) or others.any(other => overlap(other, hours)) { continue }
     before = others.map(other => hours.on - other.off).filter(rest => rest >= 0).min()
@@ -365,6 +377,11 @@ fn Model.add(edit self, planner: TestClient, duties: [Planned]) {
   (crew_id, ids) = (duties[0].crew_id, duties.map(duty => copy duty.id))
   texts = duties.map(duty => (copy duty.id, clock(duty.hours.on), clock(duty.hours.off)))
   reply = helpers.add_duties(planner, crew_id, texts.map(it => (it.0[..], it.1[..], it.2[..])))
+  if @removed.has(crew_id) {
+    expect reply.status() == 404
+    return
+  }
+
   @duties.extend(duties)
   is_amended =
     @amendments.any((_, loaded) => loaded.is_current and ids.any(id => loaded.shifts.has(id)))
@@ -398,6 +415,30 @@ fn Model.remove(edit self, planner: TestClient, id: Str) {
   @note_restored()
 }
 
+fn Model.remove_member(edit self, planner: TestClient, crew_id: Str) {
+  status = planner.delete("/crew/{crew_id}").status()
+  is_shared = @duties.any(duty => {
+    worker = @worker_of(duty.id) else return false
+    (worker == crew_id) != (duty.crew_id == crew_id)
+  })
+
+  expect status == if @removed.has(crew_id) { 404 } else if is_shared { 409 } else { 204 }
+  if status != 204 { return }
+  _ = @removed.add(crew_id)
+  @duties.retain(duty => duty.crew_id != crew_id)
+  for id in @amendments.keys() {
+    edit loaded = @amendments[id]
+    if loaded.is_current and loaded.warnings.any(warning => warning.crew_id == crew_id) {
+      _ = loaded.dropped.add(crew_id)
+    }
+  }
+}
+
+fn Model.save_member(edit self, planner: TestClient, crew_id: Str) {
+  expect helpers.save_crew(planner, crew_id, "{crew_id}@example.com").status() == 204
+  _ = @removed.swap_remove(crew_id)
+}
+
 // Adds it again as it was planned, for either crew member.
 fn Model.reassign(edit self, planner: TestClient, edit rng: random.Rng) {
   duty = copy (rng.choice(@duties) else return)
@@ -418,6 +459,11 @@ fn Model.amend(edit self, planner: TestClient, shifts: Map<Text, Listed>, supers
   })
 
   reply = helpers.load(planner, "[{entries.join(",")}]", supersedes)
+  if shifts.any((_, listed) => listed.crew_id is some(crew_id) and @removed.has(crew_id)) {
+    expect reply.status() == 400
+    return
+  }
+
   @last_id += 1
   after = @amended(shifts, supersedes)
   expect reply.status() == if after is none { 409 } else { 201 }
@@ -465,16 +511,15 @@ fn Model.take_random_step(edit self, planner: TestClient, edit rng: random.Rng, 
   if supersedes is not none or not shifts.is_empty() { @amend(planner, shifts, supersedes) }
 }
 
-// `can_leave` says whether amendments also hand duties over and cancel them.
-fn compare_with_model(seed: sim.Seed, can_leave: Bool) {
+// `can_leave` says whether amendments also hand duties over and cancel them, and `can_retire`
+// whether crew are removed and come back.
+fn compare_with_model(seed: sim.Seed, can_leave: Bool, can_retire: Bool = false) {
   with_server(() => {
     planner = signed_in("admin")
     since = checkpoint()
     set_peer("smtp", :down)
     var model = Model {}, rng = random.new(seed)
-    for crew_id in crew_ids {
-      _ = helpers.save_crew(planner, crew_id, "{crew_id}@example.com")
-    }
+    for crew_id in crew_ids { model.save_member(planner, crew_id) }
 
     // Cy begins with no duties. The others' second rest is planned short.
     for crew_id in crew_ids[..2] {
@@ -487,6 +532,11 @@ fn compare_with_model(seed: sim.Seed, can_leave: Bool) {
     for _ in 0..25 {
       model.take_random_step(planner, edit rng, can_leave)
       if rng.below(12) == 0 { model.reassign(planner, edit rng) }
+      if can_retire {
+        if rng.below(5) == 0 { model.remove_member(planner, crew_ids[rng.below(3)]) }
+        if rng.below(2) == 0 { model.save_member(planner, crew_ids[rng.below(3)]) }
+      }
+
       model.expect_diagrams(planner)
       if rng.choice(model.duties) is some(duty) { model.expect_cover(planner, duty.id) }
     }
@@ -512,4 +562,9 @@ test "diagrams, notices and emails agree with a plain model" (seed: sim.Seed) {
 test "they agree with the model when duties are handed over and canceled too" (seed: sim.Seed) {
   set_time_limit(5m)
   compare_with_model(seed, can_leave: true)
+}
+
+test "they agree with the model when crew are removed and come back too" (seed: sim.Seed) {
+  set_time_limit(5m)
+  compare_with_model(seed, can_leave: true, can_retire: true)
 }
