@@ -2,7 +2,7 @@
 """Runs two copies of the built server on one database, beside a real SMTP relay. It loads the
 largest amendment, supersedes it while its emails are going out, and checks what the relay took.
 Then it adds the most duties that can each fall between shifted ones, finds cover among all the crew,
-and hands over and cancels the most duties.
+hands over and cancels the most duties, and removes crew while their emails are going out.
 
 One diagram is full, and the others have a month's roster. To fill them all, and have an amendment
 for each of those shifted duties, pass --full-diagrams, as slow/full_diagrams.sh does.
@@ -182,6 +182,36 @@ def hand_over_most(token, supersedes):
     assert call("GET", "/crew/0", token=token)["away"] == []
 
 
+def remove_crew(token):
+    """Removes the fullest diagrams, and others, through both copies while their emails are going out."""
+
+    def remove(member, copy):
+        began = time.monotonic()
+        call("DELETE", f"/crew/{member}", token=token, copy=copy, expect=[204])
+        return time.monotonic() - began
+
+    warned = range(200)
+    loaded = amend(token, [(member, 0) for member in warned], "22:00")
+
+    # The emails start at the other end, so the two meet.
+    leavers = [str(member) for member in reversed(warned[::2])] + ["roster"]
+    with concurrent.futures.ThreadPoolExecutor(2) as pool:
+        slowest = max(pool.map(remove, leavers, [at % 2 for at in range(len(leavers))]))
+    print(f"the slowest of {len(leavers)} removals took {slowest:.2f} s", flush=True)
+
+    report = call("GET", f"/amendments/{loaded['id']}", token=token)
+    assert report["shifts"] == loaded["shifts"] and len(report["notices"]) == len(warned)
+    statuses = {notice["crew_id"]: notice["status"] for notice in report["notices"]}
+    stopped = {member for member in leavers[:-1] if statuses[member] not in ("sending", "sent")}
+    assert {statuses[member] for member in stopped} == {"not_needed"}
+    await_emails(token)
+    emailed = {address for about, address in taken if about == loaded["id"]}
+    assert emailed == {f"{member}@example.com" for member in statuses if member not in stopped}
+
+    assert not set(cover(token, "late")) & set(leavers)
+    assert not load(token, [], loaded["id"])["notices"]
+
+
 def check():
     wait_until(lambda: is_up(0) and is_up(1), 60)
     token = call("POST", "/login", {"name": "admin", "password": PASSWORD})["token"]
@@ -221,6 +251,7 @@ def check():
     add_between_shifts(token)
     find_cover(token)
     hand_over_most(token, supersedes=third["id"])
+    remove_crew(token)
     assert max(collections.Counter(taken).values()) == 1
 
 
