@@ -41,6 +41,10 @@ fn save_member(_: SignedIn<Text>, edit tx: Tx, id: Code, details: Details) {
 }
 
 fn remove_member(_: SignedIn<Text>, edit tx: Tx, id: Code) {
+  claim if succeeds {
+    timetable.remove_diagram(_, _, id) returned _ and notices.dismiss_all_to(_, id) returned _
+  }
+
   turn = access.take_turn(edit tx)
   timetable.remove_diagram(edit tx, turn, id)
   tx.must_change(

@@ -113,6 +113,11 @@ pub fn Diagram.size(self) -> Int { @duties.size + @away.size }
 
 // A duty that's handed to this crew member, or else one that's handed from them.
 pub fn Diagram.first_handed_over(self) -> read Duty? {
+  // Without one, no duty here is planned for anyone else, or worked by them.
+  claim (result is none) == every duty in @duties + @away {
+    duty.planned_crew_id == @crew_id and (duty.crew_id is none or duty.crew_id == some(@crew_id))
+  }
+
   @duties.first_where(duty => duty.planned_crew_id != @crew_id)
     else @away.first_where(duty => duty.crew_id is not none)
 }

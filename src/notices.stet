@@ -106,6 +106,12 @@ pub fn review(edit tx: Tx, id: Int) -> Addressed? {
       and not to.letter.rests.is_empty()
   }
 
+  // So is the address, and someone who has none is sent nothing.
+  claim before find(_, _) { last access.lock_amendment returned true }
+  claim if succeeds and result is some(to) {
+    any find(_, given) returned found { given == id and found.email == some(to.email) }
+  }
+
   // An email that's still wanted is dropped only for having no reader, or no rest to list.
   claim before dismiss(_, _) {
     (last find returned found and found.email is none)

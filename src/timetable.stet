@@ -105,6 +105,12 @@ pub fn remove_duty(edit tx: Tx, turn: Turn, id: Str) {
 // Fails with 409 if a duty is handed over, to this crew member or from them. It's in a colleague's
 // diagram too, and has to be worked as its amendment says.
 pub fn remove_diagram(edit tx: Tx, turn: Turn, crew_id: Str) {
+  claim before Turn.duties(_) {
+    any diagram_of(_, owner) returned stored {
+      owner == crew_id and stored.first_handed_over() is none
+    }
+  }
+
   if diagram_of(edit tx, crew_id).first_handed_over() is some(duty) {
     amendment_id = duty.amendment_id else panic("only an amendment hands a duty over")
     fail refusals.handed_over(duty.id, amendment_id)
