@@ -48,7 +48,7 @@
 - A clock time that's skipped, or that happens twice, is refused unless it has an offset. Times are whole minutes on the operator's clocks, up to the year 9998. In London that rules out any before December 1847.
 - A duty's id is unique across all crew and dates. Removing a duty removes it wherever it is. To change whom it's planned for, remove it and add it again. Adding it gets 409 while a current amendment lists it, so first supersede that amendment with one that leaves it out, which repeats its other warnings.
 - Removing a crew member removes the duties that are planned for them, including shifted and canceled ones, and changes nobody else's diagram. Their address is erased. Their id and name stay in amendments and notices, which show the new name if they come back under one.
-- A removal ends their queued emails as `not_needed` at once, and so does retrying a `failed` one while they're removed. Coming back doesn't revive those. A `failed` one that's retried after they're back is worked out afresh, like any other.
+- A removal ends their queued emails as `not_needed` at once, and so does retrying a `failed` one while they're removed. Coming back doesn't revive those. A `failed` one that's retried after they're back is worked out afresh, like any other. So is one that had passed its last check and is then deferred, if they're back by its next try.
 - Cover goes by the minimum that's now in force. It doesn't allow for what else would change if the duty's amendment were superseded, as it has to be before the duty can be handed over.
 - Duties in `away` with the same planned sign-on are in the order of their ids.
 - All planners see and change everything. A disabled planner's amendments stay in force.

@@ -21,7 +21,7 @@ With `DATABASE_URL` naming a database on Postgres 14 or later:
 | `MINIMUM_REST` | Such as `11h30m`. The default is `12h` |
 | `HOST`, `PORT`, `HOSTS` | Where it listens (127.0.0.1:8080), and the names that it answers to. Put TLS in front of it |
 
-To upgrade, stop the older copies first. A release from before duties could be handed over would show them in the wrong diagram, and won't start again once the database has been migrated.
+To upgrade, stop the older copies first. A release from before crew could be removed would still offer them as cover, and won't start again once the database has been migrated.
 
 In another shell, give a driver two duties, and then make the first one end later:
 
@@ -56,6 +56,7 @@ All but `/login` and `/healthz` need a planner's token. Times are on the operato
 | `POST /password` | `old_password`, `new_password` |
 | `POST /planners`, `GET /planners`, `DELETE /planners/:id` | The admin adds (`name`, `password`), lists and disables planners |
 | `PUT /crew/:id`, `GET /crew` | Saves (`name`, `email`) and lists crew |
+| `DELETE /crew/:id` | Removes a crew member who has left, with their duties and their address. They're sent nothing more, and amendments still show their shifts and notices. Saving the same id brings them back, with an empty diagram. While a duty is handed to them or from them, it gets 409 (`handed_over`), so first supersede that amendment or remove the duty |
 | `GET /crew/:id` | The diagram as it now runs, with the rest before each duty. `away` has their planned duties that are handed over or canceled, each with its `id`, `amendment_id` and `crew_id`, which is null if it's canceled |
 | `POST /crew/:id/duties`, `DELETE /duties/:id` | Adds and removes planned duties. A diagram holds up to 2,000, counting those that are away. Adding may reply with `short_rests`, as below |
 | `GET /duties/:id/cover` | The crew who have room for the duty, no overlap, and the minimum rest on both sides, apart from whoever works it now. Each has `id`, `name`, `minutes_before` and `minutes_after`, which are null where no duty lies on that side. Grade and route knowledge are for the planner to judge |
@@ -83,7 +84,7 @@ The crew member gets a notice with that amendment's rests, which is emailed like
 | `queued` | It's waiting, or being tried again. That includes a refusal that may pass, such as for a full mailbox or the relay's own policy |
 | `sending`, `sent` | `sent` means that the relay accepted it |
 | `superseded` | It was stopped, because its amendment was |
-| `not_needed` | It was stopped, because none of its rests was still short. The notice still shows them as first found |
+| `not_needed` | It was stopped, because none of its rests was still short, or its crew member was removed. The notice still shows them as first found |
 | `failed` | The relay refused its address or its text, or didn't take it within three days |
 | `unconfirmed` | A crash or a lost reply came just as it was being completed. It may have gone, so it's never sent again. **Contact the crew member another way** |
 
@@ -96,6 +97,7 @@ The crew member gets a notice with that amendment's rests, which is emailed like
 - In a recomputed diagram, the listed duties get their new crew member and times, or are canceled, and belong to the new amendment. The superseded amendment's others go back to their planned crew member and times and belong to none, and the remainder stay as they were. Recomputing fails only for an overlap, or a duty that another current amendment shifts.
 - A load recomputes the diagram of whoever is handed a duty that they didn't have, with that duty in it. It refuses a recomputed diagram as full exactly when that has over 2,000 duties, counting those that are away.
 - A load takes its turn before it reads a diagram. It hands on to be saved every changed duty that's worked in a recomputed diagram, or canceled from one.
+- Removing a crew member asks for duties to be deleted only if none in their diagram, whether worked or away, is planned for someone else or worked by someone else.
 
 **Warnings**
 
@@ -109,7 +111,8 @@ The crew member gets a notice with that amendment's rests, which is emailed like
 
 - Given a diagram and a notice's rests, an email lists exactly the rests that follow one's first duty or precede one's second, and are below the minimum. Each comes once, in time order, with the diagram's times and the old times that NOTES.md gives.
 - A try tells the mail library to complete an email only after a last check has found it still queued, found under a lock that the amendment is current, and then read a diagram that gives the very rests and times that the email was written from.
-- When a try writes or checks a queued email of a current amendment, it drops it exactly when that list is empty.
+- That check passes only if it finds, under the same lock, that the crew member has an address. That a removal erases it is only tested.
+- When a try writes or checks a queued email of a current amendment, it drops it exactly when that list is empty or there's no address.
 - Under the rules for a notice's status, however tries overlap, fail or are retried:
   - At most one copy of its email can reach the relay, and none has if it shows as `queued`, `superseded`, `not_needed` or `failed`.
   - It shows as `sent` only if the relay accepted it. `sent`, `superseded`, `not_needed` and `unconfirmed` are final.
@@ -126,6 +129,7 @@ These proofs stop at the database and the libraries. They show which functions a
 ## What's checked as it runs
 
 - Before each commit, the database refuses a new or moved duty that overlaps another in the diagram of whoever works it, a shifted duty whose times aren't its amendment's, a change that leaves a duty with someone other than its amendment says, and superseding an amendment that still shifts a duty.
+- It also refuses to remove a crew member who still works a duty, or has one planned.
 - A duty is one row, which names at most one crew member to work it, so it can't be in two diagrams.
 - A unique key allows one notice for each crew member and amendment.
 - The server checks a diagram for overlaps whenever it reads or changes one.
@@ -133,13 +137,14 @@ These proofs stop at the database and the libraries. They show which functions a
 ## What's only tested
 
 - Turning clock times into instants, across midnight and both changes of clocks, for every hour of four years. The zone data is built in, so rebuild if the law on clocks changes.
-- Finding the diagrams that an amendment touches and the earlier warnings, saving them, and what the planner is shown. The server is compared with a plain model on random amendments, which also hand duties over and cancel them.
+- Finding the diagrams that an amendment touches and the earlier warnings, saving them, and what the planner is shown. The server is compared with a plain model on random amendments, which also hand duties over and cancel them, while crew are removed and come back.
 - Reading the entries in `shifts` and showing them back, the order of `away`, and the limit on a diagram when duties are added.
 - Cover, which is one SQL query. It's compared with that model, and with what handing the duty to each crew member really does. A script times it with 2,000 crew and a month's roster.
 - Looking up each amendment's minimum when duties are added, which of their rests go into which notice, and the reply. A warning is the same whether the roster or the amendment comes first.
 - That removing and adding duties never leaves a diagram at odds with a current amendment.
+- That someone who's removed leaves the crew list and cover, that their emails end, and that no amendment or notice is lost. Tests race a removal with adding a duty, a hand-over, a retry and a last check.
 - The wording and address of the email, that it's worked out from the right diagram, notice and minimum, and that a copy which the last check stops is tried again. Tests read each email after random changes, and make each kind of change in the middle of one.
 - That the last check locks the right amendment and is committed in time, and that jobs are run. Tests supersede an amendment in the middle of an email, kill the server, cut off the database and the relay, and race two servers.
 - Signing in, that only the admin manages planners, that a stranger or a disabled planner can't tell from any reply that crew or amendments have been added, and planners who act at the same time.
 
-The last check comes when the relay has all of the email but its final line. Superseding the amendment or changing the diagram after that check can't recall the email, which then shows as `sending` or `sent`.
+The last check comes when the relay has all of the email but its final line. Superseding the amendment, changing the diagram or removing the crew member after that check can't recall the email, which then shows as `sending` or `sent`.
