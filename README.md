@@ -90,41 +90,45 @@ The crew member gets a notice with that amendment's rests, which is emailed like
 
 ## What's proved
 
+These proofs stop at the database and the libraries. They show which functions are called and with what, but not what a SQL statement reads or writes, or that the libraries lock, queue, send and sign in as they say. A *load* is the loading of one amendment.
+
 **Diagrams**
 
 - Rest is the next sign-on minus the last sign-off, and is never negative in a valid diagram. Duties make a valid diagram exactly when no two that its crew member works overlap.
 - A diagram has each of the duties that it was given for its crew member to work, once, and no others. Their planned ones that someone else or nobody works are in `away`.
 - In a recomputed diagram, the listed duties get their new crew member and times, or are canceled, and belong to the new amendment. The superseded amendment's others go back to their planned crew member and times and belong to none, and the remainder stay as they were. Recomputing fails only for an overlap, or a duty that another current amendment shifts.
-- A load recomputes the diagram of whoever is handed a duty that they didn't have, with that duty in it. It refuses a recomputed diagram as full exactly when that has over 2,000 duties, counting those that are away.
-- A load takes its turn before it reads a diagram. It hands on to be saved every changed duty that's worked in a recomputed diagram, or canceled from one.
-- Removing a crew member asks for duties to be deleted only if none in their diagram, whether worked or away, is planned for someone else or worked by someone else.
+- When a load hands someone a duty that they didn't have, it recomputes their diagram with that duty in it. Looking up the listed duties, and finding the other diagrams to recompute, are only tested.
+- A load refuses a recomputed diagram as full exactly when it has over 2,000 duties, counting those that are away.
+- A load asks for the lock on the timetable before it reads a diagram. It asks to save every changed duty that's worked in a recomputed diagram, or canceled from one.
+- Removing a crew member deletes no duties while one is handed to them or from them.
 
 **Warnings**
 
 - A rest in a recomputed diagram is reported exactly when it's below the minimum, and has shrunk, is beside a new duty, or was reported by the superseded amendment. NOTES.md says what counts as those.
-- Each reported rest has its duties' real new times, and the old times that NOTES.md gives, which are none for a new duty. It calls both duties unchanged only when it repeats a warning, and neither has moved from any old times that the warning gave it.
+- Each reported rest has its duties' real new times, and the old times that NOTES.md gives, which are none for a new duty. Both duties are shown as unchanged only in a repeated warning, and only if neither has moved from the old times that the earlier one gave.
 - A load recomputes each diagram with the shifts that it was given, and looks in it for rests below the operator's minimum. If it finds any, it adds a notice with them, and asks for its email to be queued.
-- Adding duties looks in the new diagram, and returns every rest that it finds, in time order. Given that no added duty is shifted, it finds a rest exactly when that's between an added duty and a shifted one, and counts as NOTES.md says. Each has its duties' real times, and their planned ones as the old, or none for one that's handed over.
-- It adds a notice only after finding none for that crew member and amendment, and then asks for its email to be queued.
+- Adding duties reports exactly the rests between an added duty and a shifted one that NOTES.md counts as short, in time order. Each has its duties' real times. The old times are the planned ones, or none for a duty that's handed over. The proof assumes that a duty isn't already shifted when it's added.
+- Adding duties makes a notice only if it finds none for that crew member and amendment, and then asks for its email to be queued. That those rests lead to a notice at all is only tested.
 
 **Emails**
 
-- Given a diagram and a notice's rests, an email lists exactly the rests that follow one's first duty or precede one's second, and are below the minimum. Each comes once, in time order, with the diagram's times and the old times that NOTES.md gives.
-- A try tells the mail library to complete an email only after a last check has found it still queued, found under a lock that the amendment is current, and then read a diagram that gives the very rests and times that the email was written from.
-- That check passes only if it finds, under the same lock, that the crew member has an address. That a removal erases it is only tested.
-- When a try writes or checks a queued email of a current amendment, it drops it exactly when that list is empty or there's no address.
-- Under the rules for a notice's status, however tries overlap, fail or are retried:
-  - At most one copy of its email can reach the relay, and none has if it shows as `queued`, `superseded`, `not_needed` or `failed`.
+Each try at sending an email has a *last check*, when the relay has all of it but its final line. Superseding the amendment, changing the diagram or removing the crew member after that can't recall the email, which then shows as `sending` or `sent`. The proofs limit what can be sent. That a wanted email does go out is only tested.
+
+- For each rest in its notice, an email looks at the rest that now follows the first duty, and the one that now precedes the second. It lists exactly those that are below the minimum, once each and in time order, with the diagram's times and the old times that NOTES.md gives.
+- An email is completed only if its last check finds, under the amendment's lock, that:
+  - It's still queued, and its amendment is current.
+  - The diagram still gives the very rests and times that it was written from.
+  - The crew member has an address. That a removal erases it is only tested. If it's changed during a try, the email still goes to the old one.
+- A try drops a queued email of a current amendment exactly when it has no rest to list, or there's no address.
+- The rules for an email's status trust the relay when it refuses or defers one. However tries overlap, fail or are retried, those rules ensure that:
+  - At most one copy can reach the relay, and none has if it shows as `queued`, `superseded`, `not_needed` or `failed`.
   - It shows as `sent` only if the relay accepted it. `sent`, `superseded`, `not_needed` and `unconfirmed` are final.
   - A deferred email is queued again if its amendment is current, unless it has become `unconfirmed` or three days are up.
-- Those rules are given the relay's own word, which is trusted when it refuses or defers an email, and are told whether the lock showed the amendment as current.
-- When the end of a job or a planner's retry leaves a notice queued, another job is asked for.
+- Another try is asked for when a planner's retry queues an email, or when a job ends by saving the relay's answer and the email is still queued. Trying again in other cases, as when the last check stops a copy, is only tested.
 
 **Access**
 
 - Every route but `/login` and `/healthz` needs a token.
-
-These proofs stop at the database and the libraries. They show which functions are called and with what, but not what a SQL statement reads or writes, or that the libraries lock, queue, send and sign in as they say.
 
 ## What's checked as it runs
 
@@ -143,8 +147,6 @@ These proofs stop at the database and the libraries. They show which functions a
 - Looking up each amendment's minimum when duties are added, which of their rests go into which notice, and the reply. A warning is the same whether the roster or the amendment comes first.
 - That removing and adding duties never leaves a diagram at odds with a current amendment.
 - That someone who's removed leaves the crew list and cover, that their emails end, and that no amendment or notice is lost. Tests race a removal with adding a duty, a hand-over, a retry and a last check.
-- The wording and address of the email, that it's worked out from the right diagram, notice and minimum, and that a copy which the last check stops is tried again. Tests read each email after random changes, and make each kind of change in the middle of one.
+- The wording and address of the email, and that it's worked out from the right diagram, notice and minimum. Tests read each email after random changes, and make each kind of change in the middle of one.
 - That the last check locks the right amendment and is committed in time, and that jobs are run. Tests supersede an amendment in the middle of an email, kill the server, cut off the database and the relay, and race two servers.
 - Signing in, that only the admin manages planners, that a stranger or a disabled planner can't tell from any reply that crew or amendments have been added, and planners who act at the same time.
-
-The last check comes when the relay has all of the email but its final line. Superseding the amendment, changing the diagram or removing the crew member after that check can't recall the email, which then shows as `sending` or `sent`.
