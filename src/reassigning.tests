@@ -149,6 +149,44 @@ test "whoever is handed a duty is warned, by each amendment that hands it to the
   })
 }
 
+test "a duty that has been moved is handed over only with its times" {
+  with_server(() => {
+    planner = roster.planner_with_small_roster()
+    _ = amend(planner, [roster.late_a1])
+    before = all_diagrams(planner)
+    for id in ["bo", "ed", "ann"] {
+      refused = hand_over(planner, "A1", id, supersedes: 1)
+      expect refused.status() == 409 and refused.text_at("code") == "times_needed"
+      expect refused.text_at("error").contains("duty A1 ")
+      expect hand_over(planner, "A1", id).text_at("code") == "already_amended"
+    }
+
+    expect planner.get("/amendments/1").json_at("superseded_by") == "null"
+    expect all_diagrams(planner) == before
+
+    late = `[{"duty":"A1","crew":"bo","sign_on":"2027-06-01T14:00","sign_off":"2027-06-01T22:00"}]`
+    handed = load(planner, late, supersedes: 1)
+    expect handed.status() == 201 and handed.int_at("notices.size") == 0
+    expect hand_over(planner, "A1", "ed", handed.int_at("id")).text_at("code") == "times_needed"
+
+    early = `[{"duty":"A1","crew":"bo","sign_on":"2027-06-01T08:00","sign_off":"2027-06-01T16:00"}]`
+    expect load(planner, early, handed.int_at("id")).int_at("notices.0.rests.0.minutes") == 360
+  })
+}
+
+test "a duty that has only been handed over or canceled needs no times" {
+  with_server(() => {
+    planner = roster.planner_with_small_roster()
+    expect hand_over(planner, "A2", "bo").status() == 201
+    expect hand_over(planner, "A2", "ed", supersedes: 1).status() == 201
+    expect cancel(planner, "A2", supersedes: 2).status() == 201
+    expect hand_over(planner, "A2", "bo", supersedes: 3).status() == 201
+    expect worked(planner, "bo") == ["B1", "A2"]
+    expect planner.get("/crew/bo").text_at("duties.1.sign_on") == "2027-06-02T08:00+01:00"
+    expect planner.get("/crew/bo").text_at("duties.1.sign_off") == "2027-06-02T16:00+01:00"
+  })
+}
+
 test "a duty can't be handed onto another, but two people can swap" {
   with_server(() => {
     planner = planner_with_roster()
