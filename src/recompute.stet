@@ -125,6 +125,10 @@ pub fn arrivals(listed: [Duty], amendment: Amendment) -> Map<Text, List<Duty>> {
   by_crew
 }
 
+spec fn gives_times(shift: Shift, times: Times) -> Bool {
+  shift is :move(given) | :hand_over(_, some(given)) and given == times
+}
+
 // `arriving` has this crew member's `arrivals`. Fails with AlreadyAmended, or with Overlap.
 pub fn amend(before: Diagram, amendment: Amendment, arriving: [Duty] = []) -> Diagram {
   spec given = before.duties + before.away + arriving
@@ -151,6 +155,15 @@ pub fn amend(before: Diagram, amendment: Amendment, arriving: [Duty] = []) -> Di
         duty.times == duty.previous and duty.crew_id == duty.previous_crew_id
       } else {
         duty.amendment_id == amendment.id or is_as_planned(duty)
+      }
+    }
+  }
+
+  // Nobody works a listed duty at new times, unless the planner gave those.
+  claim if succeeds {
+    every duty in result.duties {
+      if amendment.shifts.get(duty.id) is some(shift) and duty.times != duty.previous {
+        gives_times(shift, duty.times)
       }
     }
   }
