@@ -20,12 +20,14 @@
 12. Cover lists exactly those who could take the duty, as the diagrams stand.
 13. Someone who has been removed is never offered as cover, and no email passes its last check for them while they're removed.
 14. Removing someone loses no amendment and no notice.
+15. Handing a duty over never moves it, unless the planner gives its times.
 
 ## Other rules
 
 - Several amendments can be current at once. Each is current until another names it in `supersedes`.
 - A superseding amendment replaces the whole of the earlier one, so duties that it doesn't list go back to their planned crew member and times. One that it lists with no `crew` goes back to its planned crew member too. An amendment can be superseded only once.
 - Only one current amendment may shift a duty. Another gets 409 unless it supersedes that one. Handing a duty over and canceling it both count as shifting it. Naming its planned crew member makes an ordinary shift, and hands nothing over.
+- `times_needed` comes after `already_amended` for any of the amendment's entries, and before an overlap or a full diagram. It applies even if `crew` names the duty's planned or present crew member. A canceled duty is at its planned times, so it needs none.
 - In an entry of `shifts`, a null is the same as a field that's left out. `"canceled": false` gets 400.
 - An amendment that would make two duties overlap is refused as a whole, with 409. That includes an overlap caused by a duty going back to its plan, since other duties may be added where one has left. Only the outcome is judged, so two people can swap duties.
 - A duty counts toward the 2,000 of its planned crew member, even while it's away, and of whoever it's handed to. So its planned crew member always has room for it.

@@ -68,7 +68,7 @@ All but `/login` and `/healthz` need a planner's token. Times are on the operato
 | An entry in `shifts` has `duty`, and | |
 |-|-|
 | `sign_on` and `sign_off` | Its planned crew member works it at those times |
-| `crew`, with both times or neither | It's handed to that crew member, at those times or its planned ones |
+| `crew`, with both times or neither | It's handed to that crew member, at those times. They can be left out only while the duty is at its planned times, which it then keeps. Otherwise the whole amendment gets 409 (`times_needed`), naming the duty |
 | `"canceled": true` | It's in nobody's diagram |
 
 In a notice, `old_times` is null for a duty that's new to the crew member, such as one that's handed to them or comes back.
@@ -97,6 +97,7 @@ These proofs stop at the database and the libraries. They show which functions a
 - Rest is the next sign-on minus the last sign-off, and is never negative in a valid diagram. Duties make a valid diagram exactly when no two that its crew member works overlap.
 - A diagram has each of the duties that it was given for its crew member to work, once, and no others. Their planned ones that someone else or nobody works are in `away`.
 - In a recomputed diagram, the listed duties get their new crew member and times, or are canceled, and belong to the new amendment. The superseded amendment's others go back to their planned crew member and times and belong to none, and the remainder stay as they were. Recomputing fails only for an overlap, or a duty that another current amendment shifts.
+- In a recomputed diagram, a listed duty is worked at new times only if its entry gives those. A load goes on only if no duty that it hands over without times is away from its planned ones.
 - When a load hands someone a duty that they didn't have, it recomputes their diagram with that duty in it. Looking up the listed duties, and finding the other diagrams to recompute, are only tested.
 - A load refuses a recomputed diagram as full exactly when it has over 2,000 duties, counting those that are away.
 - A load asks for the lock on the timetable before it reads a diagram. It asks to save every changed duty that's worked in a recomputed diagram, or canceled from one.

@@ -5,16 +5,13 @@ import server/scenarios { Reply, TestClient, anonymous, becomes_true, checkpoint
 import server/test_db
 import ./helpers { add_duties, amend, save_crew, signed_in, status_of, with_server }
 import ./relay { with_played_relay }
-import ./roster { away, cancel, cover, hand_over, withdraw, worked }
+import ./roster { away, cancel, cover, hand_over, late_a1, withdraw, worked }
 
 with scenarios
 
 const a1: helpers.Timed = ("A1", "2027-06-01T08:00", "2027-06-01T16:00")
 const a2: helpers.Timed = ("A2", "2027-06-02T08:00", "2027-06-02T16:00")
 const b1: helpers.Timed = ("B1", "2027-06-01T12:00", "2027-06-01T20:00")
-
-// This leaves Ann 600 minutes of rest.
-const late_a1: helpers.Timed = ("A1", "2027-06-01T14:00", "2027-06-01T22:00")
 
 // Ed has no duties.
 fn planner_with_three_crew() -> TestClient {

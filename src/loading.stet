@@ -9,7 +9,7 @@ import ./diagram { Diagram, Duty, Overlap }
 import ./notices
 import ./outbox
 import ./policy
-import ./recompute { AlreadyAmended, Amendment, Shift }
+import ./recompute { AlreadyAmended, Amendment, Shift, TimesNeeded }
 import ./refusals
 import ./reporting { ShortRest }
 import ./timetable { max_duties_in_diagram }
@@ -35,9 +35,11 @@ pub fn load(edit tx: Tx, turn: Turn, planner_id: Str, draft: Draft) -> Int {
   claim before recompute_diagram(_, _, amendment, _) { is_as_loaded(amendment, draft) }
   claim before warn(_, _, _, amendment, _) { is_as_loaded(amendment, draft) }
 
-  // Whoever is handed a duty has their diagram recomputed with it.
+  // Hand-overs are checked, and whoever is handed a duty has their diagram recomputed with it.
   claim before recompute.arrivals(listed, amendment) {
-    is_as_loaded(amendment, draft) and timetable.duties_named returned listed
+    is_as_loaded(amendment, draft)
+      and timetable.duties_named returned listed
+      and recompute.check_hand_overs(listed, amendment) returned _
   }
 
   claim if succeeds {
@@ -76,6 +78,13 @@ pub fn load(edit tx: Tx, turn: Turn, planner_id: Str, draft: Draft) -> Int {
   }
 
   listed = timetable.duties_named(edit tx, draft.shifts.keys())
+  recompute.check_hand_overs(listed, amendment) catch refusal {
+    fail match refusal {
+      AlreadyAmended(found) => refusals.already_amended(found)
+      TimesNeeded(found) => refusals.times_needed(found.duty_id)
+    }
+  }
+
   arrivals = recompute.arrivals(listed, amendment)
   touched.extend(listed.map(duty => copy duty.planned_crew_id))
   touched.extend(arrivals.keys())

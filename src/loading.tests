@@ -86,8 +86,10 @@ fn Model.amended(self, shifts: Map<Text, Listed>, supersedes: Int?) -> Model? {
 
   for edit duty in after.duties {
     if duty.shifted_by == supersedes { duty.shifted_by = none }
-    if shifts.has(duty.id) {
+    if shifts.get(duty.id) is some(listed) {
       if duty.shifted_by is not none { return none }
+      has_moved = @hours_of(duty.id) != duty.hours
+      if has_moved and listed.crew_id is not none and listed.hours is none { return none }
       duty.shifted_by = id
     }
   }

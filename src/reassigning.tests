@@ -142,7 +142,9 @@ test "whoever is handed a duty is warned, by each amendment that hands it to the
     expect second.int_at("notices.0.rests.0.minutes") == 600
     expect second.json_at("notices.0.rests.0.next.old_times") == "null"
 
-    expect hand_over(planner, "A2", "ed", supersedes: 2).int_at("notices.size") == 0
+    expect hand_over(planner, "A2", "ed", supersedes: 2).text_at("code") == "times_needed"
+    to_ed = `[{"duty":"A2","crew":"ed","sign_on":"2027-06-02T08:00","sign_off":"2027-06-02T16:00"}]`
+    expect load(planner, to_ed, supersedes: 2).int_at("notices.size") == 0
     expect roster.crew_ids.filter(id => worked(planner, id).has("A2")) == ["ed"]
     expect planner.get("/crew/ed").text_at("duties.0.sign_on") == "2027-06-02T08:00+01:00"
     expect planner.get("/crew/ed").text_at("duties.0.sign_off") == "2027-06-02T16:00+01:00"
@@ -171,6 +173,23 @@ test "a duty that has been moved is handed over only with its times" {
 
     early = `[{"duty":"A1","crew":"bo","sign_on":"2027-06-01T08:00","sign_off":"2027-06-01T16:00"}]`
     expect load(planner, early, handed.int_at("id")).int_at("notices.0.rests.0.minutes") == 360
+  })
+}
+
+test "times_needed comes after any entry's already_amended, and before any overlap" {
+  (other, code) = each(
+    (`{"duty":"E3","canceled":true}`, "already_amended"),
+    (`{"duty":"A2","sign_on":"2027-06-05T09:00","sign_off":"2027-06-05T17:00"}`, "times_needed"),
+  )
+
+  with_server(() => {
+    planner = roster.planner_with_small_roster()
+    _ = amend(planner, [roster.late_a1])
+    _ = cancel(planner, "E3")
+    untimed = `{"duty":"A1","crew":"bo"}`
+    for shifts in ["[{untimed},{other}]", "[{other},{untimed}]"] {
+      expect load(planner, shifts, supersedes: 1).text_at("code") == code
+    }
   })
 }
 

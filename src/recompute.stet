@@ -1,7 +1,7 @@
 // What an amendment does to one diagram.
 import ./diagram { Diagram, Duty, Times, are_apart, away_from, worked_by }
 
-// What an amendment does to one duty. One that's handed over with no times has its planned ones.
+// What an amendment does to one duty. One that's handed over with no times stays at its own.
 pub type Shift = move(Times) | hand_over(crew_id: Text, times: Times?) | cancel
 
 // `shifts` is by duty.
@@ -13,6 +13,7 @@ pub data Amendment {
 }
 
 pub data AlreadyAmended { duty_id: Text, amendment_id: Int }
+pub data TimesNeeded { duty_id: Text }
 
 spec fn is_contested(duty: Duty, amendment: Amendment) -> Bool {
   amendment.shifts.has(duty.id)
@@ -42,7 +43,7 @@ fn amend_duty(duty: Duty, amendment: Amendment) -> Duty {
     result.amendment_id == amendment.id and match shift {
       :move(times) => result.crew_id == some(duty.planned_crew_id) and result.times == times
       :hand_over(crew_id, times) =>
-        result.crew_id == some(crew_id) and result.times == (times else duty.planned)
+        result.crew_id == some(crew_id) and result.times == (times else duty.times)
       :cancel => result.crew_id is none and result.times == duty.planned
     }
   }
@@ -83,7 +84,7 @@ fn amend_duty(duty: Duty, amendment: Amendment) -> Duty {
       }
       :hand_over(crew_id, times) => {
         amended.crew_id = crew_id
-        amended.times = times else duty.planned
+        amended.times = times else duty.times
       }
       :cancel => {
         amended.crew_id = none
@@ -93,6 +94,31 @@ fn amend_duty(duty: Duty, amendment: Amendment) -> Duty {
   }
 
   amended
+}
+
+spec fn lacks_times(duty: Duty, amendment: Amendment) -> Bool {
+  amendment.shifts.get(duty.id) is some(:hand_over(_, none)) and duty.times != duty.planned
+}
+
+// Fails with TimesNeeded if a duty that has been moved is handed over with no times, since the
+// planner may mean either its present or its planned ones. AlreadyAmended comes before that.
+pub fn check_hand_overs(listed: [Duty], amendment: Amendment) {
+  claim fails == any duty in listed { lacks_times(duty, amendment) }
+  claim if fails TimesNeeded(_) {
+    every duty in listed { not is_contested(duty, amendment) }
+  }
+
+  claim if fails AlreadyAmended(_) {
+    any duty in listed { is_contested(duty, amendment) }
+  }
+
+  for duty in listed {
+    if amendment.shifts.get(duty.id) is some(:hand_over(_, none)) and duty.times != duty.planned {
+      // This fails if another amendment shifts any of them.
+      for other in listed { _ = amend_duty(other, amendment) }
+      fail TimesNeeded { duty_id: duty.id }
+    }
+  }
 }
 
 spec fn is_in_diagram(duty: Duty, crew_id: Text) -> Bool {

@@ -39,6 +39,14 @@ pub fn already_amended(found: AlreadyAmended) -> error.Error {
   )
 }
 
+pub fn times_needed(duty_id: Str) -> error.Error {
+  error.with_sentence(
+    error.conflict(code: "times_needed"),
+    `duty {id} isn't at its planned times, so give sign_on and sign_off with its crew`,
+    [("id", duty_id)],
+  )
+}
+
 pub fn handed_over(duty_id: Str, amendment_id: Int) -> error.Error {
   error.with_sentence(
     error.conflict(code: "handed_over"),
