@@ -2,6 +2,8 @@
 import tasks
 import server/scenarios { TestClient, becomes_true, checkpoint, consistently }
 import ./helpers { add_duties, amend, save_crew, signed_in, status_of, with_server }
+import ./relay { with_played_relay }
+import ./roster { late_a1, planner_with_small_roster }
 
 with scenarios
 
@@ -174,5 +176,95 @@ test "a crew member gets the same warning, whether the roster or the amendment c
       expect warning(planner, shifted_on, added_on, is_roster_first: false)
         == warning(planner, shifted_on, added_on, is_roster_first: true)
     }
+  })
+}
+
+// ## When the crew member already has a notice
+
+// The minutes of each rest in amendment 1's only notice.
+fn noticed_minutes(planner: TestClient) -> List<Int> {
+  report = planner.get("/amendments/1")
+  expect report.int_at("notices.size") == 1
+  List.filled_by(
+    report.int_at("notices.0.rests.size"),
+    at => report.int_at("notices.0.rests.{at}.minutes"),
+  )
+}
+
+// The length of each rest in an email, such as "9h 00m".
+fn rests_in(email: Str) -> List<Text> {
+  email.lines().filter_map(line => copy (try line.strip_prefix("You have ")).cut_text(" of").0)
+}
+
+// A2 was removed while the relay was away, so notice 1 isn't needed.
+fn planner_who_removed_a2() -> TestClient {
+  planner = planner_with_small_roster()
+  _ = amend(planner, [late_a1])
+  _ = relay.await_recipient()
+  expect planner.delete("/duties/A2").status() == 204
+  scenarios.close("relay")
+  expect becomes_true(5m, () => status_of(planner, 1) == "not_needed")
+  planner
+}
+
+const early_a2: helpers.Timed = ("A2", "2027-06-02T07:00", "2027-06-02T16:00")
+
+test "correcting a duty queues the warning again, with the old times that it first gave" {
+  with_played_relay(() => {
+    planner = planner_who_removed_a2()
+    added = add_duties(planner, "ann", [early_a2])
+    expect added.status() == 200
+    expect added.json_at("short_rests") == `[{"minutes":540,"amendment_id":1,"notice_id":1}]`
+    expect status_of(planner, 1) == "queued" and noticed_minutes(planner) == [600, 540]
+
+    email = relay.accept_email()
+    expect rests_in(email) == ["9h 00m"]
+    expect email.contains("Old times: Wed 2 Jun 2027 08:00 BST")
+    expect email.contains("New times: Wed 2 Jun 2027 07:00 BST")
+    expect relay.stays_away() and status_of(planner, 1) == "sent"
+  })
+}
+
+test "a notice doesn't gain a rest twice, and isn't revived by one that's long enough" {
+  (sign_on, code, status) =
+    each(("2027-06-02T08:00", 200, "queued"), ("2027-06-02T10:00", 204, "not_needed"))
+  with_played_relay(() => {
+    planner = planner_who_removed_a2()
+    expect add_duties(planner, "ann", [("A2", sign_on, "2027-06-02T16:00")]).status() == code
+    expect status_of(planner, 1) == status and noticed_minutes(planner) == [600]
+  })
+}
+
+const late_a5: helpers.Timed = ("A5", "2027-06-05T14:00", "2027-06-05T22:00")
+const a6: helpers.Timed = ("A6", "2027-06-06T02:00", "2027-06-06T10:00")
+
+test "a waiting email gains the rest beside an added duty" {
+  with_played_relay(() => {
+    planner = planner_with_small_roster()
+    _ = amend(planner, [late_a1, late_a5])
+    _ = relay.await_recipient()
+    added = add_duties(planner, "ann", [a6])
+    expect added.status() == 200
+    expect added.json_at("short_rests") == `[{"minutes":240,"amendment_id":1,"notice_id":1}]`
+    expect noticed_minutes(planner) == [600, 240]
+
+    scenarios.close("relay")
+    expect rests_in(relay.accept_email()) == ["10h 00m", "4h 00m"] and relay.stays_away()
+  })
+}
+
+test "a failed email that gains a rest goes to the corrected address, with no retry" {
+  with_played_relay(() => {
+    planner = planner_with_small_roster()
+    _ = amend(planner, [late_a1, late_a5])
+    _ = relay.await_recipient()
+    _ = relay.say("550 5.1.1 no such user")
+    expect becomes_true(1m, () => status_of(planner, 1) == "failed")
+
+    _ = save_crew(planner, "ann", "ann.lee@example.com")
+    expect add_duties(planner, "ann", [a6]).json_at("short_rests.0.notice_id") == "1"
+    email = relay.accept_email()
+    expect email.contains("<ann.lee@example.com>") and rests_in(email) == ["10h 00m", "4h 00m"]
+    expect relay.stays_away() and status_of(planner, 1) == "sent"
   })
 }
