@@ -268,3 +268,51 @@ test "a failed email that gains a rest goes to the corrected address, with no re
     expect relay.stays_away() and status_of(planner, 1) == "sent"
   })
 }
+
+// How far an email has got. `taking` is before its last check, and `dropped` was stopped by it.
+table Stage  | status: Str   | may_have_gone: Bool {
+  waiting    | "queued"      | false
+  taking     | "queued"      | false
+  deferred   | "queued"      | false
+  dropped    | "not_needed"  | false
+  refused    | "failed"      | false
+  cleared    | "sending"     | true
+  accepted   | "sent"        | true
+  unanswered | "unconfirmed" | true
+}
+
+fn Stage.reach(self, planner: TestClient) {
+  relay.await_data()
+  if self is :dropped { _ = planner.delete("/duties/A2") }
+  if self is not :waiting | :taking { expect relay.take_text() == (self is not :dropped) }
+  match self {
+    :waiting | :unanswered => scenarios.close("relay")
+    :deferred => _ = relay.say("451 try later")
+    :refused => _ = relay.say("554 5.6.0 bad text")
+    :accepted => _ = relay.say("250 taken")
+    :taking | :dropped | :cleared => {}
+  }
+
+  expect becomes_true(1m, () => status_of(planner, 1) == @status)
+}
+
+test "an added duty's rest is emailed once, unless the amendment's email may already have gone" {
+  stage = each(Stage.all)
+  with_played_relay(() => {
+    planner = planner_with_small_roster()
+    _ = amend(planner, [late_a1, late_a5])
+    stage.reach(planner)
+    before = planner.get("/amendments/1").body
+    notice_id = add_duties(planner, "ann", [a6]).json_at("short_rests.0.notice_id")
+    if stage.may_have_gone {
+      expect notice_id == "null" and planner.get("/amendments/1").body == before
+      if stage is :cleared { _ = relay.say("250 taken") }
+      expect relay.stays_away()
+    } else {
+      expect notice_id == "1"
+      if stage is :taking { expect not relay.take_text() }
+      expect rests_in(relay.accept_email()).has("4h 00m")
+      expect relay.stays_away() and status_of(planner, 1) == "sent"
+    }
+  })
+}

@@ -234,7 +234,7 @@ fn by_crew(report: Reply, field: Str) -> Map<Text, Text> {
 // Call this once the emails have gone, if none could go until the last change.
 fn Model.expect_emails(self, planner: TestClient, since: scenarios.Checkpoint) {
   for id, loaded in @amendments {
-    // Each notice still has its rests as they were first found.
+    // Each notice still has its rests as they were found.
     report = planner.get("/amendments/{id}")
     expect_notices(report, loaded.warnings.sorted_by(warning => copy warning.crew_id))
 
@@ -374,6 +374,17 @@ fn Model.rests_beside(self, crew_id: Str, added: [Text]) -> List<(Int, Warning)>
   rests
 }
 
+fn Loaded.gain(edit self, found: Warning) {
+  told = @warnings
+    .filter(warning => warning.crew_id == found.crew_id)
+    .flat_map(warning => [copy warning.last, copy warning.next])
+  var warning = copy found
+  if told.first_where(it => it.id == found.last.id) is some(it) { warning.last.was = it.was }
+  if told.first_where(it => it.id == found.next.id) is some(it) { warning.next.was = it.was }
+  @warnings.push_unique(warning)
+  _ = @restored.swap_remove(found.crew_id)
+}
+
 // The duties are all one crew member's.
 fn Model.add(edit self, planner: TestClient, duties: [Planned]) {
   (crew_id, ids) = (duties[0].crew_id, duties.map(duty => copy duty.id))
@@ -397,14 +408,10 @@ fn Model.add(edit self, planner: TestClient, duties: [Planned]) {
   expect reply.status() == if rests.is_empty() { 204 } else { 200 }
   if rests.is_empty() { return }
   expect reply.int_at("short_rests.size") == rests.size
-  before = copy @amendments
   for at, (id, warning) in rests {
-    var notice_id = "null"
-    if not before[id].warnings.any(earlier => earlier.crew_id == crew_id) {
-      @amendments[id].warnings.push(warning)
-      notice_id = by_crew(planner.get("/amendments/{id}"), "id")[crew_id]
-    }
-
+    // The relay is down, so no email can have gone.
+    @amendments[id].gain(warning)
+    notice_id = by_crew(planner.get("/amendments/{id}"), "id")[crew_id]
     minutes = 60 * (warning.next.now.on - warning.last.now.off)
     expect reply.json_at("short_rests.{at}")
       == "\{\"minutes\":{minutes},\"amendment_id\":{id},\"notice_id\":{notice_id}}"
@@ -446,6 +453,24 @@ fn Model.reassign(edit self, planner: TestClient, edit rng: random.Rng) {
   duty = copy (rng.choice(@duties) else return)
   @remove(planner, duty.id)
   @add(planner, [Planned { id: duty.id, crew_id: crew_ids[rng.below(2)], hours: duty.hours }])
+}
+
+// Removes a duty that a notice names, and adds it again within an hour of where it was.
+fn Model.correct(edit self, planner: TestClient, edit rng: random.Rng) {
+  warnings = @amendments.values().flat_map(loaded => copy loaded.warnings)
+  named = @duties.filter(duty => {
+    duty.shifted_by is none and warnings.any(it => it.last.id == duty.id or it.next.id == duty.id)
+  })
+
+  duty = copy (rng.choice(named) else return)
+  @remove(planner, duty.id)
+
+  // It stays among the hours that others are planned for, so that any shift is within the four
+  // days.
+  by = (rng.below(3) - 1).clamp(22 - duty.hours.on, 69 - duty.hours.off)
+  @add(planner, [
+    Planned { ..duty, hours: Hours { on: duty.hours.on + by, off: duty.hours.off + by } },
+  ])
 }
 
 fn Model.amend(edit self, planner: TestClient, shifts: Map<Text, Listed>, supersedes: Int?) {
@@ -534,6 +559,7 @@ fn compare_with_model(seed: sim.Seed, can_leave: Bool, can_retire: Bool = false)
     for _ in 0..25 {
       model.take_random_step(planner, edit rng, can_leave)
       if rng.below(12) == 0 { model.reassign(planner, edit rng) }
+      if rng.below(4) == 0 { model.correct(planner, edit rng) }
       if can_retire {
         if rng.below(5) == 0 { model.remove_member(planner, crew_ids[rng.below(3)]) }
         if rng.below(2) == 0 { model.save_member(planner, crew_ids[rng.below(3)]) }
