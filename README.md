@@ -77,14 +77,14 @@ Adding duties gets 204, unless an amendment's shift leaves a short rest beside o
 
     {"short_rests":[{"minutes":660,"amendment_id":1,"notice_id":7}]}
 
-The crew member gets a notice with that amendment's rests, which is emailed like any other. But if they already have one for the amendment, whatever its status, it stays as it is, and `notice_id` is null. There's no second email, so **if `notice_id` is null, contact the crew member yourself**.
+The crew member gets a notice with that amendment's rests, which is emailed like any other. If they already have one that's `queued`, `not_needed` or `failed`, it gains the rests that it doesn't yet show, and is then `queued`. But one that's `sending`, `sent` or `unconfirmed` stays as it is, and `notice_id` is null. There's no second email, so **if `notice_id` is null, contact the crew member yourself**.
 
 | An email's status | |
 |-|-|
 | `queued` | It's waiting, or being tried again. That includes a refusal that may pass, such as for a full mailbox or the relay's own policy |
 | `sending`, `sent` | `sent` means that the relay accepted it |
 | `superseded` | It was stopped, because its amendment was |
-| `not_needed` | It was stopped, because none of its rests was still short, or its crew member was removed. The notice still shows them as first found |
+| `not_needed` | It was stopped, because none of its rests was still short, or its crew member was removed. The notice still shows them as they were found. Adding a duty can queue it again, as above |
 | `failed` | The relay refused its address or its text, or didn't take it within three days |
 | `unconfirmed` | A crash or a lost reply came just as it was being completed. It may have gone, so it's never sent again. **Contact the crew member another way** |
 
@@ -109,7 +109,8 @@ These proofs stop at the database and the libraries. They show which functions a
 - Each reported rest has its duties' real new times, and the old times that NOTES.md gives, which are none for a new duty. Both duties are shown as unchanged only in a repeated warning, and only if neither has moved from the old times that the earlier one gave.
 - A load recomputes each diagram with the shifts that it was given, and looks in it for rests below the operator's minimum. If it finds any, it adds a notice with them, and asks for its email to be queued.
 - Adding duties reports exactly the rests between an added duty and a shifted one that NOTES.md counts as short, in time order. Each has its duties' real times. The old times are the planned ones, or none for a duty that's handed over. The proof assumes that a duty isn't already shifted when it's added.
-- Adding duties makes a notice only if it finds none for that crew member and amendment, and then asks for its email to be queued. That those rests lead to a notice at all is only tested.
+- Adding duties makes a notice only if it finds none for that crew member and amendment, and then asks for its email to be queued. If it finds one, a `not_needed` or `failed` email of a current amendment is queued again, and the rests are saved in the notice exactly when it's then read as queued. That those rests lead to a notice at all is only tested.
+- A notice that gains rests keeps its own, and has after them just the new ones that it didn't show. A duty that it had named has old times that it had given that duty.
 
 **Emails**
 
@@ -121,11 +122,11 @@ Each try at sending an email has a *last check*, when the relay has all of it bu
   - The diagram still gives the very rests and times that it was written from.
   - The crew member has an address. That a removal erases it is only tested. If it's changed during a try, the email still goes to the old one.
 - A try drops a queued email of a current amendment exactly when it has no rest to list, or there's no address.
-- The rules for an email's status trust the relay when it refuses or defers one. However tries overlap, fail or are retried, those rules ensure that:
+- The rules for an email's status trust the relay when it refuses or defers one. However tries overlap, fail or are queued again, those rules ensure that:
   - At most one copy can reach the relay, and none has if it shows as `queued`, `superseded`, `not_needed` or `failed`.
-  - It shows as `sent` only if the relay accepted it. `sent`, `superseded`, `not_needed` and `unconfirmed` are final.
+  - It shows as `sent` only if the relay accepted it. `sent`, `superseded` and `unconfirmed` are final, and only the step for an added duty's rest changes `not_needed`.
   - A deferred email is queued again if its amendment is current, unless it has become `unconfirmed` or three days are up.
-- Another try is asked for when a planner's retry queues an email, or when a job ends by saving the relay's answer and the email is still queued. Trying again in other cases, as when the last check stops a copy, is only tested.
+- Another try is asked for when a planner's retry or an added duty queues an email again, or when a job ends by saving the relay's answer and the email is still queued. Trying again in other cases, as when the last check stops a copy, is only tested.
 
 **Access**
 

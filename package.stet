@@ -9,6 +9,9 @@ limits src/main.stet
   // One file says how a statement can reach each table.
   only src/access may use server/tables
 
+  // Only an added duty's rest revives a notice that wasn't needed.
+  only src/adding may use src/notices.revive
+
   // Every email goes through the check at the last moment.
   only src/outbox may use server/mail
   nobody may use mail.send, mail.try_send, mail.try_send_smtp

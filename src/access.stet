@@ -46,7 +46,7 @@ pub type Notices {}
 
 Notices is tables.Shared {
   name = "notice"
-  fixed = ["amendment_id", "crew_id", "rests"]
+  fixed = ["amendment_id", "crew_id"]
 }
 
 pub fn notices() -> sql.Rows<Notices> { Notices.rows().read_only() }

@@ -8,8 +8,8 @@ import ./outbox
 import ./reporting { ShortRest }
 import ./timetable
 
-// `notice_id` is none if the crew member already had a notice, and so isn't emailed about this
-// rest.
+// `notice_id` is none if the crew member may have had the amendment's email, and so isn't emailed
+// about this rest.
 pub data Reported { length: Duration, amendment_id: Int, notice_id: Int? }
 
 // Returns the short rests in time order.
@@ -46,19 +46,35 @@ pub fn add(edit tx: Tx, turn: Turn, crew_id: Str, duties: [Duty]) -> List<Report
   })
 }
 
-// Returns the new notice's id. Nobody else can add one meanwhile, since that takes the turn too.
+// Returns the id of the queued notice that has these rests. Nobody else can add one meanwhile,
+// since that takes the turn too.
 fn warn(edit tx: Tx, amendment_id: Int, crew_id: Str, rests: [ShortRest]) -> Int? {
-  claim before notices.add(_, _, _, _) { notices.exists(_, amendment_id, crew_id) returned false }
+  claim before notices.add(_, _, _, _) { notices.id_of(_, amendment_id, crew_id) returned none }
   claim if succeeds {
-    if result is some(id) {
-      notices.add(_, amendment_id, crew_id, rests) returned id
-        and outbox.queue(notice_id: id) called
-    } else {
-      notices.exists(_, amendment_id, crew_id) returned true
+    any notices.id_of(_, _, _) returned existing {
+      if existing is some(id) {
+        (result == some(id) and notices.gain(_, id, rests) returned true)
+          or (result is none and notices.gain(_, id, rests) returned false)
+      } else {
+        result is some(id)
+          and notices.add(_, amendment_id, crew_id, rests) returned id
+          and outbox.queue(notice_id: id) called
+      }
     }
   }
 
-  if notices.exists(edit tx, amendment_id, crew_id) { return none }
+  // A notice that has sent nothing is first queued again, and gets a job.
+  claim before notices.gain(_, id, _) {
+    notices.id_of(_, amendment_id, crew_id) returned some(id) and notices.revive(_, id) returned _
+  }
+
+  claim after notices.revive(_, id) returned true { outbox.queue(notice_id: id) called }
+
+  if notices.id_of(edit tx, amendment_id, crew_id) is some(id) {
+    if notices.revive(edit tx, id) { outbox.queue(edit tx, amendment_id, id) }
+    return if notices.gain(edit tx, id, rests) { id } else { none }
+  }
+
   notice_id = notices.add(edit tx, amendment_id, crew_id, rests)
   outbox.queue(edit tx, amendment_id, notice_id)
   notice_id

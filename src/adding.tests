@@ -91,7 +91,7 @@ test "each amendment goes by its own minimum, and has one notice for all of its 
   })
 }
 
-test "a notice that wasn't needed stays as it is when another duty is added" {
+test "a notice that wasn't needed is sent once its duty is added again" {
   with_server(() => {
     planner = planner_who_shifted_di("10:00", "22:00")
     since = checkpoint()
@@ -102,9 +102,9 @@ test "a notice that wasn't needed stays as it is when another duty is added" {
     scenarios.set_peer("smtp", :ok)
     expect becomes_true(5m, () => status_of(planner, 1) == "not_needed")
 
-    expect add_duties(planner, "di", [day_after]).json_at("short_rests.0.notice_id") == "null"
-    expect consistently(1m, () => since.outgoing_calls("MAIL").is_empty())
-    expect status_of(planner, 1) == "not_needed"
+    expect add_duties(planner, "di", [day_after]).json_at("short_rests.0.notice_id") == "1"
+    expect becomes_true(1m, () => status_of(planner, 1) == "sent")
+    expect consistently(1m, () => since.outgoing_calls("MAIL").size == 1)
   })
 }
 
@@ -125,9 +125,14 @@ test "when two planners add duties at once, both see their short rest, and one e
     days = [day_before, day_after]
     replies =
       simulate(only: [], () => tasks.map_index(2, i => add_duties(planner, "di", [days[i]])))
-    expect replies.map(reply => reply.json_at("short_rests.0.notice_id")).sorted() == ["1", "null"]
     expect becomes_true(10s, () => status_of(planner, 1) == "sent")
-    expect since.outgoing_calls("MAIL").size == 1
+    [email] = since.outgoing_calls("MAIL") else panic("there's one email")
+
+    // The first planner's email may pass its last check before the second adds their duty.
+    for at, reply in replies {
+      is_emailed = email.contains("Duty {days[at].0}")
+      expect reply.json_at("short_rests.0.notice_id") == if is_emailed { "1" } else { "null" }
+    }
   })
 }
 
@@ -222,6 +227,19 @@ test "correcting a duty queues the warning again, with the old times that it fir
     expect email.contains("Old times: Wed 2 Jun 2027 08:00 BST")
     expect email.contains("New times: Wed 2 Jun 2027 07:00 BST")
     expect relay.stays_away() and status_of(planner, 1) == "sent"
+  })
+}
+
+test "a repeated warning gives a corrected duty the old times that the notice first did" {
+  with_played_relay(() => {
+    planner = planner_who_removed_a2()
+    _ = add_duties(planner, "ann", [early_a2])
+    first = "2027-06-02T08:00+01:00"
+    expect planner.get("/amendments/1").text_at("notices.0.rests.1.next.old_times.sign_on") == first
+
+    again = amend(planner, [late_a1], supersedes: 1)
+    expect again.int_at("notices.0.rests.size") == 1
+    expect again.text_at("notices.0.rests.0.next.old_times.sign_on") == first
   })
 }
 

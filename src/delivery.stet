@@ -15,9 +15,14 @@ pub type Outcome = accepted | deferred | refused | unknown
 
 // `try_id` is the last try that was cleared.
 pub type Delivery { pub readonly id: Int, pub readonly status: Status, try_id: Text? }
-  // An email that has gone, may have gone or has been stopped stays that way.
+  // An email that has gone, may have gone or has been superseded stays that way.
   claim every method {
-    if old @status is :sent | :unconfirmed | :superseded | :not_needed { identical(self, old self) }
+    if old @status is :sent | :unconfirmed | :superseded { identical(self, old self) }
+  }
+
+  // One that isn't needed can only be queued again, which each method but `revive` rules out.
+  claim every method {
+    if old @status is :not_needed { identical(self, old self) or @status is :queued }
   }
 
 pub Delivery is Row
@@ -121,6 +126,16 @@ pub fn Delivery.retry(edit self, is_current: Bool) -> Bool {
   true
 }
 
+// Call this when the notice has another rest to tell of. Returns whether it has been queued again.
+pub fn Delivery.revive(edit self, is_current: Bool) -> Bool {
+  claim result == (old @status is :not_needed | :failed and is_current)
+  claim if result { @status is :queued } else { identical(self, old self) }
+
+  if @status is not :not_needed | :failed or not is_current { return false }
+  @status = :queued
+  true
+}
+
 // ## A whole delivery
 // Tries may overlap, report late or never report, so the steps can come in any order.
 
@@ -130,6 +145,7 @@ type Step =
   | clear(Text, Bool)
   | end_try(Text, Outcome, Bool)
   | retry(Bool)
+  | revive(Bool)
   | dismiss(Bool)
   | supersede
 
@@ -167,6 +183,7 @@ fn replay(steps: [Step]) -> History {
         if outcome is :deferred | :refused { copies.retain(cleared => cleared != try_id) }
       }
       :retry(is_current) => _ = delivery.retry(is_current)
+      :revive(is_current) => _ = delivery.revive(is_current)
       :dismiss(is_current) => delivery.dismiss(is_current)
       :supersede => delivery.supersede()
     }

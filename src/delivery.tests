@@ -1,16 +1,12 @@
 test "only a try that certainly sent nothing makes way for another" {
+  again = each(Step.retry(true), Step.revive(true))
   for (outcome, last) in [
     (Outcome.deferred, "b"),
     (:refused, "b"),
     (:accepted, "a"),
     (:unknown, "a"),
   ] {
-    steps: List<Step> = [
-      :clear("a", true),
-      :end_try("a", outcome, true),
-      :retry(true),
-      :clear("b", true),
-    ]
+    steps: List<Step> = [:clear("a", true), :end_try("a", outcome, true), again, :clear("b", true)]
     expect replay(steps).copies == [last]
   }
 }
@@ -40,7 +36,8 @@ test "superseding stops an email that's queued, but not one that has been cleare
   }
 }
 
-test "an email that isn't needed stays that way, unless it was superseded first" {
+test "an email that isn't needed stays that way, unless it was superseded first or is revived" {
+  expect replay([:dismiss(true), :revive(true), :clear("a", true)]).copies == ["a"]
   expect replay([:dismiss(false)]).status == :superseded
   expect replay([:dismiss(true), :supersede, :retry(true), :clear("a", true)]).status == :not_needed
 }

@@ -27,6 +27,7 @@ claim never uses access.writable_notices except [
   notices.add,
   notices.lock_delivery,
   notices.save_delivery,
+  notices.save_rests,
 ]
 
 fn add_routes(edit router: http.Router<Text>, mailer: Mailer) {

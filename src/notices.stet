@@ -35,10 +35,10 @@ pub fn of_amendment(edit tx: Tx, id: Int) -> List<Notice> {
   tx.all<Notice>("select * from {with_crew()} where amendment_id = {id} order by crew_id")
 }
 
-pub fn exists(edit tx: Tx, amendment_id: Int, crew_id: Str) -> Bool {
+pub fn id_of(edit tx: Tx, amendment_id: Int, crew_id: Str) -> Int? {
   tx.one<Int>(
     "select id from {access.notices()} where amendment_id = {amendment_id} and crew_id = {crew_id}"
-  ) is not none
+  )
 }
 
 // Returns the notice's id.
@@ -240,4 +240,42 @@ pub fn retry(edit tx: Tx, id: Int) -> Bool {
   is_retried = change_delivery(edit tx, id, (state, is_current) => state.retry(is_current))
   if is_retried and find(edit tx, id).email is none { dismiss(edit tx, id) }
   is_retried
+}
+
+// Call this when there are rests for the notice to gain. Returns whether it has been queued again,
+// and so needs a job.
+pub fn revive(edit tx: Tx, id: Int) -> Bool {
+  claim before Delivery.revive(_, is_current) { was_found(is_current) }
+  claim if succeeds { Delivery.revive returned result }
+
+  change_delivery(edit tx, id, (state, is_current) => state.revive(is_current))
+}
+
+// Gives a queued notice these rests, and returns false for any other. Call `revive` first, whose
+// lock holds back the email's last check until this transaction ends.
+pub fn gain(edit tx: Tx, id: Int, found: [ShortRest]) -> Bool {
+  claim if succeeds {
+    any find(_, given) returned notice {
+      given == id
+        and result == (notice.status is :queued)
+        and if result {
+          any reporting.with_gained(kept, gained) returned rests {
+            kept == notice.rests.value and gained == found and save_rests(_, id, rests) returned _
+          }
+        } else {
+          save_rests never called
+        }
+    }
+  }
+
+  notice = find(edit tx, id)
+  if notice.status is not :queued { return false }
+  save_rests(edit tx, id, reporting.with_gained(notice.rests.value, found))
+  true
+}
+
+fn save_rests(edit tx: Tx, id: Int, take rests: List<ShortRest>) {
+  tx.must_change(
+    "update {access.writable_notices()} set rests = {json.AsText(rests)} where id = {id}"
+  )
 }
