@@ -38,7 +38,7 @@
 - For an amendment, a duty is *new* to someone if that amendment hands it to them, or if it wasn't in their diagram just before. That includes one that comes back. The load reports every rest below the minimum beside a new duty. Gaining or losing a duty with no short rest sends no email.
 - A load shows only the rests that it shrinks, those beside new duties, and the warnings that it repeats. So a reply with no notices doesn't mean that everyone it touched has the minimum.
 - A rest between an added duty and a shifted one counts if it's below that amendment's minimum, and either it's shorter than the shifted duty's planned times would leave, or at those times the two would overlap or change places. If the shifted one is handed over, any rest below that minimum counts, and that duty is shown as new. No other rest beside an added duty is reported. Rule 5 comes before rule 11 here, so someone who may have had that amendment's email gets no second one. A notice that's `sending` gains no rest, even if the relay then defers or refuses that copy.
-- A notice already shows a rest if it has the same two duties at the same new times. A duty in a gained rest keeps any old times that the notice has given it, there and in emails and repeated warnings. A notice that's queued again has three more days to be sent, and one that was still waiting has what's left of its three.
+- A notice already shows a rest if it has the same two duties at the same new times. A duty in a gained rest keeps any old times that the notice has given it, there and in emails and repeated warnings. Gaining a rest doesn't restart a waiting email's three days.
 - A superseding amendment repeats the earlier one's warnings for rests that are still short, even if their emails have gone, and even if the rest has grown or is in the past. That goes on down a chain until the rest is no longer short. If another duty has come between the two, the rest after the first and the rest before the second both count.
 - In a notice, the "old" times of a duty that the amendment shifts are its planned ones, since the crew member may never have heard of the superseded amendment. For a duty that goes back to its plan, they're the times that it had just before. One that doesn't move keeps the old times that the superseded amendment's warning gave it. So after a chain, they can be those of a superseded amendment whose email never went.
 - A new duty has no old times, and its email says "New to your diagram". A repeated warning keeps that, unless its own amendment changes the times that the duty had just before.

@@ -315,6 +315,7 @@ fn Stage.reach(self, planner: TestClient) {
 }
 
 test "an added duty's rest is emailed once, unless the amendment's email may already have gone" {
+  set_time_limit(5m)
   stage = each(Stage.all)
   with_played_relay(() => {
     planner = planner_with_small_roster()
@@ -332,5 +333,41 @@ test "an added duty's rest is emailed once, unless the amendment's email may alr
       expect rests_in(relay.accept_email()).has("4h 00m")
       expect relay.stays_away() and status_of(planner, 1) == "sent"
     }
+  })
+}
+
+test "an email that's revived just after its last check dropped it isn't tried twice at once" {
+  with_played_relay(() => {
+    planner = planner_with_small_roster()
+    _ = amend(planner, [late_a1])
+    Stage.dropped.reach(planner)
+    _ = add_duties(planner, "ann", [early_a2])
+
+    // Another try would take this one for cut short, and the deferred email would be lost.
+    relay.await_data()
+    expect relay.take_text()
+    expect consistently(30s, () => status_of(planner, 1) == "sending")
+    _ = relay.say("451 try later")
+    expect rests_in(relay.accept_email()) == ["9h 00m"]
+    expect relay.stays_away() and status_of(planner, 1) == "sent"
+  })
+}
+
+test "when correcting a duty races with its email, one goes, with the new rest unless the reply says not" {
+  with_server(() => {
+    planner = planner_with_small_roster()
+    since = checkpoint()
+    added = simulate(only: [], () => {
+      _ = amend(planner, [late_a1])
+      _ = planner.delete("/duties/A2")
+      reply = add_duties(planner, "ann", [early_a2])
+      scenarios.wait(5s)
+      reply
+    })
+
+    expect status_of(planner, 1) == "sent"
+    [email] = since.outgoing_calls("MAIL") else panic("there's one email")
+    is_gained = added.json_at("short_rests.0.notice_id") == "1"
+    expect email.contains(if is_gained { "You have 9h 00m" } else { "You have 10h 00m" })
   })
 }

@@ -26,7 +26,11 @@ pub fn queue(edit tx: Tx, amendment_id: Int, notice_id: Int) {
   add_job(edit tx, "{amendment_id}", notice_id)
 }
 
-fn add_job(edit tx: Tx, owner: Str, notice_id: Int) { Emails {}.add(edit tx, owner, notice_id) }
+// A notice's jobs take turns, since it can be revived before its last job has ended. Otherwise one
+// could find the other's try under way, and take it for one that was cut short.
+fn add_job(edit tx: Tx, owner: Str, notice_id: Int) {
+  Emails {}.add(edit tx, owner, notice_id, line: "{notice_id}")
+}
 
 pub type Mailer { relay: mail.Relay, sender: smtp.Mailbox }
 
