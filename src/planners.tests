@@ -1,4 +1,4 @@
-import server/scenarios { anonymous, kill, start }
+import server/scenarios { TestClient, anonymous, kill, start }
 import ./helpers { save_crew, signed_in, with_server }
 
 with scenarios
@@ -43,5 +43,49 @@ test "a planner who has been disabled is shut out" {
     expect admin.delete("/planners/{id}").status() == 204
     expect save_crew(pat, "ann", "ann@example.com").status() == 401
     expect helpers.log_in("pat", "the password of pat").status() == 403
+  })
+}
+
+fn restart_with_admin(name: Str) {
+  start(["ADMIN_NAME={name}", "ADMIN_PASSWORD=the password of {name}"])
+}
+
+// The path that disables a planner.
+fn path_of(name: Str, admin: TestClient) -> Text {
+  list = admin.get("/planners")
+  for at in 0..list.int_at("items.size") {
+    if list.text_at("items.{at}.name") == name {
+      return "/planners/{list.text_at("items.{at}.id")}"
+    }
+  }
+
+  panic("they're a planner")
+}
+
+test "a new admin shuts out the one who has left, for good" {
+  with_server(() => {
+    admin = signed_in("admin")
+    helpers.add_driver(admin, "ann")
+    _ = helpers.finish_at(admin, "ann", "21:00")
+    _ = helpers.add_planner(admin, "pat")
+    restart_with_admin("kim")
+    (kim, pat) = (signed_in("kim"), signed_in("pat"))
+    (admin_path, kim_path) = (path_of("admin", kim), path_of("kim", kim))
+    for by in [admin, kim, pat] { expect by.delete(kim_path).status() == 403 }
+    expect pat.delete(admin_path).status() == 403
+    expect kim.delete("/planners/nobody").status() == 404
+
+    expect kim.delete(admin_path).status() == 204
+    expect admin.get("/crew").status() == 401
+    expect helpers.log_in("admin", "the password of admin").status() == 403
+    expect kim.get("/amendments/1").json_at("superseded_by") == "null"
+
+    for name in ["admin", "ADMIN"] {
+      restart_with_admin(name)
+      expect helpers.log_in(name, "the password of admin").status() == 403
+      expect helpers.add_planner(admin, "sam").status() == 401
+    }
+
+    expect helpers.add_planner(kim, "sam").status() == 201
   })
 }
