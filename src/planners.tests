@@ -1,3 +1,4 @@
+import tasks
 import server/scenarios { TestClient, anonymous, kill, start }
 import ./helpers { save_crew, signed_in, with_server }
 
@@ -87,5 +88,59 @@ test "a new admin shuts out the one who has left, for good" {
     }
 
     expect helpers.add_planner(kim, "sam").status() == 201
+  })
+}
+
+// They're added in this order, which isn't that of their names.
+table Person | is_admin: Bool {
+  admin      | true
+  pat        | false
+  zoe        | true
+  abe        | true
+  sam        | false
+}
+
+// Returns each of them, signed in.
+fn add_everyone() -> List<TestClient> {
+  var clients: List<TestClient> = [signed_in("admin")]
+  for person in Person.all[1..] {
+    if person.is_admin {
+      restart_with_admin(person.name)
+    } else {
+      _ = helpers.add_planner(clients[0], person.name)
+    }
+
+    clients.push(signed_in(person.name))
+  }
+
+  clients
+}
+
+test "an admin can disable just the ordinary planners and the earlier admins" {
+  set_time_limit(5m)
+  (by, target) = (each(Person.all), each(Person.all))
+  is_allowed = by.is_admin and (not target.is_admin or Int(target) < Int(by))
+  with_server(() => {
+    clients = add_everyone()
+    expect clients[Int(by)].delete(path_of(target.name, clients[0])).status()
+      == if is_allowed { 204 } else { 403 }
+    for person in Person.all {
+      is_shut_out = is_allowed and person == target
+      expect clients[Int(person)].get("/crew").status() == if is_shut_out { 401 } else { 200 }
+    }
+  })
+}
+
+test "when two admins disable each other at once, the later one remains" {
+  with_server(() => {
+    admin = signed_in("admin")
+    restart_with_admin("kim")
+    kim = signed_in("kim")
+    (admin_path, kim_path) = (path_of("admin", kim), path_of("kim", kim))
+    _ = simulate(
+      only: [],
+      () => tasks.all(() => admin.delete(kim_path), () => kim.delete(admin_path)),
+    )
+    expect admin.get("/planners").status() == 401 and kim.get("/planners").status() == 200
   })
 }
