@@ -55,4 +55,5 @@
 - A removal ends their queued emails as `not_needed` at once, and so does retrying a `failed` one while they're removed. Coming back doesn't revive those. A `failed` one that's retried after they're back is worked out afresh, like any other. So is one that had passed its last check and is then deferred, if they're back by its next try.
 - Cover goes by the minimum that's now in force. It doesn't allow for what else would change if the duty's amendment were superseded, as it has to be before the duty can be handed over.
 - Duties in `away` with the same planned sign-on are in the order of their ids.
+- Which admin was added first goes by what the clock said as each was added.
 - All planners see and change everything. A disabled planner's amendments stay in force.

@@ -12,7 +12,7 @@ With `DATABASE_URL` naming a database on Postgres 14 or later:
 
 | Setting | |
 |-|-|
-| `ADMIN_NAME`, `ADMIN_PASSWORD` | The first planner, who adds the others |
+| `ADMIN_NAME`, `ADMIN_PASSWORD` | An admin, who adds the other planners. Each name is added only once, with the password that's then given |
 | `MAIL_FROM` | The sender's address |
 | `SMTP` | The relay's HOST:PORT, or `log` to print emails while you try it out |
 | `SMTP_LOGIN` | user:password@HOST, if the relay needs it |
@@ -22,6 +22,8 @@ With `DATABASE_URL` naming a database on Postgres 14 or later:
 | `HOST`, `PORT`, `HOSTS` | Where it listens (127.0.0.1:8080), and the names that it answers to. Put TLS in front of it |
 
 To upgrade, stop the older copies first. A release from before crew could be removed would still offer them as cover, and won't start again once the database has been migrated.
+
+To replace an admin, restart with an `ADMIN_NAME` that no planner has had, and a new `ADMIN_PASSWORD`. Sign in as the new admin, find the old one's id in `GET /planners`, and send `DELETE /planners/:id`. Their token and password then stop working for good, whatever `ADMIN_NAME` later says. Planners whom they added keep their access, so check the rest of that list too.
 
 In another shell, give a driver two duties, and then make the first one end later:
 
@@ -54,7 +56,7 @@ All but `/login` and `/healthz` need a planner's token. Times are on the operato
 |-|-|
 | `POST /login`, `POST /logout` | `name` and `password` get a `token` |
 | `POST /password` | `old_password`, `new_password` |
-| `POST /planners`, `GET /planners`, `DELETE /planners/:id` | The admin adds (`name`, `password`), lists and disables planners |
+| `POST /planners`, `GET /planners`, `DELETE /planners/:id` | An admin adds (`name`, `password`), lists and disables planners. They can disable an admin who was added before them, and get 403 for themselves or a later one |
 | `PUT /crew/:id`, `GET /crew` | Saves (`name`, `email`) and lists crew |
 | `DELETE /crew/:id` | Removes a crew member who has left, with their duties and their address. They're sent nothing more, and amendments still show their shifts and notices. Saving the same id brings them back, with an empty diagram. While a duty is handed to them or from them, it gets 409 (`handed_over`), so first supersede that amendment or remove the duty |
 | `GET /crew/:id` | The diagram as it now runs, with the rest before each duty. `away` has their planned duties that are handed over or canceled, each with its `id`, `amendment_id` and `crew_id`, which is null if it's canceled |
@@ -151,4 +153,4 @@ Each try at sending an email has a *last check*, when the relay has all of it bu
 - That someone who's removed leaves the crew list and cover, that their emails end, and that no amendment or notice is lost. Tests race a removal with adding a duty, a hand-over, a retry and a last check.
 - The wording and address of the email, and that it's worked out from the right diagram, notice and minimum. Tests read each email after random changes, and make each kind of change in the middle of one.
 - That the last check locks the right amendment and is committed in time, and that jobs are run. Tests supersede an amendment in the middle of an email, kill the server, cut off the database and the relay, and race two servers.
-- Signing in, that only the admin manages planners, that a stranger or a disabled planner can't tell from any reply that crew or amendments have been added, and planners who act at the same time.
+- Signing in, that only admins manage planners, which admin can disable which, that a stranger or a disabled planner can't tell from any reply that crew or amendments have been added, and planners who act at the same time.

@@ -9,6 +9,9 @@ limits src/main.stet
   // One file says how a statement can reach each table.
   only src/access may use server/tables
 
+  // One file has the rule that lets an admin disable an earlier one.
+  only src/planners may use members.allowed_by_app
+
   // Only an added duty's rest revives a notice that wasn't needed.
   only src/adding may use src/notices.revive
 

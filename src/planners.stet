@@ -22,7 +22,7 @@ pub fn add_routes(edit router: http.Router<Text>) {
 
   router.write("POST /logout", log_out)
   router.read("GET /planners", list_planners)
-  router.change("DELETE /planners/:id", disable_planner)
+  router.change_after("DELETE /planners/:id", find_target, disable_planner)
 }
 
 // A lost connection to the database shouldn't end the server as it starts. Each name is only ever
@@ -81,7 +81,23 @@ data Planners is Json { items: List<members.Member> }
 
 fn list_planners(_: Staff<Text>) -> Planners { Planners { items: members_sql.list().items } }
 
-// The account is kept, since amendments say who loaded them.
-fn disable_planner(admin: Staff<Text>, edit tx: Tx, id: Str) {
-  members.disable(edit tx, id, members.as_staff(admin), accounts)
+// `planners` is in the order that they were added.
+fn was_added_before(planners: [members.Member], id: Text, other_id: Text) -> Bool {
+  at = planners.find_where(planner => planner.id == id) else return false
+  planners.find_where(planner => planner.id == other_id) is some(other_at) and at < other_at
+}
+
+// A planner who's to be disabled, and whether they were added before the admin who asks.
+data Target { id: Text, is_earlier: Bool }
+
+// The library can't list planners inside a change. Their order never changes, so it's read first.
+fn find_target(admin: Staff<Text>, _: http.CallKey, id: Text) -> Target {
+  Target { id, is_earlier: was_added_before(members_sql.list().items, id, admin.id) }
+}
+
+// The account is kept, since amendments say who loaded them. `as_staff` refuses any admin, so
+// nobody can disable the latest.
+fn disable_planner(admin: Staff<Text>, edit tx: Tx, target: Target) {
+  permission = if target.is_earlier { members.allowed_by_app() } else { members.as_staff(admin) }
+  members.disable(edit tx, target.id, permission, accounts)
 }
