@@ -89,3 +89,10 @@ pub fn finish_at(planner: TestClient, id: Str, time: Str, supersedes: Int? = non
 pub fn status_of(planner: TestClient, amendment_id: Int) -> Text {
   planner.get("/amendments/{amendment_id}").text_at("notices.0.status")
 }
+
+// Returns the only email that has gone since then, once this amendment's shows as sent.
+pub fn only_email(planner: TestClient, amendment_id: Int, since: scenarios.Checkpoint) -> Reply {
+  expect scenarios.becomes_true(5m, () => status_of(planner, amendment_id) == "sent")
+  expect since.outgoing_calls("MAIL").size == 1
+  scenarios.last_as_reply(since.outgoing_calls("MAIL"))
+}

@@ -1,6 +1,6 @@
 // What a waiting email says, once its crew member's diagram has changed.
 import server/scenarios { TestClient, becomes_true, checkpoint, set_peer }
-import ./helpers { add_duties, amend, save_crew, signed_in, status_of, with_server }
+import ./helpers { add_duties, amend, only_email, save_crew, signed_in, status_of, with_server }
 import ./relay { with_played_relay }
 import ./roster
 
@@ -36,6 +36,49 @@ test "a waiting email doesn't give times that have been withdrawn" {
     }
 
     expect planner.get("/amendments/2").int_at("notices.0.rests.0.minutes") == 660
+  })
+}
+
+test "an email gives the planned times of a duty that another amendment has moved" {
+  with_server(() => {
+    planner = roster.planner_with_small_roster()
+    since = checkpoint()
+    expect amend(planner, [("A1", "2027-06-01T12:00", "2027-06-01T20:00")]).int_at("notices.size")
+      == 0
+    _ = amend(planner, [("A2", "2027-06-02T06:00", "2027-06-02T16:00")])
+
+    email = only_email(planner, 2, since)
+    expect email.contains("You have 10h 00m of rest") and not email.contains("Unchanged")
+    expect email.contains("Old times: Tue 1 Jun 2027 08:00 BST to Tue 1 Jun 2027 16:00 BST")
+    expect email.contains("New times: Tue 1 Jun 2027 12:00 BST to Tue 1 Jun 2027 20:00 BST")
+    for times in ["old_times", "new_times"] {
+      expect planner.get("/amendments/2").json_at("notices.0.rests.0.last.{times}")
+        == `{"sign_on":"2027-06-01T12:00+01:00","sign_off":"2027-06-01T20:00+01:00"}`
+    }
+  })
+}
+
+test "an email shows a duty as new if another amendment handed it over" {
+  with_server(() => {
+    planner = roster.planner_with_small_roster()
+    since = checkpoint()
+    expect roster.hand_over(planner, "A2", "ed").int_at("notices.size") == 0
+    _ = amend(planner, [("E3", "2027-06-03T02:00", "2027-06-03T10:00")])
+
+    email = only_email(planner, 2, since)
+    expect email.contains("You have 10h 00m of rest")
+    expect email.contains(
+      "New to your diagram: Wed 2 Jun 2027 08:00 BST to Wed 2 Jun 2027 16:00 BST"
+    )
+  })
+}
+
+test "an email calls a duty unchanged if it's as planned" {
+  with_server(() => {
+    planner = roster.planner_with_small_roster()
+    since = checkpoint()
+    _ = amend(planner, [roster.late_a1])
+    expect only_email(planner, 1, since).contains("Unchanged: Wed 2 Jun 2027 08:00 BST")
   })
 }
 

@@ -1,7 +1,7 @@
 // Canceling duties and handing them over by amendment, and bringing them back.
 import tasks
 import server/scenarios { TestClient, becomes_true, checkpoint, consistently, set_peer }
-import ./helpers { add_duties, amend, load, status_of, with_server }
+import ./helpers { add_duties, amend, load, only_email, status_of, with_server }
 import ./roster { all_diagrams, away, cancel, hand_over, planner_with_roster, withdraw, worked }
 
 with scenarios
@@ -45,17 +45,6 @@ test "a canceled duty comes back as planned, unless it has been removed" {
     expect again.text_at("code") == "already_amended"
     expect withdraw(planner, 4).status() == 201 and worked(planner, "ann") == ["A1"]
   })
-}
-
-// Returns the only email that has gone since then, once this amendment's shows as sent.
-fn only_email(
-  planner: TestClient,
-  amendment_id: Int,
-  since: scenarios.Checkpoint,
-) -> scenarios.Reply {
-  expect becomes_true(5m, () => status_of(planner, amendment_id) == "sent")
-  expect since.outgoing_calls("MAIL").size == 1
-  scenarios.last_as_reply(since.outgoing_calls("MAIL"))
 }
 
 // Ann is planned to have only 10 hours before A3. Amendment 1 cancels it.
