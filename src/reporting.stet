@@ -283,6 +283,14 @@ spec fn are_old_times_now(times: Times?, duty: Duty, noticed: [ShortRest]) -> Bo
   }
 }
 
+spec fn is_in_plan(change: Change, diagram: Diagram) -> Bool {
+  any duty in diagram.duties {
+    duty.id == change.duty_id
+      and duty.planned_crew_id == diagram.crew_id
+      and duty.planned == change.new_times
+  }
+}
+
 // The rests that an email lists, given its notice's rests and the diagram as it now is.
 pub fn still_short(
   present: Diagram,
@@ -297,6 +305,13 @@ pub fn still_short(
         and was_reported(noticed, last.id, next.id)
         and are_old_times_now(found.last.old_times, last, noticed)
         and are_old_times_now(found.next.old_times, next, noticed)
+    }
+  }
+
+  // A duty is shown as unchanged only if it's planned for the reader at those times.
+  claim every found in result {
+    every change in [found.last, found.next] {
+      if change.old_times == change.new_times { is_in_plan(change, present) }
     }
   }
 
