@@ -22,6 +22,7 @@
 14. Removing someone loses no amendment and no notice.
 15. Handing a duty over never moves it, unless the planner gives its times.
 16. If an added duty's rest counts, and no email for that amendment can have reached me, one that covers it is queued. I still get at most one.
+17. An email calls my duty unchanged only if it's as planned for me.
 
 ## Other rules
 
@@ -43,7 +44,7 @@
 - In a notice, the "old" times of a duty that the amendment shifts are its planned ones, since the crew member may never have heard of the superseded amendment. For a duty that goes back to its plan, they're the times that it had just before. One that doesn't move keeps the old times that the superseded amendment's warning gave it. So after a chain, they can be those of a superseded amendment whose email never went.
 - A new duty has no old times, and its email says "New to your diagram". A repeated warning keeps that, unless its own amendment changes the times that the duty had just before.
 - An email is worked out afresh at each try, including after a planner's retry. For each rest in its notice, it covers the rest that now follows the first duty, and the rest that now precedes the second. It goes by its reader's own diagram, so a duty that has left them covers no rest. It lists those still below its amendment's minimum, each once, in time order. The notice itself keeps each rest as it was found.
-- An email's new times are the duties' present ones. Its old times are those that the notice gave the duty. One that the notice doesn't name has its planned ones, or is shown as new if it isn't planned for the reader. It says when these were read.
+- An email's new times are the duties' present ones. Its old times are those that the notice gave the duty. If the notice doesn't name it, or those are its present times, it has its planned ones, or is shown as new if it isn't planned for the reader. The email says when these were read.
 - If any try finds no such rest still short, even while the relay is down, the notice is `not_needed`. Only a rest that counts beside an added duty revives it. `superseded` comes first where both apply.
 - If an email's rests or times change while the relay is taking it, that copy isn't completed, and it's tried again, even if its three days are up.
 - A lost email is better than a second copy. One that may have gone is never sent again, and shows as `unconfirmed`.

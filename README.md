@@ -119,6 +119,7 @@ These proofs stop at the database and the libraries. They show which functions a
 Each try at sending an email has a *last check*, when the relay has all of it but its final line. Superseding the amendment, changing the diagram or removing the crew member after that can't recall the email, which then shows as `sending` or `sent`. The proofs limit what can be sent. That a wanted email does go out is only tested.
 
 - For each rest in its notice, an email looks at the rest that now follows the first duty, and the one that now precedes the second. It lists exactly those that are below the minimum, once each and in time order, with the diagram's times and the old times that NOTES.md gives.
+- An email gives a duty the same old and new times only if it's planned for its reader at those times. That it says "Unchanged" of just those is only tested.
 - An email is completed only if its last check finds, under the amendment's lock, that:
   - It's still queued, and its amendment is current.
   - The diagram still gives the very rests and times that it was written from.

@@ -155,7 +155,7 @@ fn Model.email(self, id: Int, crew_id: Str) -> List<Warning> {
   told = noticed.flat_map(warning => [copy warning.last, copy warning.next])
   shown = @diagram(crew_id).map(duty => Shown {
     id: duty.id,
-    was: if told.first_where(it => it.id == duty.id) is some(it) {
+    was: if told.first_where(it => it.id == duty.id) is some(it) and it.was != @hours_of(duty.id) {
       it.was
     } else {
       duty.hours_for(crew_id)

@@ -77,7 +77,8 @@ test "a warning that's repeated before its email has gone still gives the old ti
     expect email.contains("9h 00m of rest")
     expect email.contains("Old times: Tue 1 Jun 2027 08:00 BST to Tue 1 Jun 2027 16:00 BST")
     expect email.contains("New times: Tue 1 Jun 2027 12:00 BST to Tue 1 Jun 2027 20:00 BST")
-    expect email.contains("Unchanged: Wed 2 Jun 2027 05:00 BST to Wed 2 Jun 2027 13:00 BST")
+    expect email.contains("Old times: Wed 2 Jun 2027 08:00 BST to Wed 2 Jun 2027 16:00 BST")
+    expect email.contains("New times: Wed 2 Jun 2027 05:00 BST to Wed 2 Jun 2027 13:00 BST")
   })
 }
 

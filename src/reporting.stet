@@ -264,6 +264,10 @@ fn change_from_plan(duty: Duty) -> Change {
 
 fn Warned.present_change(self, duty: Duty) -> Change {
   old_times = @old_times.get(duty.id) else return change_from_plan(duty)
+
+  // The email would call it unchanged, though another amendment may have moved it or handed it
+  // over.
+  if old_times == duty.times { return change_from_plan(duty) }
   Change { duty_id: duty.id, old_times, new_times: duty.times }
 }
 
@@ -277,7 +281,8 @@ spec fn is_before(first: ShortRest, second: ShortRest) -> Bool {
 
 spec fn are_old_times_now(times: Times?, duty: Duty, noticed: [ShortRest]) -> Bool {
   if names(noticed, duty.id) {
-    gave_old_times(noticed, duty.id, times)
+    (gave_old_times(noticed, duty.id, times) and times != duty.times)
+      or (gave_old_times(noticed, duty.id, duty.times) and are_own_planned_times(times, duty))
   } else {
     are_own_planned_times(times, duty)
   }
