@@ -1,9 +1,5 @@
 # Notes
 
-## Open questions about the spec
-
-- **What should removing a crew member do to a duty that's handed over, to them or from them?** The ticket doesn't say. Its amendment says who works it (rule 7), so it can't go back to its plan, and it can't be left with someone who has no diagram (rule 10). Deleting it would take a duty from a colleague unseen. So for now the removal gets 409, however old the duty is, until the planner supersedes that amendment or removes the duty.
-
 ## Rules that must always hold
 
 1. My rest is the time that really passes from my sign-off to my next sign-on, across midnight and clock changes.
@@ -53,6 +49,7 @@
 - A clock time that's skipped, or that happens twice, is refused unless it has an offset. Times are whole minutes on the operator's clocks, up to the year 9998. In London that rules out any before December 1847.
 - A duty's id is unique across all crew and dates. Removing a duty removes it wherever it is. To change whom it's planned for, remove it and add it again. Adding it gets 409 while a current amendment lists it, so first supersede that amendment with one that leaves it out, which repeats its other warnings.
 - Removing a crew member removes the duties that are planned for them, including shifted and canceled ones, and changes nobody else's diagram. Their address is erased. Their id and name stay in amendments and notices, which show the new name if they come back under one.
+- Removing someone gets 409 while a duty is handed to them or from them, however old it is, until the planner supersedes that amendment or removes the duty.
 - A removal ends their queued emails as `not_needed` at once, and so does retrying a `failed` one while they're removed. Coming back doesn't revive those. A `failed` one that's retried after they're back is worked out afresh, like any other. So is one that had passed its last check and is then deferred, if they're back by its next try.
 - Cover goes by the minimum that's now in force. It doesn't allow for what else would change if the duty's amendment were superseded, as it has to be before the duty can be handed over.
 - Duties in `away` with the same planned sign-on are in the order of their ids.
