@@ -1,8 +1,9 @@
 #!/usr/bin/env python3
 """Runs two copies of the built server on one database, beside a real SMTP relay. It loads the
 largest amendment, supersedes it while its emails are going out, and checks what the relay took.
-Then it adds the most duties that can each fall between shifted ones, finds cover among all the crew,
-hands over and cancels the most duties, and removes crew while their emails are going out.
+Then it adds the most duties that can each fall between shifted ones, and corrects them all. It finds
+cover among all the crew, hands over and cancels the most duties, and removes crew while their emails
+are going out.
 
 One diagram is full, and the others have a month's roster. To fill them all, and have an amendment
 for each of those shifted duties, pass --full-diagrams, as slow/full_diagrams.sh does.
@@ -17,6 +18,7 @@ PASSWORD = "a password for this test"
 PORTS = [int(os.environ["PORT"]), int(os.environ["PORT"]) + 1]
 
 taken = []  # (amendment id, address) for each email that was completed
+refused = set()  # addresses that the relay doesn't take
 
 
 class Relay(socketserver.StreamRequestHandler):
@@ -25,6 +27,9 @@ class Relay(socketserver.StreamRequestHandler):
         for line in self.rfile:
             if line.startswith(b"QUIT"):
                 return
+            if line.startswith(b"RCPT") and re.search(rb"<(.*)>", line)[1].decode() in refused:
+                self.wfile.write(b"550 5.1.1 no such user\r\n")
+                continue
             if line.startswith(b"DATA"):
                 self.wfile.write(b"354 go on\r\n")
                 if not self.take_email():
@@ -117,7 +122,8 @@ def await_emails(token):
 
 
 def add_between_shifts(token):
-    """Shifts every other day of a diagram, and then adds the days between."""
+    """Shifts every other day of a diagram, and then adds the days between. Their emails fail, and
+    go once those days have been removed and added again."""
     member, days = "roster", range(FULL_DIAGRAM)
     call("PUT", f"/crew/{member}", {"name": "Di", "email": "di@example.com"}, token)
     duties = [{"id": duty_id(member, day), **times(day)} for day in days]
@@ -126,11 +132,23 @@ def add_between_shifts(token):
     groups = [[shift] for shift in shifts] if "--full-diagrams" in sys.argv else [shifts]
     ids = [call("POST", "/amendments", {"title": "Works", "shifts": group}, token)["id"] for group in groups]
 
-    began = time.monotonic()
-    rests = call("POST", f"/crew/{member}/duties", {"duties": duties[1::2]}, token)["short_rests"]
-    print(f"adding {len(rests)} short rests took {time.monotonic() - began:.1f} s", flush=True)
-    assert len(rests) == len(shifts) and len({rest["notice_id"] for rest in rests}) == len(ids)
-    await_emails(token)
+    def add(between):
+        began = time.monotonic()
+        rests = call("POST", f"/crew/{member}/duties", {"duties": between}, token)["short_rests"]
+        print(f"adding {len(rests)} short rests took {time.monotonic() - began:.1f} s", flush=True)
+        assert len(rests) == len(shifts) and len({rest["notice_id"] for rest in rests}) == len(ids)
+        await_emails(token)
+
+    refused.add("di@example.com")
+    add(duties[1::2])
+    refused.clear()
+    for duty in duties[1::2]:
+        call("DELETE", f"/duties/{duty['id']}", token=token)
+    add([{**duty, "sign_on": duty["sign_on"].replace("T08", "T07")} for duty in duties[1::2]])
+    [notice] = call("GET", f"/amendments/{ids[0]}", token=token)["notices"]
+    assert [rest["next"]["new_times"]["sign_on"][11:13] for rest in notice["rests"]] == [
+        hour for hour in ("08", "07") for _ in groups[0]
+    ]
     assert sorted(about for about, address in taken if address == "di@example.com") == ids
 
 
@@ -175,6 +193,9 @@ def hand_over_most(token, supersedes):
     await_emails(token)
     assert len({address for about, address in taken if about == handed["id"]}) == CREW
     assert [duty["crew_id"] for duty in call("GET", "/crew/0", token=token)["away"]] == ["1"]
+
+    untimed = [{"duty": shift["duty"], "crew": shift["crew"]} for shift in shifts]
+    assert load(token, untimed, handed["id"], expect=[409])["code"] == "times_needed"
 
     canceled = load(token, [{"duty": shift["duty"], "canceled": True} for shift in shifts], handed["id"])
     assert not canceled["notices"] and len(cover(token, duty_id(1, 10))) == CREW + 1
