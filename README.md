@@ -99,7 +99,7 @@ These proofs stop at the database and the libraries. They show which functions a
 - Rest is the next sign-on minus the last sign-off, and is never negative in a valid diagram. Duties make a valid diagram exactly when no two that its crew member works overlap.
 - A diagram has each of the duties that it was given for its crew member to work, once, and no others. Their planned ones that someone else or nobody works are in `away`.
 - In a recomputed diagram, the listed duties get their new crew member and times, or are canceled, and belong to the new amendment. The superseded amendment's others go back to their planned crew member and times and belong to none, and the remainder stay as they were. Recomputing fails only for an overlap, or a duty that another current amendment shifts.
-- In a recomputed diagram, a listed duty is worked at new times only if its entry gives those. A load goes on only if no duty that it hands over without times is away from its planned ones.
+- In a recomputed diagram, a listed duty is worked at new times only if its entry gives those. A load succeeds only if each duty that it hands over without times is found at its planned ones. Which refusal the planner gets is only tested.
 - When a load hands someone a duty that they didn't have, it recomputes their diagram with that duty in it. Looking up the listed duties, and finding the other diagrams to recompute, are only tested.
 - A load refuses a recomputed diagram as full exactly when it has over 2,000 duties, counting those that are away.
 - A load asks for the lock on the timetable before it reads a diagram. It asks to save every changed duty that's worked in a recomputed diagram, or canceled from one.

@@ -30,6 +30,9 @@ claim never uses access.writable_notices except [
   notices.save_rests,
 ]
 
+// A notice's rests are only ever added to.
+claim never uses notices.save_rests except [notices.gain]
+
 fn add_routes(edit router: http.Router<Text>, mailer: Mailer) {
   from mailer
 

@@ -247,6 +247,9 @@ pub fn retry(edit tx: Tx, id: Int) -> Bool {
 pub fn revive(edit tx: Tx, id: Int) -> Bool {
   claim before Delivery.revive(_, is_current) { was_found(is_current) }
   claim if succeeds { Delivery.revive returned result }
+  claim if succeeds and result {
+    any save_delivery(_, _, after) returned _ { after.status is :queued }
+  }
 
   change_delivery(edit tx, id, (state, is_current) => state.revive(is_current))
 }
