@@ -1,6 +1,6 @@
 import server/scenarios
-import ./helpers { add_duties, amend, with_server }
-import ./roster { cancel, cover, hand_over, planner_with_roster }
+import ./helpers { add_duties, amend, cancel, cover, hand_over, with_server, withdraw, worked }
+import ./roster { planner_with_roster }
 
 with scenarios
 
@@ -83,12 +83,12 @@ test "someone is in a duty's cover just if handing it to them would be loaded wi
     planner = planner_with_roster()
     _ = add_duties(planner, "ed", [("E", "2027-06-02T04:00", "2027-06-02T08:00")])
     listed = cover(planner, duty)
-    for id in roster.crew_ids.filter(id => not roster.worked(planner, id).has(duty)) {
+    for id in roster.crew_ids.filter(id => not worked(planner, id).has(duty)) {
       handed = hand_over(planner, duty, id)
       is_loaded = handed.status() == 201
       expect listed.any(found => found.starts_with(id))
         == (is_loaded and handed.int_at("notices.size") == 0)
-      if is_loaded { _ = roster.withdraw(planner, handed.int_at("id")) }
+      if is_loaded { _ = withdraw(planner, handed.int_at("id")) }
     }
   })
 }

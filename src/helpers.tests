@@ -79,10 +79,46 @@ pub fn load(planner: TestClient, shifts: Str, supersedes: Int? = none) -> Reply 
   planner.post("/amendments", "\{\"title\":\"Works at Crewe\",\"shifts\":{shifts}{link}}")
 }
 
+// `times` is a sign-on and a sign-off.
+pub fn hand_over(
+  planner: TestClient,
+  duty: Str,
+  to: Str,
+  supersedes: Int? = none,
+  times: (Str, Str)? = none,
+) -> Reply {
+  var entry = json.object().put("duty", duty).put("crew", to)
+  if times is some((on, off)) { entry = entry.put("sign_on", on).put("sign_off", off) }
+  load(planner, "[{entry.finish()}]", supersedes)
+}
+
+pub fn cancel(planner: TestClient, duty: Str, supersedes: Int? = none) -> Reply {
+  load(planner, "[\{\"duty\":\"{duty}\",\"canceled\":true}]", supersedes)
+}
+
+pub fn withdraw(planner: TestClient, id: Int) -> Reply { load(planner, "[]", id) }
+
 // Has the first duty of a crew member from `add_driver` end at this time, and not at 20:00.
 pub fn finish_at(planner: TestClient, id: Str, time: Str, supersedes: Int? = none) -> Reply {
   (duty, sign_off) = ("{id}-1", "2027-03-02T{time}")
   amend(planner, [(duty, "2027-03-02T12:00", sign_off)], supersedes)
+}
+
+// The ids of the duties that a crew member works.
+pub fn worked(planner: TestClient, id: Str) -> List<Text> {
+  diagram = planner.get("/crew/{id}")
+  List.filled_by(diagram.int_at("duties.size"), at => diagram.text_at("duties.{at}.id"))
+}
+
+pub fn away(planner: TestClient, id: Str) -> Text { planner.get("/crew/{id}").json_at("away") }
+
+// Each candidate's id, and their minutes of rest before and after.
+pub fn cover(planner: TestClient, duty: Str) -> List<Text> {
+  page = planner.get("/duties/{duty}/cover")
+  List.filled_by(page.int_at("items.size"), at => {
+    rests = ["before", "after"].map(side => page.json_at("items.{at}.minutes_{side}"))
+    "{page.text_at("items.{at}.id")} {rests.join(" ")}"
+  })
 }
 
 // The status of an amendment's first notice.

@@ -3,9 +3,12 @@ import tasks
 import server/db
 import server/scenarios { Reply, TestClient, anonymous, becomes_true, checkpoint, set_peer, wait }
 import server/test_db
-import ./helpers { add_duties, amend, save_crew, signed_in, status_of, with_server }
+import ./helpers {
+  add_duties, amend, away, cancel, cover, hand_over, save_crew, signed_in, status_of, with_server,
+  withdraw, worked,
+}
 import ./relay { with_played_relay }
-import ./roster { away, cancel, cover, hand_over, late_a1, withdraw, worked }
+import ./roster { late_a1 }
 
 with scenarios
 

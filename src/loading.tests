@@ -4,7 +4,7 @@ import json
 import random
 import sim
 import server/scenarios { Reply, TestClient, becomes_true, checkpoint, set_peer }
-import ./helpers { signed_in, with_server }
+import ./helpers { amend, signed_in, with_server }
 
 with scenarios
 

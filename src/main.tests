@@ -2,8 +2,7 @@ import server/access_test { Customer }
 import server/request_search
 import server/scenarios { anonymous, checkpoint, kill, start }
 import server/two_worlds
-import ./helpers { add_driver, finish_at, signed_in, with_server }
-import ./roster
+import ./helpers { add_driver, cancel, finish_at, signed_in, with_server, withdraw }
 
 with scenarios
 
@@ -62,7 +61,7 @@ fn set_up_planner(name: Str) -> Customer {
   _ = finish_at(planner, name, "23:30", supersedes: first)
 
   // The second duty ends up as planned, so that the search can amend it again.
-  _ = roster.withdraw(planner, roster.cancel(planner, "{name}-2").int_at("id"))
+  _ = withdraw(planner, cancel(planner, "{name}-2").int_at("id"))
   Customer { people: [planner], staff: [admin], staff_only: ["/planners/*"] }
 }
 

@@ -1,6 +1,8 @@
 // What a waiting email says, once its crew member's diagram has changed.
 import server/scenarios { TestClient, becomes_true, checkpoint, set_peer }
-import ./helpers { add_duties, amend, only_email, save_crew, signed_in, status_of, with_server }
+import ./helpers {
+  add_duties, amend, cancel, hand_over, only_email, save_crew, signed_in, status_of, with_server,
+}
 import ./relay { with_played_relay }
 import ./roster
 
@@ -62,7 +64,7 @@ test "an email shows a duty as new if another amendment handed it over" {
   with_server(() => {
     planner = roster.planner_with_small_roster()
     since = checkpoint()
-    expect roster.hand_over(planner, "A2", "ed").int_at("notices.size") == 0
+    expect hand_over(planner, "A2", "ed").int_at("notices.size") == 0
     _ = amend(planner, [("E3", "2027-06-03T02:00", "2027-06-03T10:00")])
 
     email = only_email(planner, 2, since)
@@ -217,8 +219,8 @@ fn Meanwhile.apply(self, planner: TestClient) {
     :remove_first => planner.delete("/duties/bo-1")
     :remove_second => planner.delete("/duties/bo-2")
     :replace_second => add_duties(planner, "bo", [("x", "2027-06-02T08:00", "2027-06-02T16:00")])
-    :cancel_second => roster.cancel(planner, "bo-2")
-    :hand_over_second => roster.hand_over(planner, "bo-2", "ed")
+    :cancel_second => cancel(planner, "bo-2")
+    :hand_over_second => hand_over(planner, "bo-2", "ed")
   }
 
   expect reply.status() < 300

@@ -1,8 +1,11 @@
 // Canceling duties and handing them over by amendment, and bringing them back.
 import tasks
 import server/scenarios { TestClient, becomes_true, checkpoint, consistently, set_peer }
-import ./helpers { add_duties, amend, load, only_email, status_of, with_server }
-import ./roster { all_diagrams, away, cancel, hand_over, planner_with_roster, withdraw, worked }
+import ./helpers {
+  add_duties, amend, away, cancel, hand_over, load, only_email, status_of, with_server, withdraw,
+  worked,
+}
+import ./roster { all_diagrams, planner_with_roster }
 
 with scenarios
 
@@ -126,14 +129,14 @@ test "whoever is handed a duty is warned, by each amendment that hands it to the
       "New to your diagram: Wed 2 Jun 2027 08:00 BST to Wed 2 Jun 2027 16:00 BST"
     )
 
-    later = `[{"duty":"A2","crew":"cy","sign_on":"2027-06-02T09:00","sign_off":"2027-06-02T17:00"}]`
-    second = load(planner, later, supersedes: 1)
+    later = ("2027-06-02T09:00", "2027-06-02T17:00")
+    second = hand_over(planner, "A2", "cy", supersedes: 1, times: later)
     expect second.int_at("notices.0.rests.0.minutes") == 600
     expect second.json_at("notices.0.rests.0.next.old_times") == "null"
 
     expect hand_over(planner, "A2", "ed", supersedes: 2).text_at("code") == "times_needed"
-    to_ed = `[{"duty":"A2","crew":"ed","sign_on":"2027-06-02T08:00","sign_off":"2027-06-02T16:00"}]`
-    expect load(planner, to_ed, supersedes: 2).int_at("notices.size") == 0
+    planned = ("2027-06-02T08:00", "2027-06-02T16:00")
+    expect hand_over(planner, "A2", "ed", supersedes: 2, times: planned).int_at("notices.size") == 0
     expect roster.crew_ids.filter(id => worked(planner, id).has("A2")) == ["ed"]
     expect planner.get("/crew/ed").text_at("duties.0.sign_on") == "2027-06-02T08:00+01:00"
     expect planner.get("/crew/ed").text_at("duties.0.sign_off") == "2027-06-02T16:00+01:00"
@@ -155,13 +158,14 @@ test "a duty that has been moved is handed over only with its times" {
     expect planner.get("/amendments/1").json_at("superseded_by") == "null"
     expect all_diagrams(planner) == before
 
-    late = `[{"duty":"A1","crew":"bo","sign_on":"2027-06-01T14:00","sign_off":"2027-06-01T22:00"}]`
-    handed = load(planner, late, supersedes: 1)
+    late = ("2027-06-01T14:00", "2027-06-01T22:00")
+    handed = hand_over(planner, "A1", "bo", supersedes: 1, times: late)
     expect handed.status() == 201 and handed.int_at("notices.size") == 0
     expect hand_over(planner, "A1", "ed", handed.int_at("id")).text_at("code") == "times_needed"
 
-    early = `[{"duty":"A1","crew":"bo","sign_on":"2027-06-01T08:00","sign_off":"2027-06-01T16:00"}]`
-    expect load(planner, early, handed.int_at("id")).int_at("notices.0.rests.0.minutes") == 360
+    early = ("2027-06-01T08:00", "2027-06-01T16:00")
+    moved_back = hand_over(planner, "A1", "bo", handed.int_at("id"), times: early)
+    expect moved_back.int_at("notices.0.rests.0.minutes") == 360
   })
 }
 
@@ -216,10 +220,8 @@ test "a duty can't be handed onto another, but two people can swap" {
 test "naming a duty's planned crew member makes an ordinary shift" {
   with_server(() => {
     planner = planner_with_roster()
-    early =
-      `[{"duty":"A2","crew":"ann","sign_on":"2027-06-02T03:00","sign_off":"2027-06-02T11:00"}]`
-    expect load(planner, early).text_at("notices.0.rests.0.next.old_times.sign_on")
-      == "2027-06-02T08:00+01:00"
+    shifted = hand_over(planner, "A2", "ann", times: ("2027-06-02T03:00", "2027-06-02T11:00"))
+    expect shifted.text_at("notices.0.rests.0.next.old_times.sign_on") == "2027-06-02T08:00+01:00"
     expect away(planner, "ann") == "[]" and worked(planner, "ann") == ["A1", "A2"]
   })
 }

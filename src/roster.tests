@@ -1,5 +1,5 @@
 // Crew in June 2027, for the scenes that hand duties over, cancel them and find cover.
-import server/scenarios { Reply, TestClient }
+import server/scenarios { TestClient }
 import ./helpers { add_duties, save_crew, signed_in }
 
 pub const crew_ids: List<Str> = ["ann", "bo", "cy", "di", "ed"]
@@ -47,33 +47,6 @@ pub fn fill(planner: TestClient, id: Str, count: Size) {
   })
 
   expect add_duties(planner, id, texts.map(it => (it.0[..], it.1[..], it.2[..]))).status() == 204
-}
-
-pub fn hand_over(planner: TestClient, duty: Str, to: Str, supersedes: Int? = none) -> Reply {
-  helpers.load(planner, "[\{\"duty\":\"{duty}\",\"crew\":\"{to}\"}]", supersedes)
-}
-
-pub fn cancel(planner: TestClient, duty: Str, supersedes: Int? = none) -> Reply {
-  helpers.load(planner, "[\{\"duty\":\"{duty}\",\"canceled\":true}]", supersedes)
-}
-
-pub fn withdraw(planner: TestClient, id: Int) -> Reply { helpers.load(planner, "[]", id) }
-
-// The ids of the duties that a crew member works.
-pub fn worked(planner: TestClient, id: Str) -> List<Text> {
-  diagram = planner.get("/crew/{id}")
-  List.filled_by(diagram.int_at("duties.size"), at => diagram.text_at("duties.{at}.id"))
-}
-
-pub fn away(planner: TestClient, id: Str) -> Text { planner.get("/crew/{id}").json_at("away") }
-
-// Each candidate's id, and their minutes of rest before and after.
-pub fn cover(planner: TestClient, duty: Str) -> List<Text> {
-  page = planner.get("/duties/{duty}/cover")
-  List.filled_by(page.int_at("items.size"), at => {
-    rests = ["before", "after"].map(side => page.json_at("items.{at}.minutes_{side}"))
-    "{page.text_at("items.{at}.id")} {rests.join(" ")}"
-  })
 }
 
 pub fn all_diagrams(planner: TestClient) -> List<Text> {
