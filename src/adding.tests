@@ -3,7 +3,7 @@ import tasks
 import server/scenarios { TestClient, becomes_true, checkpoint, consistently }
 import ./helpers { add_duties, amend, save_crew, signed_in, status_of, with_server }
 import ./relay { with_played_relay }
-import ./roster { late_a1, planner_with_small_roster }
+import ./roster { a5, late_a1, planner_who_warned_ann, planner_with_roster }
 
 with scenarios
 
@@ -203,8 +203,7 @@ fn rests_in(email: Str) -> List<Text> {
 
 // A2 was removed while the relay was away, so notice 1 isn't needed.
 fn planner_who_removed_a2() -> TestClient {
-  planner = planner_with_small_roster()
-  _ = amend(planner, [late_a1])
+  planner = planner_who_warned_ann([("ann", a5)])
   _ = relay.await_recipient()
   expect planner.delete("/duties/A2").status() == 204
   scenarios.close("relay")
@@ -256,10 +255,16 @@ test "a notice doesn't gain a rest twice, and isn't revived by one that's long e
 const late_a5: helpers.Timed = ("A5", "2027-06-05T14:00", "2027-06-05T22:00")
 const a6: helpers.Timed = ("A6", "2027-06-06T02:00", "2027-06-06T10:00")
 
+// Amendment 1 leaves Ann 10 hours of rest after A1. Adding `a6` leaves her 4 hours after A5.
+fn planner_who_shifted_a1_and_a5() -> TestClient {
+  planner = planner_with_roster([("ann", a5)])
+  expect amend(planner, [late_a1, late_a5]).status() == 201
+  planner
+}
+
 test "a waiting email gains the rest beside an added duty" {
   with_played_relay(() => {
-    planner = planner_with_small_roster()
-    _ = amend(planner, [late_a1, late_a5])
+    planner = planner_who_shifted_a1_and_a5()
     _ = relay.await_recipient()
     added = add_duties(planner, "ann", [a6])
     expect added.status() == 200
@@ -273,11 +278,8 @@ test "a waiting email gains the rest beside an added duty" {
 
 test "a failed email that gains a rest goes to the corrected address, with no retry" {
   with_played_relay(() => {
-    planner = planner_with_small_roster()
-    _ = amend(planner, [late_a1, late_a5])
-    _ = relay.await_recipient()
-    _ = relay.say("550 5.1.1 no such user")
-    expect becomes_true(1m, () => status_of(planner, 1) == "failed")
+    planner = planner_who_shifted_a1_and_a5()
+    relay.fail_email(planner, 1)
 
     _ = save_crew(planner, "ann", "ann.lee@example.com")
     expect add_duties(planner, "ann", [a6]).json_at("short_rests.0.notice_id") == "1"
@@ -318,8 +320,7 @@ test "an added duty's rest is emailed once, unless the amendment's email may alr
   set_time_limit(5m)
   stage = each(Stage.all)
   with_played_relay(() => {
-    planner = planner_with_small_roster()
-    _ = amend(planner, [late_a1, late_a5])
+    planner = planner_who_shifted_a1_and_a5()
     stage.reach(planner)
     before = planner.get("/amendments/1").body
     notice_id = add_duties(planner, "ann", [a6]).json_at("short_rests.0.notice_id")
@@ -338,8 +339,7 @@ test "an added duty's rest is emailed once, unless the amendment's email may alr
 
 test "an email that's revived just after its last check dropped it isn't tried twice at once" {
   with_played_relay(() => {
-    planner = planner_with_small_roster()
-    _ = amend(planner, [late_a1])
+    planner = planner_who_warned_ann([("ann", a5)])
     Stage.dropped.reach(planner)
     _ = add_duties(planner, "ann", [early_a2])
 
@@ -355,7 +355,7 @@ test "an email that's revived just after its last check dropped it isn't tried t
 
 test "when correcting a duty races with its email, one goes, with the new rest unless the reply says not" {
   with_server(() => {
-    planner = planner_with_small_roster()
+    planner = planner_with_roster([("ann", a5)])
     since = checkpoint()
     added = simulate(only: [], () => {
       _ = amend(planner, [late_a1])

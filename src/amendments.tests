@@ -1,6 +1,7 @@
 import tasks
 import server/scenarios
-import ./helpers { add_driver, amend, finish_at, signed_in, with_server }
+import ./helpers { amend, signed_in, with_server }
+import ./roster { add_driver, finish_at }
 
 with scenarios
 

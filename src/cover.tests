@@ -1,12 +1,12 @@
 import server/scenarios
 import ./helpers { add_duties, amend, cancel, cover, hand_over, with_server, withdraw, worked }
-import ./roster { planner_with_roster }
+import ./roster { colleagues, planner_with_roster }
 
 with scenarios
 
 test "cover lists those with enough rest and no overlap, a page at a time" {
   with_server(() => {
-    planner = planner_with_roster()
+    planner = planner_with_roster(colleagues)
     expect cover(planner, "A2") == ["bo 720 null", "ed null null"]
 
     first = planner.get("/duties/A2/cover?limit=1")
@@ -20,7 +20,7 @@ test "cover lists those with enough rest and no overlap, a page at a time" {
 
 test "cover goes by where each duty now is, and when" {
   with_server(() => {
-    planner = planner_with_roster()
+    planner = planner_with_roster(colleagues)
     _ = cancel(planner, "A2")
     expect cover(planner, "A2") == ["ann 960 null", "bo 720 null", "ed null null"]
     expect cover(planner, "D2") == ["ann 1080 null", "bo 840 null", "ed null null"]
@@ -37,7 +37,7 @@ test "cover goes by where each duty now is, and when" {
 
 test "cover allows for a change of clocks, and a planner who overrules it is warned" {
   with_server(() => {
-    planner = planner_with_roster()
+    planner = planner_with_roster(colleagues)
     _ = add_duties(planner, "bo", [("M0", "2027-03-27T14:00", "2027-03-27T22:00")])
     _ = add_duties(planner, "ann", [("M1", "2027-03-28T10:00", "2027-03-28T18:00")])
     expect cover(planner, "M1").map(found => copy found[..2]) == ["cy", "di", "ed"]
@@ -50,7 +50,7 @@ test "cover allows for a change of clocks, and a planner who overrules it is war
 
 test "cover leaves out a full diagram, unless the duty already counts toward it" {
   with_server(() => {
-    planner = planner_with_roster()
+    planner = planner_with_roster(colleagues)
     roster.fill(planner, "ed", 1_999)
     expect cover(planner, "A2").any(found => found.starts_with("ed"))
     _ = hand_over(planner, "C1", "ed")
@@ -65,7 +65,7 @@ test "cover leaves out a full diagram, unless the duty already counts toward it"
 
 test "cover goes by the minimum that's now in force, and measures rests of any length" {
   with_server(() => {
-    planner = planner_with_roster()
+    planner = planner_with_roster(colleagues)
     _ = add_duties(planner, "ed", [
       ("first", "1848-01-01T00:00", "1848-01-01T00:01"),
       ("last", "9998-12-31T23:58", "9998-12-31T23:59"),
@@ -80,7 +80,7 @@ test "cover goes by the minimum that's now in force, and measures rests of any l
 test "someone is in a duty's cover just if handing it to them would be loaded with no warning" {
   duty = each("A1", "A2", "B1", "C1", "D2")
   with_server(() => {
-    planner = planner_with_roster()
+    planner = planner_with_roster(colleagues)
     _ = add_duties(planner, "ed", [("E", "2027-06-02T04:00", "2027-06-02T08:00")])
     listed = cover(planner, duty)
     for id in roster.crew_ids.filter(id => not worked(planner, id).has(duty)) {

@@ -1,6 +1,7 @@
 import tasks
 import server/scenarios { anonymous }
-import ./helpers { add_driver, log_in, save_crew, signed_in, with_server }
+import ./helpers { log_in, save_crew, signed_in, with_server }
+import ./roster { add_driver }
 
 with scenarios
 

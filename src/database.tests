@@ -3,8 +3,9 @@ import sql
 import server/db { Schema }
 import server/scenarios
 import server/test_db
-import ./helpers { add_driver, amend, signed_in, with_server }
+import ./helpers { amend, signed_in, with_server }
 import ./main
+import ./roster { add_driver }
 
 with scenarios
 

@@ -1,24 +1,15 @@
 import tasks
 import server/scenarios { TestClient, becomes_true }
-import ./helpers { add_driver, amend, finish_at, save_crew, signed_in, status_of }
+import ./helpers { amend, save_crew, status_of }
 import ./relay { with_played_relay }
+import ./roster { planner_who_warned_ann }
 
 with scenarios
 
-// Notice 1, of amendment 1, has failed.
-fn planner_with_failed_email() -> TestClient {
-  planner = signed_in("admin")
-  add_driver(planner, "ann")
-  _ = finish_at(planner, "ann", "23:00")
-  _ = relay.await_recipient()
-  _ = relay.say("550 5.1.1 no such user")
-  expect becomes_true(1m, () => status_of(planner, 1) == "failed")
-  planner
-}
-
 test "a failed email is listed, and goes once to the corrected address" {
   with_played_relay(() => {
-    planner = planner_with_failed_email()
+    planner = planner_who_warned_ann()
+    relay.fail_email(planner, 1)
     expect planner.get("/notices?status=failed").text_at("items.0.crew_id") == "ann"
     expect planner.get("/notices?status=sent").int_at("items.size") == 0
 
@@ -37,7 +28,8 @@ test "a failed email is listed, and goes once to the corrected address" {
 
 test "a failed email isn't retried once its amendment is superseded" {
   with_played_relay(() => {
-    planner = planner_with_failed_email()
+    planner = planner_who_warned_ann()
+    relay.fail_email(planner, 1)
     _ = amend(planner, [], supersedes: 1)
     expect planner.post("/notices/1/retry", "").status() == 409
     expect planner.post("/notices/2/retry", "").status() == 404

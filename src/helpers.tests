@@ -59,16 +59,6 @@ pub fn add_duties(planner: TestClient, crew_id: Str, duties: [Timed]) -> Reply {
   planner.post("/crew/{crew_id}/duties", "\{\"duties\":{times_json("id", duties)}}")
 }
 
-// Adds a crew member with the duties ID-1 and ID-2, and 14 hours of rest between them.
-pub fn add_driver(planner: TestClient, id: Str) {
-  expect save_crew(planner, id, "{id}@example.com").status() == 204
-  (first, second) = ("{id}-1", "{id}-2")
-  expect add_duties(planner, id, [
-    (first, "2027-03-02T12:00", "2027-03-02T20:00"),
-    (second, "2027-03-03T10:00", "2027-03-03T18:00"),
-  ]).status() == 204
-}
-
 pub fn amend(planner: TestClient, shifts: [Timed], supersedes: Int? = none) -> Reply {
   load(planner, times_json("duty", shifts), supersedes)
 }
@@ -97,12 +87,6 @@ pub fn cancel(planner: TestClient, duty: Str, supersedes: Int? = none) -> Reply 
 }
 
 pub fn withdraw(planner: TestClient, id: Int) -> Reply { load(planner, "[]", id) }
-
-// Has the first duty of a crew member from `add_driver` end at this time, and not at 20:00.
-pub fn finish_at(planner: TestClient, id: Str, time: Str, supersedes: Int? = none) -> Reply {
-  (duty, sign_off) = ("{id}-1", "2027-03-02T{time}")
-  amend(planner, [(duty, "2027-03-02T12:00", sign_off)], supersedes)
-}
 
 // The ids of the duties that a crew member works.
 pub fn worked(planner: TestClient, id: Str) -> List<Text> {

@@ -8,22 +8,11 @@ import ./helpers {
   withdraw, worked,
 }
 import ./relay { with_played_relay }
-import ./roster { late_a1 }
+import ./roster {
+  a1, a2, add_driver, b1, finish_at, late_a1, planner_who_warned_ann, planner_with_roster,
+}
 
 with scenarios
-
-const a1: helpers.Timed = ("A1", "2027-06-01T08:00", "2027-06-01T16:00")
-const a2: helpers.Timed = ("A2", "2027-06-02T08:00", "2027-06-02T16:00")
-const b1: helpers.Timed = ("B1", "2027-06-01T12:00", "2027-06-01T20:00")
-
-// Ed has no duties.
-fn planner_with_three_crew() -> TestClient {
-  planner = signed_in("admin")
-  for id in ["ann", "bo", "ed"] { _ = save_crew(planner, id, "{id}@example.com") }
-  expect add_duties(planner, "ann", [a1, a2]).status() == 204
-  expect add_duties(planner, "bo", [b1]).status() == 204
-  planner
-}
 
 fn remove(planner: TestClient, id: Str) -> Reply { planner.delete("/crew/{id}") }
 
@@ -34,7 +23,7 @@ fn crew_list(planner: TestClient) -> List<Text> {
 
 test "someone who's removed is in neither the crew list nor cover" {
   with_server(() => {
-    admin = planner_with_three_crew()
+    admin = planner_with_roster([("bo", b1)])
     _ = helpers.add_planner(admin, "pat")
     planner = signed_in("pat")
     expect cover(planner, "A2") == ["bo 720 null", "ed null null"]
@@ -49,7 +38,7 @@ test "someone who's removed is in neither the crew list nor cover" {
 
 test "their duties are gone, they can't be given more, and the ids can be used again" {
   with_server(() => {
-    planner = planner_with_three_crew()
+    planner = planner_with_roster([("bo", b1)])
     expect remove(planner, "bo").status() == 204
     expect planner.get("/crew/bo").status() == 404
     expect add_duties(planner, "bo", [("B2", b1.1, b1.2)]).status() == 404
@@ -64,8 +53,7 @@ test "their duties are gone, they can't be given more, and the ids can be used a
 
 test "an amendment still shows their shift and their notice, and can be withdrawn" {
   with_server(() => {
-    planner = planner_with_three_crew()
-    _ = amend(planner, [late_a1])
+    planner = planner_who_warned_ann([("bo", b1)])
     expect becomes_true(10s, () => status_of(planner, 1) == "sent")
     before = ["/amendments/1", "/notices"].map(path => planner.get(path).body)
     expect remove(planner, "ann").status() == 204
@@ -82,7 +70,7 @@ test "an amendment still shows their shift and their notice, and can be withdraw
 
 test "someone who comes back has their new address, and an empty diagram" {
   with_server(() => {
-    planner = planner_with_three_crew()
+    planner = planner_with_roster([("bo", b1)])
     expect remove(planner, "bo").status() == 204
     expect save_crew(planner, "bo", "bo.ray@example.com").status() == 204
     expect planner.get("/crew").json_at("items.1")
@@ -94,7 +82,7 @@ test "someone who comes back has their new address, and an empty diagram" {
 
 test "shifted and canceled duties go too, and their ids wait for the amendment to be superseded" {
   with_server(() => {
-    planner = planner_with_three_crew()
+    planner = planner_with_roster([("bo", b1)])
     _ = cancel(planner, "A1")
     _ = hand_over(planner, "A2", "ann")
     expect remove(planner, "ann").status() == 204
@@ -114,7 +102,7 @@ test "shifted and canceled duties go too, and their ids wait for the amendment t
 test "neither end of a hand-over is removed until it's withdrawn, or the duty is removed" {
   (id, is_withdrawn) = (each("ann", "ed"), each(true, false))
   with_server(() => {
-    planner = planner_with_three_crew()
+    planner = planner_with_roster([("bo", b1)])
     _ = hand_over(planner, "A2", "ed")
     before = roster.all_diagrams(planner)
     refused = remove(planner, id)
@@ -130,7 +118,7 @@ test "neither end of a hand-over is removed until it's withdrawn, or the duty is
 
 test "when two planners remove someone at once, one gets 404" {
   with_server(() => {
-    planner = planner_with_three_crew()
+    planner = planner_with_roster([("bo", b1)])
     statuses = simulate(only: [], () => tasks.map_index(2, _ => remove(planner, "ann").status()))
     expect statuses.sorted() == [204, 404]
   })
@@ -138,7 +126,7 @@ test "when two planners remove someone at once, one gets 404" {
 
 test "a duty that's added during a removal is refused, or goes with the rest" {
   with_server(() => {
-    planner = planner_with_three_crew()
+    planner = planner_with_roster([("bo", b1)])
     (removed, added) = simulate(
       only: [],
       () => tasks.all(
@@ -155,7 +143,7 @@ test "a duty that's added during a removal is refused, or goes with the rest" {
 test "when a hand-over races with a removal, one is refused" {
   id = each("ann", "ed")
   with_server(() => {
-    planner = planner_with_three_crew()
+    planner = planner_with_roster([("bo", b1)])
     statuses = simulate(
       only: [],
       () => tasks.all(
@@ -173,12 +161,12 @@ test "when a hand-over races with a removal, one is refused" {
 test "a waiting email ends as not needed unless it was superseded first, and a colleague's goes" {
   is_superseded = each(false, true)
   with_server(() => {
-    planner = planner_with_three_crew()
-    helpers.add_driver(planner, "cy")
+    planner = planner_with_roster([("bo", b1)])
+    add_driver(planner, "cy")
     since = checkpoint()
     set_peer("smtp", :down)
     _ = amend(planner, [late_a1])
-    _ = helpers.finish_at(planner, "cy", "23:00")
+    _ = finish_at(planner, "cy", "23:00")
     if is_superseded { _ = withdraw(planner, 1) }
     expect remove(planner, "ann").status() == 204
     set_peer("smtp", :ok)
@@ -190,18 +178,10 @@ test "a waiting email ends as not needed unless it was superseded first, and a c
   })
 }
 
-fn planner_whose_email_to_ann_failed() -> TestClient {
-  planner = planner_with_three_crew()
-  _ = amend(planner, [late_a1])
-  _ = relay.await_recipient()
-  _ = relay.say("550 5.1.1 no such user")
-  expect becomes_true(1m, () => status_of(planner, 1) == "failed")
-  planner
-}
-
 test "a failed email stays failed, and retrying it sends nothing" {
   with_played_relay(() => {
-    planner = planner_whose_email_to_ann_failed()
+    planner = planner_who_warned_ann([("bo", b1)])
+    relay.fail_email(planner, 1)
     expect remove(planner, "ann").status() == 204
     expect status_of(planner, 1) == "failed"
 
@@ -212,7 +192,8 @@ test "a failed email stays failed, and retrying it sends nothing" {
 
 test "a retry that races with a removal sends nothing" {
   with_played_relay(() => {
-    planner = planner_whose_email_to_ann_failed()
+    planner = planner_who_warned_ann([("bo", b1)])
+    relay.fail_email(planner, 1)
     statuses = simulate(
       only: [],
       () => tasks.all(
@@ -227,7 +208,7 @@ test "a retry that races with a removal sends nothing" {
 
 test "coming back doesn't revive an email, even if its rest is short again" {
   with_server(() => {
-    planner = planner_with_three_crew()
+    planner = planner_with_roster([("bo", b1)])
     since = checkpoint()
     set_peer("smtp", :down)
     _ = amend(planner, [late_a1])
@@ -246,8 +227,7 @@ test "coming back doesn't revive an email, even if its rest is short again" {
 
 test "an email whose reader is removed while it's being sent is never completed" {
   with_played_relay(() => {
-    planner = planner_with_three_crew()
-    _ = amend(planner, [late_a1])
+    planner = planner_who_warned_ann([("bo", b1)])
     relay.await_data()
     expect remove(planner, "ann").status() == 204
     expect not relay.take_text()
@@ -258,8 +238,7 @@ test "an email whose reader is removed while it's being sent is never completed"
 test "an email that was past its last check isn't tried again if the relay defers it" {
   is_accepted = each(true, false)
   with_played_relay(() => {
-    planner = planner_with_three_crew()
-    _ = amend(planner, [late_a1])
+    planner = planner_who_warned_ann([("bo", b1)])
     relay.await_data()
     expect relay.take_text()
     expect remove(planner, "ann").status() == 204
@@ -271,8 +250,7 @@ test "an email that was past its last check isn't tried again if the relay defer
 
 test "a removal waits for a last check that has already found them to be crew" {
   with_played_relay(() => {
-    planner = planner_with_three_crew()
-    _ = amend(planner, [late_a1])
+    planner = planner_who_warned_ann([("bo", b1)])
     relay.await_data()
     with db.Pool = db.new_pool(), db.Db = test_db.of_scene() {
       // This holds the check up after it has read everything, and before it saves its answer.

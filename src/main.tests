@@ -2,7 +2,8 @@ import server/access_test { Customer }
 import server/request_search
 import server/scenarios { anonymous, checkpoint, kill, start }
 import server/two_worlds
-import ./helpers { add_driver, cancel, finish_at, signed_in, with_server, withdraw }
+import ./helpers { cancel, signed_in, with_server, withdraw }
+import ./roster { add_driver, finish_at }
 
 with scenarios
 

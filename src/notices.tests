@@ -4,7 +4,7 @@ import ./helpers {
   add_duties, amend, cancel, hand_over, only_email, save_crew, signed_in, status_of, with_server,
 }
 import ./relay { with_played_relay }
-import ./roster
+import ./roster { a5, e3, late_a1, planner_who_warned_ann, planner_with_roster }
 
 with scenarios
 
@@ -43,7 +43,7 @@ test "a waiting email doesn't give times that have been withdrawn" {
 
 test "an email gives the planned times of a duty that another amendment has moved" {
   with_server(() => {
-    planner = roster.planner_with_small_roster()
+    planner = planner_with_roster([("ann", a5)])
     since = checkpoint()
     expect amend(planner, [("A1", "2027-06-01T12:00", "2027-06-01T20:00")]).int_at("notices.size")
       == 0
@@ -62,7 +62,7 @@ test "an email gives the planned times of a duty that another amendment has move
 
 test "an email shows a duty as new if another amendment handed it over" {
   with_server(() => {
-    planner = roster.planner_with_small_roster()
+    planner = planner_with_roster([("ed", e3)])
     since = checkpoint()
     expect hand_over(planner, "A2", "ed").int_at("notices.size") == 0
     _ = amend(planner, [("E3", "2027-06-03T02:00", "2027-06-03T10:00")])
@@ -77,35 +77,20 @@ test "an email shows a duty as new if another amendment handed it over" {
 
 test "an email calls a duty unchanged if it's as planned" {
   with_server(() => {
-    planner = roster.planner_with_small_roster()
+    planner = planner_with_roster([("ann", a5)])
     since = checkpoint()
-    _ = amend(planner, [roster.late_a1])
+    _ = amend(planner, [late_a1])
     expect only_email(planner, 1, since).contains("Unchanged: Wed 2 Jun 2027 08:00 BST")
   })
 }
 
-// Loads amendment 1, which leaves Bo 10 hours of rest.
-fn planner_who_warned_bo() -> TestClient {
-  planner = signed_in("admin")
-  _ = save_crew(planner, "bo", "bo@example.com")
-  _ = add_duties(planner, "bo", [
-    ("bo-1", "2027-06-01T08:00", "2027-06-01T16:00"),
-    ("bo-2", "2027-06-02T08:00", "2027-06-02T16:00"),
-  ])
-
-  expect amend(planner, [("bo-1", "2027-06-01T14:00", "2027-06-01T22:00")]).status() == 201
-  planner
-}
-
 test "a retried email isn't sent if the rest is no longer short" {
   with_played_relay(() => {
-    planner = planner_who_warned_bo()
-    _ = relay.await_recipient()
-    _ = relay.say("550 5.1.1 no such user")
-    expect becomes_true(1m, () => status_of(planner, 1) == "failed")
+    planner = planner_who_warned_ann()
+    relay.fail_email(planner, 1)
 
-    _ = amend(planner, [("bo-2", "2027-06-02T11:00", "2027-06-02T19:00")])
-    _ = save_crew(planner, "bo", "bo.ray@example.com")
+    _ = amend(planner, [("A2", "2027-06-02T11:00", "2027-06-02T19:00")])
+    _ = save_crew(planner, "ann", "ann.lee@example.com")
     expect planner.post("/notices/1/retry", "").status() == 204
     expect relay.stays_away()
     expect planner.get("/notices?status=not_needed").int_at("items.0.id") == 1
@@ -120,9 +105,9 @@ test "a retried email isn't sent if the rest is no longer short" {
 
 test "an email whose times change while the relay is taking it is tried again" {
   with_played_relay(() => {
-    planner = planner_who_warned_bo()
+    planner = planner_who_warned_ann()
     relay.await_data()
-    _ = amend(planner, [("bo-2", "2027-06-02T09:00", "2027-06-02T17:00")])
+    _ = amend(planner, [("A2", "2027-06-02T09:00", "2027-06-02T17:00")])
     expect not relay.take_text()
 
     email = relay.accept_email()
@@ -159,10 +144,10 @@ test "a waiting email leaves out the rest before a duty that has been removed" {
 
 test "an email that changes after three days isn't given up, and says when it was written" {
   with_played_relay(() => {
-    planner = planner_who_warned_bo()
+    planner = planner_who_warned_ann()
     relay.await_data()
     scenarios.move_clock(73h)
-    _ = amend(planner, [("bo-2", "2027-06-02T09:00", "2027-06-02T17:00")])
+    _ = amend(planner, [("A2", "2027-06-02T09:00", "2027-06-02T17:00")])
     expect not relay.take_text()
     expect relay.accept_email().contains("These were your times at Thu 4 Mar 2027 10:00 GMT")
   })
@@ -170,7 +155,7 @@ test "an email that changes after three days isn't given up, and says when it wa
 
 test "an email that's both superseded and no longer needed shows as superseded" {
   with_played_relay(() => {
-    planner = planner_who_warned_bo()
+    planner = planner_who_warned_ann()
     relay.await_data()
     Meanwhile.restore_rest.apply(planner)
     _ = amend(planner, [], supersedes: 1)
@@ -181,7 +166,7 @@ test "an email that's both superseded and no longer needed shows as superseded" 
 test "an email goes by its amendment's minimum, though the setting has since changed" {
   with_server(() => {
     set_peer("smtp", :down)
-    planner = planner_who_warned_bo()
+    planner = planner_who_warned_ann()
     scenarios.wait(5s)
     scenarios.kill()
     scenarios.start(["MINIMUM_REST=9h"])
@@ -190,7 +175,7 @@ test "an email goes by its amendment's minimum, though the setting has since cha
   })
 }
 
-// Each way that a planner can change Bo's diagram, once `planner_who_warned_bo` has.
+// Each way that a planner can change Ann's diagram, once `planner_who_warned_ann` has.
 type Meanwhile =
   | lengthen_rest
   | shorten_rest
@@ -209,24 +194,24 @@ fn Meanwhile.apply(self, planner: TestClient) {
   if self is :replace_second { Meanwhile.remove_second.apply(planner) }
   if self is :hand_over_second { _ = save_crew(planner, "ed", "ed@example.com") }
   reply = match self {
-    :lengthen_rest => amend(planner, [("bo-2", "2027-06-02T09:59", "2027-06-02T16:00")])
-    :shorten_rest => amend(planner, [("bo-2", "2027-06-01T22:00", "2027-06-02T16:00")])
-    :restore_rest => amend(planner, [("bo-2", "2027-06-02T10:00", "2027-06-02T16:00")])
-    :move_far_end => amend(planner, [("bo-2", "2027-06-02T08:00", "2027-06-02T17:00")])
-    :swap_duties => amend(planner, [("bo-2", "2027-05-31T08:00", "2027-05-31T16:00")])
-    :add_between => add_duties(planner, "bo", [("x", "2027-06-02T01:00", "2027-06-02T02:00")])
-    :add_elsewhere => add_duties(planner, "bo", [("x", "2027-06-02T18:00", "2027-06-02T19:00")])
-    :remove_first => planner.delete("/duties/bo-1")
-    :remove_second => planner.delete("/duties/bo-2")
-    :replace_second => add_duties(planner, "bo", [("x", "2027-06-02T08:00", "2027-06-02T16:00")])
-    :cancel_second => cancel(planner, "bo-2")
-    :hand_over_second => hand_over(planner, "bo-2", "ed")
+    :lengthen_rest => amend(planner, [("A2", "2027-06-02T09:59", "2027-06-02T16:00")])
+    :shorten_rest => amend(planner, [("A2", "2027-06-01T22:00", "2027-06-02T16:00")])
+    :restore_rest => amend(planner, [("A2", "2027-06-02T10:00", "2027-06-02T16:00")])
+    :move_far_end => amend(planner, [("A2", "2027-06-02T08:00", "2027-06-02T17:00")])
+    :swap_duties => amend(planner, [("A2", "2027-05-31T08:00", "2027-05-31T16:00")])
+    :add_between => add_duties(planner, "ann", [("x", "2027-06-02T01:00", "2027-06-02T02:00")])
+    :add_elsewhere => add_duties(planner, "ann", [("x", "2027-06-02T18:00", "2027-06-02T19:00")])
+    :remove_first => planner.delete("/duties/A1")
+    :remove_second => planner.delete("/duties/A2")
+    :replace_second => add_duties(planner, "ann", [("x", "2027-06-02T08:00", "2027-06-02T16:00")])
+    :cancel_second => cancel(planner, "A2")
+    :hand_over_second => hand_over(planner, "A2", "ed")
   }
 
   expect reply.status() < 300
 }
 
-// Bo is left with short rests of these lengths, after his first duty or before his second.
+// Ann is left with short rests of these lengths, after A1 or before A2.
 table minutes_left(change: Meanwhile) -> List<Int> {
   :lengthen_rest => [719]
   :shorten_rest  => [0]
@@ -240,9 +225,9 @@ fn in_words(time: Str) -> Text {
   "{if time.starts_with("2027-06-01") { "Tue 1" } else { "Wed 2" }} Jun 2027 {time[11..16]} BST"
 }
 
-// The email gives these rests, and each duty in it has the times that Bo's diagram now shows.
+// The email gives these rests, and each duty in it has the times that Ann's diagram now shows.
 fn expect_true_to_diagram(planner: TestClient, email: Str, minutes: [Int]) {
-  diagram = planner.get("/crew/bo")
+  diagram = planner.get("/crew/ann")
   var present = Map<Text, Text>()
   for at in 0..diagram.int_at("duties.size") {
     times = ["on", "off"].map(end => in_words(diagram.text_at("duties.{at}.sign_{end}")))
@@ -263,7 +248,7 @@ fn expect_true_to_diagram(planner: TestClient, email: Str, minutes: [Int]) {
 test "whatever changes while the relay is taking an email, only a true one is completed" {
   change = each(Meanwhile.all)
   with_played_relay(() => {
-    planner = planner_who_warned_bo()
+    planner = planner_who_warned_ann()
     relay.await_data()
     change.apply(planner)
     minutes = minutes_left(change)

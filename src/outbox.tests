@@ -4,8 +4,9 @@ import server/test_db
 import server/scenarios {
   kill, start, move_clock, becomes_true, checkpoint, consistently, last_as_reply, set_peer, wait,
 }
-import ./helpers { add_driver, amend, finish_at, signed_in, status_of, with_server }
+import ./helpers { amend, signed_in, status_of, with_server }
 import ./relay { with_played_relay }
+import ./roster { add_driver, finish_at, planner_who_warned_ann }
 
 with scenarios
 
@@ -96,14 +97,6 @@ test "an unrelated amendment doesn't stop an email" {
   })
 }
 
-// Loads amendment 1, which leaves Ann short of rest.
-fn planner_who_warned_ann() -> scenarios.TestClient {
-  planner = signed_in("admin")
-  add_driver(planner, "ann")
-  expect finish_at(planner, "ann", "23:00").status() == 201
-  planner
-}
-
 test "an email whose amendment is superseded while it's being sent is never completed" {
   with_played_relay(() => {
     planner = planner_who_warned_ann()
@@ -122,7 +115,7 @@ test "the last check waits for a load that's still superseding the amendment" {
       // This holds the load up after it has locked the amendment, and before it commits.
       _ = tasks.all(
         () => db.transaction_no_retry(tx => {
-          _ = tx.one<Text>("select id from duty where id = 'ann-1' for update")
+          _ = tx.one<Text>("select id from duty where id = 'A1' for update")
           wait(2s)
         }),
         () => {
@@ -207,12 +200,10 @@ test "an email that may have gone is never sent again" {
 test "an email fails if the relay refuses it, or is still down after three days" {
   with_played_relay(() => {
     planner = planner_who_warned_ann()
-    _ = relay.await_recipient()
-    _ = relay.say("550 5.1.1 no such user")
-    expect becomes_true(1m, () => status_of(planner, 1) == "failed")
+    relay.fail_email(planner, 1)
 
     scenarios.close("relay")
-    _ = finish_at(planner, "ann", "23:30", supersedes: 1)
+    _ = amend(planner, [("A1", "2027-06-01T14:00", "2027-06-01T22:30")], supersedes: 1)
     expect consistently(1m, () => status_of(planner, 2) == "queued")
     move_clock(72h)
     expect becomes_true(15m, () => status_of(planner, 2) == "failed")

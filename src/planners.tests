@@ -1,6 +1,7 @@
 import tasks
 import server/scenarios { TestClient, anonymous, kill, start }
 import ./helpers { save_crew, signed_in, with_server }
+import ./roster { add_driver, finish_at }
 
 with scenarios
 
@@ -66,8 +67,8 @@ fn path_of(name: Str, admin: TestClient) -> Text {
 test "a new admin shuts out the one who has left, for good" {
   with_server(() => {
     admin = signed_in("admin")
-    helpers.add_driver(admin, "ann")
-    _ = helpers.finish_at(admin, "ann", "21:00")
+    add_driver(admin, "ann")
+    _ = finish_at(admin, "ann", "21:00")
     _ = helpers.add_planner(admin, "pat")
     restart_with_admin("kim")
     (kim, pat) = (signed_in("kim"), signed_in("pat"))

@@ -5,13 +5,15 @@ import ./helpers {
   add_duties, amend, away, cancel, hand_over, load, only_email, status_of, with_server, withdraw,
   worked,
 }
-import ./roster { all_diagrams, planner_with_roster }
+import ./roster {
+  a2, a5, all_diagrams, colleagues, e3, late_a1, planner_who_warned_ann, planner_with_roster,
+}
 
 with scenarios
 
 test "a canceled duty is in nobody's diagram, and can't come back onto another" {
   with_server(() => {
-    planner = planner_with_roster()
+    planner = planner_with_roster(colleagues)
     expect cancel(planner, "A2").int_at("notices.size") == 0
     expect worked(planner, "ann") == ["A1"]
     expect away(planner, "ann") == `[{"id":"A2","amendment_id":1,"crew_id":null}]`
@@ -33,7 +35,7 @@ test "a canceled duty is in nobody's diagram, and can't come back onto another" 
 
 test "a canceled duty comes back as planned, unless it has been removed" {
   with_server(() => {
-    planner = planner_with_roster()
+    planner = planner_with_roster(colleagues)
     before = all_diagrams(planner)
     _ = cancel(planner, "A2")
     _ = cancel(planner, "A2", supersedes: 1)
@@ -44,7 +46,7 @@ test "a canceled duty comes back as planned, unless it has been removed" {
     _ = cancel(planner, "A2")
     expect planner.delete("/duties/A2").status() == 204
     expect away(planner, "ann") == "[]"
-    again = add_duties(planner, "ann", [("A2", "2027-06-02T08:00", "2027-06-02T16:00")])
+    again = add_duties(planner, "ann", [a2])
     expect again.text_at("code") == "already_amended"
     expect withdraw(planner, 4).status() == 201 and worked(planner, "ann") == ["A1"]
   })
@@ -52,7 +54,7 @@ test "a canceled duty comes back as planned, unless it has been removed" {
 
 // Ann is planned to have only 10 hours before A3. Amendment 1 cancels it.
 fn planner_who_canceled_a3() -> TestClient {
-  planner = planner_with_roster()
+  planner = planner_with_roster(colleagues)
   _ = add_duties(planner, "ann", [("A3", "2027-06-03T02:00", "2027-06-03T10:00")])
   expect cancel(planner, "A3").int_at("notices.size") == 0
   planner
@@ -94,10 +96,10 @@ test "a repeated warning shows a duty as new until it moves" {
 
 test "handing a duty over cures a short rest, and taking it back warns again" {
   with_server(() => {
-    planner = planner_with_roster()
+    planner = planner_with_roster(colleagues)
     since = checkpoint()
     set_peer("smtp", :down)
-    late = amend(planner, [("A1", "2027-06-01T14:00", "2027-06-01T22:00")])
+    late = amend(planner, [late_a1])
     expect late.int_at("notices.0.rests.0.minutes") == 600
     expect hand_over(planner, "A2", "bo").int_at("notices.size") == 0
     expect worked(planner, "bo") == ["B1", "A2"]
@@ -118,7 +120,7 @@ test "handing a duty over cures a short rest, and taking it back warns again" {
 
 test "whoever is handed a duty is warned, by each amendment that hands it to them" {
   with_server(() => {
-    planner = planner_with_roster()
+    planner = planner_with_roster(colleagues)
     since = checkpoint()
     first = hand_over(planner, "A2", "cy")
     expect first.int_at("notices.size") == 1 and first.int_at("notices.0.rests.0.minutes") == 540
@@ -143,10 +145,16 @@ test "whoever is handed a duty is warned, by each amendment that hands it to the
   })
 }
 
+// Bo signs off 6 hours before A1 as it's planned, and 12 hours before `late_a1`.
+const bo_on_nights: List<(Str, helpers.Timed)> = [
+  ("ann", a5),
+  ("bo", ("B1", "2027-05-31T18:00", "2027-06-01T02:00")),
+  ("ed", e3),
+]
+
 test "a duty that has been moved is handed over only with its times" {
   with_server(() => {
-    planner = roster.planner_with_small_roster()
-    _ = amend(planner, [roster.late_a1])
+    planner = planner_who_warned_ann(bo_on_nights)
     before = all_diagrams(planner)
     for id in ["bo", "ed", "ann"] {
       refused = hand_over(planner, "A1", id, supersedes: 1)
@@ -176,8 +184,7 @@ test "times_needed comes after any entry's already_amended, and before any overl
   )
 
   with_server(() => {
-    planner = roster.planner_with_small_roster()
-    _ = amend(planner, [roster.late_a1])
+    planner = planner_who_warned_ann(bo_on_nights)
     _ = cancel(planner, "E3")
     untimed = `{"duty":"A1","crew":"bo"}`
     for shifts in ["[{untimed},{other}]", "[{other},{untimed}]"] {
@@ -188,7 +195,7 @@ test "times_needed comes after any entry's already_amended, and before any overl
 
 test "a duty that has only been handed over or canceled needs no times" {
   with_server(() => {
-    planner = roster.planner_with_small_roster()
+    planner = planner_with_roster(bo_on_nights)
     expect hand_over(planner, "A2", "bo").status() == 201
     expect hand_over(planner, "A2", "ed", supersedes: 1).status() == 201
     expect cancel(planner, "A2", supersedes: 2).status() == 201
@@ -201,7 +208,7 @@ test "a duty that has only been handed over or canceled needs no times" {
 
 test "a duty can't be handed onto another, but two people can swap" {
   with_server(() => {
-    planner = planner_with_roster()
+    planner = planner_with_roster(colleagues)
     before = all_diagrams(planner)
     refused = hand_over(planner, "A2", "di")
     expect refused.status() == 409 and refused.text_at("code") == "overlap"
@@ -219,7 +226,7 @@ test "a duty can't be handed onto another, but two people can swap" {
 
 test "naming a duty's planned crew member makes an ordinary shift" {
   with_server(() => {
-    planner = planner_with_roster()
+    planner = planner_with_roster(colleagues)
     shifted = hand_over(planner, "A2", "ann", times: ("2027-06-02T03:00", "2027-06-02T11:00"))
     expect shifted.text_at("notices.0.rests.0.next.old_times.sign_on") == "2027-06-02T08:00+01:00"
     expect away(planner, "ann") == "[]" and worked(planner, "ann") == ["A1", "A2"]
@@ -229,7 +236,7 @@ test "naming a duty's planned crew member makes an ordinary shift" {
 test "when two planners hand over at once, a duty goes to one person, and a person's duties are checked together" {
   (other, to, code) = each(("A2", "bo", "already_amended"), ("D2", "ed", "overlap"))
   with_server(() => {
-    planner = planner_with_roster()
+    planner = planner_with_roster(colleagues)
     wanted = [("A2", "ed"), (other, to)]
     replies = simulate(
       only: [],
@@ -244,7 +251,7 @@ test "when two planners hand over at once, a duty goes to one person, and a pers
 
 test "a duty counts toward the limit of its planned crew member, and of whoever it's handed to" {
   with_server(() => {
-    planner = planner_with_roster()
+    planner = planner_with_roster(colleagues)
     roster.fill(planner, "bo", 1_999)
     extra: helpers.Timed = ("X", "2027-07-01T08:00", "2027-07-01T16:00")
     expect hand_over(planner, "A2", "bo").text_at("code") == "diagram_full"
@@ -266,7 +273,7 @@ test "a duty counts toward the limit of its planned crew member, and of whoever 
 
 test "a duty that's added beside a handed one has its short rest reported" {
   with_server(() => {
-    planner = planner_with_roster()
+    planner = planner_with_roster(colleagues)
     _ = hand_over(planner, "A2", "ed")
     since = checkpoint()
     added = add_duties(planner, "ed", [("E3", "2027-06-03T03:00", "2027-06-03T11:00")])
@@ -285,7 +292,7 @@ test "a duty that's added beside a handed one has its short rest reported" {
 
 test "an email shows a handed duty as new, though its notice doesn't name it" {
   with_server(() => {
-    planner = planner_with_roster()
+    planner = planner_with_roster(colleagues)
     since = checkpoint()
     set_peer("smtp", :down)
     _ = amend(planner, [("A1", "2027-06-01T15:00", "2027-06-01T23:00")])

@@ -1,5 +1,5 @@
 // A mail relay that a scene plays line by line, so that it can act in the middle of an email.
-import server/scenarios { listen_at, write }
+import server/scenarios { TestClient, becomes_true, listen_at, write }
 import ./helpers
 
 pub fn with_played_relay(scene: fn()) {
@@ -38,6 +38,13 @@ pub fn accept_email() -> Text {
   expect text.ends_with("\r\n.\r\n")
   _ = say("250 taken")
   text
+}
+
+// Refuses the address of the server's next email, and waits for this amendment's to show as failed.
+pub fn fail_email(planner: TestClient, amendment_id: Int) {
+  _ = await_recipient()
+  _ = say("550 5.1.1 no such user")
+  expect becomes_true(1m, () => helpers.status_of(planner, amendment_id) == "failed")
 }
 
 // Whether the server stays away for longer than any wait between tries.

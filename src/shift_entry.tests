@@ -1,12 +1,12 @@
 import server/scenarios
 import ./helpers { load, with_server }
-import ./roster { all_diagrams, planner_with_roster }
+import ./roster { all_diagrams, colleagues, planner_with_roster }
 
 with scenarios
 
 test "an amendment shows each form of entry back as it was loaded" {
   with_server(() => {
-    planner = planner_with_roster()
+    planner = planner_with_roster(colleagues)
     entries = [
       `{"duty":"A1","sign_on":"2027-06-01T07:00+01:00","sign_off":"2027-06-01T15:00+01:00"}`,
       `{"duty":"A2","canceled":true}`,
@@ -24,7 +24,7 @@ test "an amendment shows each form of entry back as it was loaded" {
 
 test "any other entry gets 400, naming the field, and loads nothing" {
   with_server(() => {
-    planner = planner_with_roster()
+    planner = planner_with_roster(colleagues)
     before = all_diagrams(planner)
     cases = [
       (`{"duty":"A2"}`, "sign_on"),
