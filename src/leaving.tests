@@ -190,6 +190,21 @@ test "a failed email stays failed, and retrying it sends nothing" {
   })
 }
 
+test "a failed email shows the name that they come back under, and has nothing left to say" {
+  with_played_relay(() => {
+    planner = planner_who_warned_ann()
+    relay.fail_email(planner, 1)
+    expect remove(planner, "ann").status() == 204
+    expect planner.put("/crew/ann", `{"name":"Ann Fox","email":"fox@example.com"}`).status() == 204
+    expect planner.get("/amendments/1").text_at("notices.0.name") == "Ann Fox"
+    expect status_of(planner, 1) == "failed"
+
+    expect planner.post("/notices/1/retry", "").status() == 204
+    expect relay.stays_away() and status_of(planner, 1) == "not_needed"
+    expect planner.get("/amendments/1").int_at("notices.0.rests.0.minutes") == 600
+  })
+}
+
 test "a retry that races with a removal sends nothing" {
   with_played_relay(() => {
     planner = planner_who_warned_ann([("bo", b1)])

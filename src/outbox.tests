@@ -4,7 +4,7 @@ import server/test_db
 import server/scenarios {
   kill, start, move_clock, becomes_true, checkpoint, consistently, last_as_reply, set_peer, wait,
 }
-import ./helpers { amend, signed_in, status_of, with_server }
+import ./helpers { amend, only_email, save_crew, signed_in, status_of, with_server, withdraw }
 import ./relay { with_played_relay }
 import ./roster { add_driver, finish_at, planner_who_warned_ann }
 
@@ -50,6 +50,24 @@ test "after an outage of the relay, only the current amendment's email goes out"
     email = last_as_reply(since.outgoing_calls("MAIL"))
     expect email.contains("Amendment 2")
       and email.contains("Old times: Tue 2 Mar 2027 12:00 GMT to Tue 2 Mar 2027 20:00")
+  })
+}
+
+test "superseding after the email has gone sends another, but never an all-clear" {
+  with_server(() => {
+    at_first = checkpoint()
+    planner = planner_who_warned_ann()
+    _ = only_email(planner, 1, at_first)
+
+    since = checkpoint()
+    _ = amend(planner, [("A1", "2027-06-01T13:00", "2027-06-01T21:00")], supersedes: 1)
+    email = only_email(planner, 2, since)
+    expect email.contains("You have 11h 00m of rest")
+    expect email.contains("Old times: Tue 1 Jun 2027 08:00 BST to Tue 1 Jun 2027 16:00 BST")
+
+    expect withdraw(planner, 2).int_at("notices.size") == 0
+    expect consistently(1m, () => at_first.outgoing_calls("MAIL ann@example.com").size == 2)
+    expect [1, 2].all(id => status_of(planner, id) == "sent")
   })
 }
 
@@ -146,6 +164,25 @@ test "an email that the relay defers at the end is sent again, unless it has bee
     expect amend(planner, [], supersedes: 1).status() == 201
     _ = relay.say("451 try later")
     expect relay.stays_away() and status_of(planner, 1) == "superseded"
+  })
+}
+
+test "an email goes to the address that its reader had when the try began" {
+  (is_between_tries, address) = each((false, "<ann@example.com>"), (true, "<ann.lee@example.com>"))
+  with_played_relay(() => {
+    planner = planner_who_warned_ann()
+    var recipient = relay.await_recipient()
+    if is_between_tries {
+      scenarios.close("relay")
+      _ = save_crew(planner, "ann", "ann.lee@example.com")
+      recipient = relay.await_recipient()
+    }
+
+    expect recipient.contains(address) and relay.say("250 ok").starts_with("DATA")
+    expect save_crew(planner, "ann", "ann.lee@example.com").status() == 204
+    expect relay.take_text()
+    _ = relay.say("250 taken")
+    expect relay.stays_away() and status_of(planner, 1) == "sent"
   })
 }
 

@@ -92,6 +92,22 @@ test "a new admin shuts out the one who has left, for good" {
   })
 }
 
+test "a restart changes no admin's password, and a disabled admin's planners keep their access" {
+  with_server(() => {
+    _ = helpers.add_planner(signed_in("admin"), "pat")
+    pat = signed_in("pat")
+    start(["ADMIN_NAME=admin", "ADMIN_PASSWORD=another long password"])
+    expect helpers.log_in("admin", "the password of admin").status() == 200
+    expect helpers.log_in("admin", "another long password").status() == 401
+
+    restart_with_admin("kim")
+    kim = signed_in("kim")
+    expect kim.delete(path_of("admin", kim)).status() == 204
+    expect pat.get("/crew").status() == 200
+    expect helpers.log_in("pat", "the password of pat").status() == 200
+  })
+}
+
 // They're added in this order, which isn't that of their names.
 table Person | is_admin: Bool {
   admin      | true

@@ -1,5 +1,5 @@
 import server/scenarios
-import ./helpers { load, with_server }
+import ./helpers { load, with_server, worked }
 import ./roster { all_diagrams, colleagues, planner_with_roster }
 
 with scenarios
@@ -19,6 +19,25 @@ test "an amendment shows each form of entry back as it was loaded" {
     expect load(planner, shifts).json_at("shifts") == shifts
     _ = planner.delete("/duties/A2")
     expect planner.get("/amendments/1").json_at("shifts") == shifts
+  })
+}
+
+test "a null is the same as a field that's left out" {
+  with_server(() => {
+    planner = planner_with_roster()
+    entries = [
+      `{"duty":"A2","crew":"ed","sign_on":null,"sign_off":null,"canceled":null}`,
+      `{"duty":"A1","canceled":true,"crew":null}`,
+    ]
+
+    loaded = load(planner, "[{entries.join(",")}]")
+    expect loaded.status() == 201 and loaded.int_at("notices.size") == 0
+    expect loaded.json_at("shifts") == `[{"duty":"A1","canceled":true},{"duty":"A2","crew":"ed"}]`
+    expect worked(planner, "ed") == ["A2"]
+    expect planner.get("/crew/ed").text_at("duties.0.sign_on") == "2027-06-02T08:00+01:00"
+
+    refused = load(planner, `[{"duty":"A2","crew":null}]`, supersedes: 1)
+    expect refused.status() == 400 and refused.text_at("error") == "shifts[0].sign_on: is needed"
   })
 }
 
