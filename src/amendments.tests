@@ -92,7 +92,7 @@ test "a warning isn't lost when a duty is added in the middle of the short rest"
   })
 }
 
-test "reassigning a duty doesn't undo the current amendment that shifts it" {
+test "removing a duty and adding it again doesn't undo the current amendment that shifts it" {
   with_server(() => {
     planner = signed_in("admin")
     add_driver(planner, "ann")

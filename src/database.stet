@@ -6,19 +6,10 @@ import server/jobs_sql
 import server/members_sql
 import server/session_sql
 
-// Of the other duties that begin before this one ends, the last is over by the time it begins. That
-// finds any overlap, since two that are next to each other then overlap, and one of those has just
-// been written. An exclusion constraint made adding duties over ten times slower.
-const is_clear_of_other_duties: Literal = """
-  coalesce(new.shifted_on, new.sign_on) >= coalesce(
-    (select coalesce(shifted_off, sign_off) from duty
-      where crew_id = new.crew_id and id <> new.id
-        and coalesce(shifted_on, sign_on) < coalesce(new.shifted_off, new.sign_off)
-      order by coalesce(shifted_on, sign_on) desc limit 1),
-    '-infinity')
-  """
-
-// The rule above, for the diagram of whoever now works the duty. It has taken that one's place.
+// The rule against overlaps, in the diagram of whoever works the duty. Of the other duties there
+// that begin before this one ends, the last is over by the time it begins. That finds any overlap,
+// since two that are next to each other then overlap, and one of those has just been written. An
+// exclusion constraint made adding duties over ten times slower.
 const is_clear_in_its_diagram: Literal = """
   new.is_canceled or coalesce(new.shifted_on, new.sign_on) >= coalesce(
     (select coalesce(shifted_off, sign_off) from duty
@@ -115,8 +106,8 @@ pub Migrations is db.Schema {
         drop index duty_by_crew
         """,
     ),
-    db_rules.on_insert("new_duty_never_overlaps", "duty", is_clear_of_other_duties),
-    db_rules.on_update("moved_duty_never_overlaps", "duty", is_clear_of_other_duties),
+    db_rules.on_insert("new_duty_never_overlaps", "duty", retired_overlap_rule),
+    db_rules.on_update("moved_duty_never_overlaps", "duty", retired_overlap_rule),
     db_rules.on_update(
       "superseded_amendment_shifts_nothing",
       "amendment",
@@ -186,3 +177,14 @@ pub Migrations is db.Schema {
     ),
   ]
 }
+
+// The rule from before duties could be handed over or canceled. Later steps drop it, and it's only
+// here because a step that has run can't change.
+const retired_overlap_rule: Literal = """
+  coalesce(new.shifted_on, new.sign_on) >= coalesce(
+    (select coalesce(shifted_off, sign_off) from duty
+      where crew_id = new.crew_id and id <> new.id
+        and coalesce(shifted_on, sign_on) < coalesce(new.shifted_off, new.sign_off)
+      order by coalesce(shifted_on, sign_on) desc limit 1),
+    '-infinity')
+  """

@@ -50,12 +50,12 @@ pub fn load(edit tx: Tx, turn: Turn, planner_id: Str, draft: Draft) -> Int {
 
   // What's saved is the recomputed duties.
   claim if succeeds {
-    after recompute_diagram returned diagram { recompute.reassigned(diagram) returned _ }
+    after recompute_diagram returned diagram { recompute.changed_duties(diagram) returned _ }
   }
 
-  claim if succeeds { timetable.save_reassigned returned _ }
-  claim before timetable.save_reassigned(_, _, saved, shifts) {
-    shifts == draft.shifts and every recompute.reassigned returned duties {
+  claim if succeeds { timetable.save_changed returned _ }
+  claim before timetable.save_changed(_, _, saved, shifts) {
+    shifts == draft.shifts and every recompute.changed_duties returned duties {
       every duty in duties { saved.has(duty) }
     }
   }
@@ -89,10 +89,10 @@ pub fn load(edit tx: Tx, turn: Turn, planner_id: Str, draft: Draft) -> Int {
   touched.extend(listed.map(duty => copy duty.planned_crew_id))
   touched.extend(arrivals.keys())
 
-  var reassigned = List<Duty>()
+  var changed = List<Duty>()
   for crew_id in touched {
-    invariant every recompute.reassigned returned duties {
-      every duty in duties { reassigned.has(duty) }
+    invariant every recompute.changed_duties returned duties {
+      every duty in duties { changed.has(duty) }
     }
 
     invariant every receiver, duties in arrivals {
@@ -100,11 +100,11 @@ pub fn load(edit tx: Tx, turn: Turn, planner_id: Str, draft: Draft) -> Int {
     }
 
     after = recompute_diagram(edit tx, crew_id, amendment, arrivals.get(crew_id) else [])
-    reassigned.append(recompute.reassigned(after))
+    changed.append(recompute.changed_duties(after))
     warn(edit tx, crew_id, after, amendment, earlier: warnings.get(crew_id) else [])
   }
 
-  timetable.save_reassigned(edit tx, turn, reassigned, draft.shifts)
+  timetable.save_changed(edit tx, turn, changed, draft.shifts)
   id
 }
 

@@ -66,7 +66,7 @@ fn set_up_planner(name: Str) -> Customer {
   Customer { people: [planner], staff: [admin], staff_only: ["/planners/*"] }
 }
 
-test "each route refuses a forged token, and only the admin manages planners" {
+test "each route refuses a forged token, and only admins manage planners" {
   set_time_limit(5m)
   access_test.run(with_server, set_up_planner, [:shared("/*")])
 }

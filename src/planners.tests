@@ -5,7 +5,7 @@ import ./roster { add_driver, finish_at }
 
 with scenarios
 
-test "only the admin adds planners" {
+test "only an admin adds planners" {
   with_server(() => {
     expect helpers.add_planner(anonymous(), "pat").status() == 401
     expect helpers.add_planner(signed_in("admin"), "pat").status() == 201

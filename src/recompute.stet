@@ -174,7 +174,7 @@ pub fn amend(before: Diagram, amendment: Amendment, arriving: [Duty] = []) -> Di
   }
 
   // A new amendment changes no duty's crew member or times without changing its amendment, so
-  // saving the duties that `reassigned` returns saves this whole diagram.
+  // saving what `changed_duties` returns saves this whole diagram.
   claim if succeeds and amendment.supersedes != amendment.id {
     every duty in result.duties + result.away {
       if duty.amendment_id == duty.previous_amendment_id {
@@ -206,7 +206,7 @@ pub fn amend(before: Diagram, amendment: Amendment, arriving: [Duty] = []) -> Di
 
 // The duties that `amend` has shifted, canceled, or put back to their plan. One that's handed to
 // someone else is left to their diagram.
-pub fn reassigned(after: Diagram) -> List<Duty> {
+pub fn changed_duties(after: Diagram) -> List<Duty> {
   claim every duty in after.duties {
     if duty.amendment_id != duty.previous_amendment_id { result.has(duty) }
   }
@@ -220,8 +220,8 @@ pub fn reassigned(after: Diagram) -> List<Duty> {
       and (after.duties.has(duty) or (after.away.has(duty) and duty.crew_id is none))
   }
 
-  after.duties.filter(duty => is_reassigned(duty))
-    + after.away.filter(duty => is_reassigned(duty) and duty.crew_id is none)
+  after.duties.filter(duty => has_changed(duty))
+    + after.away.filter(duty => has_changed(duty) and duty.crew_id is none)
 }
 
-fn is_reassigned(duty: Duty) -> Bool { duty.amendment_id != duty.previous_amendment_id }
+fn has_changed(duty: Duty) -> Bool { duty.amendment_id != duty.previous_amendment_id }

@@ -197,7 +197,7 @@ fn current_shift_of_any(edit tx: Tx, duty_ids: [Text]) -> ShiftRow? {
 
 // Saves these duties as they are: each follows its shift in `shifts`, or its plan if it has no
 // amendment. They may be from many diagrams.
-pub fn save_reassigned(edit tx: Tx, turn: Turn, duties: [Duty], shifts: Map<Text, Shift>) {
+pub fn save_changed(edit tx: Tx, turn: Turn, duties: [Duty], shifts: Map<Text, Shift>) {
   rows = duties.filter_map(duty => ShiftRow.of(try duty.amendment_id, shifts[duty.id], duty))
   _ = tx.insert_all(turn.shifts(), rows)
   for amendment_id, group in duties.group_by(duty => duty.amendment_id) {

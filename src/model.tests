@@ -449,7 +449,7 @@ fn Model.save_member(edit self, planner: TestClient, crew_id: Str) {
 }
 
 // Adds it again as it was planned, for either crew member.
-fn Model.reassign(edit self, planner: TestClient, edit rng: random.Rng) {
+fn Model.remove_and_add_again(edit self, planner: TestClient, edit rng: random.Rng) {
   duty = copy (rng.choice(@duties) else return)
   @remove(planner, duty.id)
   @add(planner, [Planned { id: duty.id, crew_id: crew_ids[rng.below(2)], hours: duty.hours }])
@@ -500,7 +500,12 @@ fn Model.amend(edit self, planner: TestClient, shifts: Map<Text, Listed>, supers
   @note_restored()
 }
 
-fn Model.take_random_step(edit self, planner: TestClient, edit rng: random.Rng, can_leave: Bool) {
+fn Model.take_random_step(
+  edit self,
+  planner: TestClient,
+  edit rng: random.Rng,
+  sends_duties_away: Bool,
+) {
   if rng.below(5) == 0 {
     id = "d{rng.below(12)}"
     if @duties.any(duty => duty.id == id) {
@@ -510,7 +515,7 @@ fn Model.take_random_step(edit self, planner: TestClient, edit rng: random.Rng, 
       var ids: List<Text> = [id]
       other = "d{rng.below(12)}"
       if not @duties.any(duty => duty.id == other) { ids.push_unique(other) }
-      crew_id = crew_ids[rng.below(if can_leave { 3 } else { 2 })]
+      crew_id = crew_ids[rng.below(if sends_duties_away { 3 } else { 2 })]
       @add(planner, ids.map(new => {
         on = 22 + rng.below(46)
         Planned { id: new, crew_id, hours: Hours { on, off: on + 2 } }
@@ -527,7 +532,7 @@ fn Model.take_random_step(edit self, planner: TestClient, edit rng: random.Rng, 
     duty = rng.choice(@duties) else break
     by = [-22, -4, -2, 0, 2, 4, 22][rng.below(7)]
     hours = Hours { on: duty.hours.on + by, off: duty.hours.off + by }
-    shifts[duty.id] = match if can_leave { rng.below(5) } else { 0 } {
+    shifts[duty.id] = match if sends_duties_away { rng.below(5) } else { 0 } {
       0 | 1 => Listed { hours }
       2 => Listed { is_canceled: true }
       3 => Listed { crew_id: crew_ids[rng.below(3)] }
@@ -538,9 +543,8 @@ fn Model.take_random_step(edit self, planner: TestClient, edit rng: random.Rng, 
   if supersedes is not none or not shifts.is_empty() { @amend(planner, shifts, supersedes) }
 }
 
-// `can_leave` says whether amendments also hand duties over and cancel them, and `can_retire`
-// whether crew are removed and come back.
-fn compare_with_model(seed: sim.Seed, can_leave: Bool, can_retire: Bool = false) {
+// A duty is sent away by handing it over or canceling it. Crew who are removed also come back.
+fn compare_with_model(seed: sim.Seed, sends_duties_away: Bool, removes_crew: Bool = false) {
   with_server(() => {
     planner = signed_in("admin")
     since = checkpoint()
@@ -557,10 +561,10 @@ fn compare_with_model(seed: sim.Seed, can_leave: Bool, can_retire: Bool = false)
     }
 
     for _ in 0..25 {
-      model.take_random_step(planner, edit rng, can_leave)
-      if rng.below(12) == 0 { model.reassign(planner, edit rng) }
+      model.take_random_step(planner, edit rng, sends_duties_away)
+      if rng.below(12) == 0 { model.remove_and_add_again(planner, edit rng) }
       if rng.below(4) == 0 { model.correct(planner, edit rng) }
-      if can_retire {
+      if removes_crew {
         if rng.below(5) == 0 { model.remove_member(planner, crew_ids[rng.below(3)]) }
         if rng.below(2) == 0 { model.save_member(planner, crew_ids[rng.below(3)]) }
       }
@@ -584,15 +588,15 @@ fn compare_with_model(seed: sim.Seed, can_leave: Bool, can_retire: Bool = false)
 
 test "diagrams, notices and emails agree with a plain model" (seed: sim.Seed) {
   set_time_limit(5m)
-  compare_with_model(seed, can_leave: false)
+  compare_with_model(seed, sends_duties_away: false)
 }
 
 test "they agree with the model when duties are handed over and canceled too" (seed: sim.Seed) {
   set_time_limit(5m)
-  compare_with_model(seed, can_leave: true)
+  compare_with_model(seed, sends_duties_away: true)
 }
 
 test "they agree with the model when crew are removed and come back too" (seed: sim.Seed) {
   set_time_limit(5m)
-  compare_with_model(seed, can_leave: true, can_retire: true)
+  compare_with_model(seed, sends_duties_away: true, removes_crew: true)
 }
