@@ -14,6 +14,7 @@ import ./fields { Line }
 import ./loading
 import ./notices { Notice }
 import ./recompute { Shift }
+import ./refusals
 import ./reporting { Change }
 import ./shift_entry { Entry }
 import ./timetable
@@ -47,7 +48,7 @@ fn load(planner: SignedIn<Text>, edit tx: Tx, new: NewAmendment) -> http.Noted<d
   var shifts = Map<Text, Shift>()
   for at, entry in new.shifts {
     if shifts.has(entry.duty) {
-      fail error.with_field(error.bad_request("is listed twice"), "shifts[{at}].duty")
+      fail refusals.invalid_field("shifts[{at}].duty", "is listed twice")
     }
 
     shifts[entry.duty] = entry.read("shifts[{at}]", known_crew)

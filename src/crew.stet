@@ -14,6 +14,7 @@ import ./duty_times { WrittenTimes }
 import ./fields { Code, Line }
 import ./notices
 import ./policy
+import ./refusals
 import ./timetable
 
 pub fn add_routes(edit router: http.Router<Text>) {
@@ -135,7 +136,7 @@ fn add_duties(_: SignedIn<Text>, edit tx: Tx, id: Code, new: NewDuties) -> Added
   var duties = List<Duty>(), ids = Set<Text>()
   for at, duty in new.duties {
     if not ids.add(duty.id) {
-      fail error.with_field(error.bad_request("is listed twice"), "duties[{at}].id")
+      fail refusals.invalid_field("duties[{at}].id", "is listed twice")
     }
 
     duties.push(

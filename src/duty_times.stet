@@ -1,8 +1,8 @@
 // A duty's times, as they're written in requests and replies.
-import error
 import json { Json }
 import ./diagram { Times }
 import ./policy
+import ./refusals
 import ./wall_clock
 
 pub data WrittenTimes is Json { sign_on: Text, sign_off: Text }
@@ -20,7 +20,7 @@ pub fn read(path: Str, on: Str, off: Str) -> Times {
   sign_on = read_time("{path}.sign_on", on)
   sign_off = read_time("{path}.sign_off", off)
   if sign_off <= sign_on {
-    fail error.with_field(error.bad_request("must be after sign_on"), "{path}.sign_off")
+    fail refusals.invalid_field("{path}.sign_off", "must be after sign_on")
   }
 
   Times { sign_on, sign_off }
@@ -28,6 +28,6 @@ pub fn read(path: Str, on: Str, off: Str) -> Times {
 
 fn read_time(field: Str, text: Str) -> Moment {
   wall_clock.read(policy.current().local, text) catch bad {
-    fail error.with_field(error.bad_request("{bad.reason}"), field)
+    fail refusals.invalid_field(field, "{bad.reason}")
   }
 }

@@ -11,6 +11,7 @@ import ./access
 import ./delivery { Status }
 import ./notices
 import ./outbox
+import ./refusals
 
 pub fn add_routes(edit router: http.Router<Text>) {
   router.read("GET /notices", list)
@@ -30,12 +31,6 @@ fn retry(_: SignedIn<Text>, edit tx: Tx, id: Int) {
   claim after notices.retry returned true { outbox.queue(notice_id: id) called }
 
   notice = error.found(tx.find<Summary>(access.notices(), id))
-  if not notices.retry(edit tx, id) {
-    fail error.conflict(
-      "only a failed email of a current amendment can be sent again",
-      code: "cannot_retry",
-    )
-  }
-
+  if not notices.retry(edit tx, id) { fail refusals.cannot_retry() }
   outbox.queue(edit tx, notice.amendment_id, id)
 }

@@ -1,6 +1,5 @@
 // Loading an amendment: one transaction moves the duties, and queues an email to each crew member
 // who is left short of rest.
-import error
 import sql { Row }
 import server/db { Tx }
 import server/row
@@ -115,10 +114,8 @@ fn supersede(edit tx: Tx, turn: Turn, id: Int, by: Int) {
   claim if succeeds { notices.mark_superseded(_, id) returned _ }
 
   found = tx.find_for_update<Succession>(turn.amendments().where("id < {by}"), id)
-    else fail error.with_field(error.bad_request("isn't an amendment"), "supersedes")
-  if found.superseded_by is some(later) {
-    fail error.conflict("amendment {id} has already been superseded by {later}", code: "superseded")
-  }
+    else fail refusals.invalid_field("supersedes", "isn't an amendment")
+  if found.superseded_by is some(later) { fail refusals.already_superseded(id, by: later) }
 
   tx.save(turn.amendments(), found, Succession { id, superseded_by: by })
   notices.mark_superseded(edit tx, id)
@@ -127,7 +124,7 @@ fn supersede(edit tx: Tx, turn: Turn, id: Int, by: Int) {
 fn recompute_diagram(edit tx: Tx, crew_id: Str, amendment: Amendment, arriving: [Duty]) -> Diagram {
   claim if succeeds { recompute.amend returned result }
   claim if succeeds { result.duties.size + result.away.size <= 2_000 }
-  claim before refusals.diagram_full(_, _) {
+  claim before refusals.diagram_full_on_loading(_, _) {
     any recompute.amend returned diagram { diagram.duties.size + diagram.away.size > 2_000 }
   }
 
@@ -144,7 +141,7 @@ fn recompute_diagram(edit tx: Tx, crew_id: Str, amendment: Amendment, arriving: 
   }
 
   if after.size() > max_duties_in_diagram {
-    fail refusals.diagram_full(crew_id, max_duties_in_diagram)
+    fail refusals.diagram_full_on_loading(crew_id, max_duties_in_diagram)
   }
 
   after

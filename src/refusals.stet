@@ -1,9 +1,15 @@
-// Refusals that name the duties at fault. The names go to the planner, and not to the log.
+// The refusals that name a field or have a code of their own. A duty's or a crew member's id goes
+// in a sentence, which is shown to the planner and not written to the log.
 import error
 import json
 import server/http
 import ./diagram { Overlap }
 import ./recompute { AlreadyAmended }
+
+// `field` says where in the request it is, as in "shifts[2].crew".
+pub fn invalid_field(field: Str, reason: error.Sentence) -> error.Error {
+  error.with_field(error.bad_request(reason), field)
+}
 
 pub fn overlap(found: Overlap) -> error.Error {
   error.with_sentence(
@@ -19,7 +25,12 @@ pub fn duty_exists(id: Str) -> error.Error {
   ])
 }
 
-pub fn diagram_full(crew_id: Str, most: Int) -> error.Error {
+pub fn diagram_full_on_adding(most: Int) -> error.Error {
+  error.conflict("a diagram holds at most {most} duties", code: "diagram_full")
+}
+
+// An amendment may touch many diagrams, so this says whose is full.
+pub fn diagram_full_on_loading(crew_id: Str, most: Int) -> error.Error {
   error.with_sentence(
     error.conflict(code: "diagram_full"),
     `the diagram of {id} would hold more than {most} duties`,
@@ -52,6 +63,17 @@ pub fn handed_over(duty_id: Str, amendment_id: Int) -> error.Error {
     error.conflict(code: "handed_over"),
     `amendment {other} hands duty {id} over, so first supersede that amendment or remove the duty`,
     [("other", "{amendment_id}"), ("id", duty_id)],
+  )
+}
+
+pub fn already_superseded(id: Int, by: Int) -> error.Error {
+  error.conflict("amendment {id} has already been superseded by {by}", code: "superseded")
+}
+
+pub fn cannot_retry() -> error.Error {
+  error.conflict(
+    "only a failed email of a current amendment can be sent again",
+    code: "cannot_retry",
   )
 }
 

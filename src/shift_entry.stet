@@ -1,10 +1,10 @@
 // An entry in an amendment's `shifts`, as it's written in requests and replies.
-import error
 import json { Json }
 import ./diagram { Times }
 import ./duty_times { WrittenTimes }
 import ./fields { Code }
 import ./recompute { Shift }
+import ./refusals { invalid_field }
 
 pub data Entry is Json {
   duty: Code,
@@ -32,12 +32,12 @@ fn Entry.with_times(self, times: Times) -> Entry {
 pub fn Entry.read(self, path: Str, known_crew: Set<Text>) -> Shift {
   if @canceled is some(is_canceled) {
     if not is_canceled {
-      fail invalid("{path}.canceled", "must be true, or be left out")
+      fail invalid_field("{path}.canceled", "must be true, or be left out")
     }
 
     for (field, value) in [("crew", @crew), ("sign_on", @sign_on), ("sign_off", @sign_off)] {
       if value is not none {
-        fail invalid("{path}.{field}", "can't be given with canceled")
+        fail invalid_field("{path}.{field}", "can't be given with canceled")
       }
     }
 
@@ -45,17 +45,13 @@ pub fn Entry.read(self, path: Str, known_crew: Set<Text>) -> Shift {
   }
 
   crew = @crew else return :move(@times(path))
-  if not known_crew.has(crew) { fail invalid("{path}.crew", "isn't a crew member") }
+  if not known_crew.has(crew) { fail invalid_field("{path}.crew", "isn't a crew member") }
   if @sign_on is none and @sign_off is none { return :hand_over(crew, none) }
   :hand_over(crew, @times(path))
 }
 
 fn Entry.times(self, path: Str) -> Times {
-  sign_on = @sign_on else fail invalid("{path}.sign_on", "is needed")
-  sign_off = @sign_off else fail invalid("{path}.sign_off", "is needed")
+  sign_on = @sign_on else fail invalid_field("{path}.sign_on", "is needed")
+  sign_off = @sign_off else fail invalid_field("{path}.sign_off", "is needed")
   duty_times.read(path, sign_on, sign_off)
-}
-
-fn invalid(field: Str, reason: error.Sentence) -> error.Error {
-  error.with_field(error.bad_request(reason), field)
 }

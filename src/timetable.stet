@@ -1,5 +1,4 @@
 // The stored diagrams.
-import error
 import sql { Row }
 import server/db { Tx }
 import ./access { Turn }
@@ -73,10 +72,7 @@ pub fn add_duties(edit tx: Tx, turn: Turn, crew_id: Str, new: [Duty]) -> Diagram
 
   existing = diagram_of(edit tx, crew_id)
   if existing.size() + new.size > max_duties_in_diagram {
-    fail error.conflict(
-      "a diagram holds at most {max_duties_in_diagram} duties",
-      code: "diagram_full",
-    )
+    fail refusals.diagram_full_on_adding(max_duties_in_diagram)
   }
 
   ids = new.map(duty => copy duty.id)
