@@ -100,7 +100,7 @@ pub fn load(edit tx: Tx, turn: Turn, planner_id: Str, draft: Draft) -> Int {
 
     after = recompute_diagram(edit tx, crew_id, amendment, arrivals.get(crew_id) else [])
     changed.append(recompute.changed_duties(after))
-    warn(edit tx, crew_id, after, amendment, earlier: warnings.get(crew_id) else [])
+    warn(edit tx, crew_id, after, amendment, noticed: warnings.get(crew_id) else [])
   }
 
   timetable.save_changed(edit tx, turn, changed, draft.shifts)
@@ -147,10 +147,10 @@ fn recompute_diagram(edit tx: Tx, crew_id: Str, amendment: Amendment, arriving: 
   after
 }
 
-fn warn(edit tx: Tx, crew_id: Str, diagram: Diagram, amendment: Amendment, earlier: [ShortRest]) {
+fn warn(edit tx: Tx, crew_id: Str, diagram: Diagram, amendment: Amendment, noticed: [ShortRest]) {
   // Any short rests go into one notice, whose email is queued in the same transaction.
   claim if succeeds {
-    reporting.short_rests(diagram, amendment, earlier) returned _
+    reporting.short_rests(diagram, amendment, noticed) returned _
   }
 
   claim if succeeds {
@@ -161,7 +161,7 @@ fn warn(edit tx: Tx, crew_id: Str, diagram: Diagram, amendment: Amendment, earli
 
   claim after notices.add returned id { outbox.queue(notice_id: id) called }
 
-  rests = reporting.short_rests(diagram, amendment, earlier)
+  rests = reporting.short_rests(diagram, amendment, noticed)
   if rests.is_empty() { return }
   notice_id = notices.add(edit tx, amendment.id, crew_id, rests)
   outbox.queue(edit tx, amendment.id, notice_id)

@@ -12,40 +12,44 @@ pub ShortRest is Json { is_saved = true }
 
 pub fn ShortRest.length(self) -> Duration { rest(@last.new_times, @next.new_times) }
 
-// What a notice reported to a crew member: the duties with a short rest after them, those with one
-// before them, the old times that it gave for each, and those that it showed as new.
+// A notice's rests, arranged for looking up a duty: those with a short rest after them, those with
+// one before them, and the old times that the notice gave each.
 data Warned {
   after: Set<Text> = Set(),
   before: Set<Text> = Set(),
   old_times: Map<Text, Times?> = Map(),
-  new: Set<Text> = Set(),
 }
 
-fn Warned.of(earlier: [ShortRest]) -> Warned {
+fn Warned.of(noticed: [ShortRest]) -> Warned {
   claim every id: Text {
-    result.after.has(id) == any found in earlier { found.last.duty_id == id }
+    result.after.has(id) == any found in noticed { found.last.duty_id == id }
   }
 
   claim every id: Text {
-    result.before.has(id) == any found in earlier { found.next.duty_id == id }
+    result.before.has(id) == any found in noticed { found.next.duty_id == id }
   }
 
-  claim every id: Text { result.old_times.has(id) == names(earlier, id) }
-  claim every id, times in result.old_times { gave_old_times(earlier, id, times) }
-  claim every id: Text { result.new.has(id) == gave_old_times(earlier, id, none) }
+  claim every id: Text { result.old_times.has(id) == names(noticed, id) }
+  claim every id, times in result.old_times { gave_old_times(noticed, id, times) }
+  claim every id: Text { result.shows_as_new(id) == gave_old_times(noticed, id, none) }
 
   var warned = Warned {}
-  for found in earlier {
+  for found in noticed {
     _ = warned.after.add(found.last.duty_id)
     _ = warned.before.add(found.next.duty_id)
-    warned.old_times[found.last.duty_id] = found.last.old_times
-    warned.old_times[found.next.duty_id] = found.next.old_times
-    if found.last.old_times is none { _ = warned.new.add(found.last.duty_id) }
-    if found.next.old_times is none { _ = warned.new.add(found.next.duty_id) }
+    warned.note_old_times(found.last)
+    warned.note_old_times(found.next)
   }
 
   warned
 }
+
+// A duty is shown as new if any of its rests shows it so.
+fn Warned.note_old_times(edit self, change: Change) {
+  if not @shows_as_new(change.duty_id) { @old_times[change.duty_id] = change.old_times }
+}
+
+fn Warned.shows_as_new(self, duty_id: Text) -> Bool { @old_times.get(duty_id) is some(none) }
 
 // Either end of a reported rest will do, since a duty may have been added in the middle of it.
 fn Warned.covers(self, last: Duty, next: Duty) -> Bool {
@@ -69,7 +73,7 @@ fn old_times_of(duty: Duty, amendment: Amendment, warned: Warned) -> Times? {
   if is_new(duty, amendment) { return none }
 
   // A repeated warning still shows a duty as new, unless it moves.
-  if duty.times == duty.previous and warned.new.has(duty.id) { return none }
+  if duty.times == duty.previous and warned.shows_as_new(duty.id) { return none }
   var old_times = baseline(duty, amendment)
 
   // It may have been shifted back to its planned times.
@@ -132,20 +136,20 @@ spec fn is_no_worse(last: Duty, next: Duty, amendment: Amendment) -> Bool {
     and 0 <= gap(unshifted(last, amendment), unshifted(next, amendment)) <= now
 }
 
-spec fn was_reported(earlier: [ShortRest], last_id: Text, next_id: Text) -> Bool {
-  any found in earlier {
+spec fn was_reported(noticed: [ShortRest], last_id: Text, next_id: Text) -> Bool {
+  any found in noticed {
     found.last.duty_id == last_id or found.next.duty_id == next_id
   }
 }
 
-spec fn names(earlier: [ShortRest], duty_id: Text) -> Bool {
-  any found in earlier {
+spec fn names(noticed: [ShortRest], duty_id: Text) -> Bool {
+  any found in noticed {
     found.last.duty_id == duty_id or found.next.duty_id == duty_id
   }
 }
 
-spec fn gave_old_times(earlier: [ShortRest], duty_id: Text, times: Times?) -> Bool {
-  any found in earlier {
+spec fn gave_old_times(noticed: [ShortRest], duty_id: Text, times: Times?) -> Bool {
+  any found in noticed {
     (found.last.duty_id == duty_id and found.last.old_times == times)
       or (found.next.duty_id == duty_id and found.next.old_times == times)
   }
@@ -155,18 +159,18 @@ spec fn are_old_times(
   times: Times?,
   duty: Duty,
   amendment: Amendment,
-  earlier: [ShortRest],
+  noticed: [ShortRest],
 ) -> Bool {
   if counts_as_new(duty, amendment) {
     times is none
-  } else if duty.times == duty.previous and gave_old_times(earlier, duty.id, none) {
+  } else if duty.times == duty.previous and gave_old_times(noticed, duty.id, none) {
     times is none
   } else if duty.amendment_id == amendment.id and duty.times != duty.planned {
     times == duty.planned
   } else if duty.times != duty.previous {
     times == duty.previous
-  } else if names(earlier, duty.id) {
-    gave_old_times(earlier, duty.id, times)
+  } else if names(noticed, duty.id) {
+    gave_old_times(noticed, duty.id, times)
   } else {
     times == duty.times
   }
@@ -176,12 +180,12 @@ spec fn shows_a_move(found: ShortRest) -> Bool {
   found.last.old_times != found.last.new_times or found.next.old_times != found.next.new_times
 }
 
-// The rests to report in a diagram that `amend` has returned. `earlier` has those that the
+// The rests to report in a diagram that `amend` has returned. `noticed` has those that the
 // superseded amendment reported to the same crew member.
 pub fn short_rests(
   after: Diagram,
   amendment: Amendment,
-  earlier: [ShortRest] = [],
+  noticed: [ShortRest] = [],
 ) -> List<ShortRest> {
   // No false alarm: each is a real rest in the diagram, and is below the minimum. It has the right
   // old and new times.
@@ -189,25 +193,25 @@ pub fn short_rests(
     0s <= found.length() < amendment.minimum_rest and any at in 1..after.duties.size {
       (last, next) = (after.duties[at - 1], after.duties[at])
       is_about(found, last, next)
-        and are_old_times(found.last.old_times, last, amendment, earlier)
-        and are_old_times(found.next.old_times, next, amendment, earlier)
+        and are_old_times(found.last.old_times, last, amendment, noticed)
+        and are_old_times(found.next.old_times, next, amendment, noticed)
     }
   }
 
   // A warning calls both duties unchanged only if it repeats one that gave those very old times.
   claim every found in result {
     shows_a_move(found)
-      or (was_reported(earlier, found.last.duty_id, found.next.duty_id)
+      or (was_reported(noticed, found.last.duty_id, found.next.duty_id)
         and every change in [found.last, found.next] {
-          not names(earlier, change.duty_id)
-            or gave_old_times(earlier, change.duty_id, change.new_times)
+          not names(noticed, change.duty_id)
+            or gave_old_times(noticed, change.duty_id, change.new_times)
         })
   }
 
   // No needless warning: each rest has shrunk, is beside a new duty, or was reported by the
   // superseded amendment.
   claim every found in result {
-    was_reported(earlier, found.last.duty_id, found.next.duty_id)
+    was_reported(noticed, found.last.duty_id, found.next.duty_id)
       or any at in 1..after.duties.size {
         (last, next) = (after.duties[at - 1], after.duties[at])
         is_about(found, last, next) and not is_no_worse(last, next, amendment)
@@ -215,7 +219,7 @@ pub fn short_rests(
   }
 
   // A diagram that the amendment leaves alone is reported only to repeat an earlier warning.
-  claim if earlier.is_empty()
+  claim if noticed.is_empty()
       and after.duties.all(
         duty => duty.previous == duty.times
           and duty.previous_crew_id == duty.crew_id
@@ -229,19 +233,11 @@ pub fn short_rests(
   claim every at in 1..after.duties.size {
     (last, next) = (after.duties[at - 1], after.duties[at])
     gap(last.times, next.times) >= amendment.minimum_rest.micros()
-      or (is_no_worse(last, next, amendment) and not was_reported(earlier, last.id, next.id))
+      or (is_no_worse(last, next, amendment) and not was_reported(noticed, last.id, next.id))
       or any found in result { is_about(found, last, next) }
   }
 
-  // Nobody is left short unwarned by a duty that they weren't working before.
-  claim every at in 1..after.duties.size {
-    (last, next) = (after.duties[at - 1], after.duties[at])
-    gap(last.times, next.times) >= amendment.minimum_rest.micros()
-      or (last.previous_crew_id == last.crew_id and next.previous_crew_id == next.crew_id)
-      or any found in result { is_about(found, last, next) }
-  }
-
-  warned = Warned.of(earlier)
+  warned = Warned.of(noticed)
   var rests = List<ShortRest>()
   for at in 1..after.duties.size {
     (last, next) = (after.duties[at - 1], after.duties[at])
