@@ -5,7 +5,8 @@ import ./access { Turn }
 import ./diagram { Duty }
 import ./notices
 import ./outbox
-import ./reporting { ShortRest }
+import ./reporting
+import ./reporting/short_rest { ShortRest }
 import ./timetable
 
 // `notice_id` is none if the crew member may have had the amendment's email, and so isn't emailed

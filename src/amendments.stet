@@ -15,7 +15,7 @@ import ./loading
 import ./notices { Notice }
 import ./recompute { Shift }
 import ./refusals
-import ./reporting { Change }
+import ./reporting/short_rest { Change }
 import ./shift_entry { Entry }
 import ./timetable
 

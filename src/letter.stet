@@ -1,7 +1,7 @@
 // The words of the email to a crew member.
 import zone { Zone }
 import ./diagram { Times }
-import ./reporting { Change, ShortRest }
+import ./reporting/short_rest { Change, ShortRest }
 
 // `read_at` is when the rests were read from the diagram.
 pub data Letter {

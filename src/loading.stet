@@ -10,7 +10,8 @@ import ./outbox
 import ./policy
 import ./recompute { AlreadyAmended, Amendment, Shift, TimesNeeded }
 import ./refusals
-import ./reporting { ShortRest }
+import ./reporting
+import ./reporting/short_rest { ShortRest }
 import ./timetable { max_duties_in_diagram }
 
 pub data Draft { title: Text, shifts: Map<Text, Shift>, supersedes: Int? }

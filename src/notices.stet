@@ -7,7 +7,8 @@ import server/row
 import ./access
 import ./delivery { Delivery, Outcome, Status }
 import ./letter { Letter }
-import ./reporting { ShortRest }
+import ./reporting
+import ./reporting/short_rest { ShortRest }
 import ./timetable
 
 // The name and the address are the crew member's as they are now. One who has been removed has no

@@ -1,5 +1,6 @@
 import ./diagram { Overlap }
-import ./reporting { Change, ShortRest, short_rests }
+import ./reporting { short_rests }
+import ./reporting/short_rest { Change, ShortRest }
 
 fn hours(on: Int, off: Int) -> Times {
   Times { sign_on: Moment.epoch() + 1h * on, sign_off: Moment.epoch() + 1h * off }

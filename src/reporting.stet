@@ -1,99 +1,13 @@
 // Which rests in a diagram the crew member is warned of, and with what times.
-import json { Json }
 import ./diagram { Diagram, Duty, Times, rest }
 import ./recompute { Amendment }
-
-// A duty that's new to the crew member has no old times.
-pub data Change { duty_id: Text, old_times: Times?, new_times: Times }
-
-// A rest below the minimum, between two duties.
-pub data ShortRest { last: Change, next: Change }
-pub ShortRest is Json { is_saved = true }
-
-pub fn ShortRest.length(self) -> Duration { rest(@last.new_times, @next.new_times) }
-
-// A notice's rests, arranged for looking up a duty: those with a short rest after them, those with
-// one before them, and the old times that the notice gave each.
-data Warned {
-  after: Set<Text> = Set(),
-  before: Set<Text> = Set(),
-  old_times: Map<Text, Times?> = Map(),
+import ./reporting/old_times { baseline, is_new }
+import ./reporting/short_rest { Change, ShortRest, has_shrunk, is_handed_over }
+import ./reporting/terms {
+  are_own_planned_times, gap, gave_old_times, is_about, is_before, is_someone_elses, names,
+  was_reported,
 }
-
-fn Warned.of(noticed: [ShortRest]) -> Warned {
-  claim every id: Text {
-    result.after.has(id) == any found in noticed { found.last.duty_id == id }
-  }
-
-  claim every id: Text {
-    result.before.has(id) == any found in noticed { found.next.duty_id == id }
-  }
-
-  claim every id: Text { result.old_times.has(id) == names(noticed, id) }
-  claim every id, times in result.old_times { gave_old_times(noticed, id, times) }
-  claim every id: Text { result.shows_as_new(id) == gave_old_times(noticed, id, none) }
-
-  var warned = Warned {}
-  for found in noticed {
-    _ = warned.after.add(found.last.duty_id)
-    _ = warned.before.add(found.next.duty_id)
-    warned.note_old_times(found.last)
-    warned.note_old_times(found.next)
-  }
-
-  warned
-}
-
-// A duty is shown as new if any of its rests shows it so.
-fn Warned.note_old_times(edit self, change: Change) {
-  if not @shows_as_new(change.duty_id) { @old_times[change.duty_id] = change.old_times }
-}
-
-fn Warned.shows_as_new(self, duty_id: Text) -> Bool { @old_times.get(duty_id) is some(none) }
-
-// Either end of a reported rest will do, since a duty may have been added in the middle of it.
-fn Warned.covers(self, last: Duty, next: Duty) -> Bool {
-  @after.has(last.id) or @before.has(next.id)
-}
-
-// A duty that the amendment shifts is compared with its plan, since the crew member may never have
-// heard of the amendment that this one supersedes.
-fn baseline(duty: Duty, amendment: Amendment) -> Times {
-  if duty.amendment_id == amendment.id { duty.planned } else { duty.previous }
-}
-
-fn is_new(duty: Duty, amendment: Amendment) -> Bool {
-  duty.crew_id != duty.previous_crew_id
-    or (duty.amendment_id == amendment.id and is_handed_over(duty))
-}
-
-fn is_handed_over(duty: Duty) -> Bool { not duty.is_worked_by(duty.planned_crew_id) }
-
-fn old_times_of(duty: Duty, amendment: Amendment, warned: Warned) -> Times? {
-  if is_new(duty, amendment) { return none }
-
-  // A repeated warning still shows a duty as new, unless it moves.
-  if duty.times == duty.previous and warned.shows_as_new(duty.id) { return none }
-  var old_times = baseline(duty, amendment)
-
-  // It may have been shifted back to its planned times.
-  if old_times == duty.times { old_times = duty.previous }
-
-  // The superseded amendment's email may have been stopped, and with it the news of a move.
-  if old_times == duty.times and warned.old_times.get(duty.id) is some(given) { return given }
-  old_times
-}
-
-fn change_of(duty: Duty, amendment: Amendment, warned: Warned) -> Change {
-  Change {
-    duty_id: duty.id,
-    old_times: old_times_of(duty, amendment, warned),
-    new_times: duty.times,
-  }
-}
-
-// If it was negative, the duties have changed places, and the rest between them is a new one.
-fn has_shrunk(was: Duration, now: Duration) -> Bool { was < 0s or now < was }
+import ./reporting/warned { Warned }
 
 fn needs_warning(last: Duty, next: Duty, amendment: Amendment, warned: Warned) -> Bool {
   length = rest(last.times, next.times)
@@ -106,20 +20,9 @@ fn needs_warning(last: Duty, next: Duty, amendment: Amendment, warned: Warned) -
     or warned.covers(last, next)
 }
 
-spec fn is_about(found: ShortRest, last: Duty, next: Duty) -> Bool {
-  found.last.duty_id == last.id
-    and found.last.new_times == last.times
-    and found.next.duty_id == next.id
-    and found.next.new_times == next.times
-}
-
-spec fn gap(last: Times, next: Times) -> Int { next.sign_on.micros() - last.sign_off.micros() }
-
 spec fn unshifted(duty: Duty, amendment: Amendment) -> Times {
   if duty.amendment_id == amendment.id { duty.planned } else { duty.previous }
 }
-
-spec fn is_someone_elses(duty: Duty) -> Bool { duty.crew_id != some(duty.planned_crew_id) }
 
 spec fn counts_as_new(duty: Duty, amendment: Amendment) -> Bool {
   (duty.amendment_id == amendment.id and is_someone_elses(duty))
@@ -134,25 +37,6 @@ spec fn is_no_worse(last: Duty, next: Duty, amendment: Amendment) -> Bool {
     and not counts_as_new(next, amendment)
     and 0 <= gap(last.previous, next.previous) <= now
     and 0 <= gap(unshifted(last, amendment), unshifted(next, amendment)) <= now
-}
-
-spec fn was_reported(noticed: [ShortRest], last_id: Text, next_id: Text) -> Bool {
-  any found in noticed {
-    found.last.duty_id == last_id or found.next.duty_id == next_id
-  }
-}
-
-spec fn names(noticed: [ShortRest], duty_id: Text) -> Bool {
-  any found in noticed {
-    found.last.duty_id == duty_id or found.next.duty_id == duty_id
-  }
-}
-
-spec fn gave_old_times(noticed: [ShortRest], duty_id: Text, times: Times?) -> Bool {
-  any found in noticed {
-    (found.last.duty_id == duty_id and found.last.old_times == times)
-      or (found.next.duty_id == duty_id and found.next.old_times == times)
-  }
 }
 
 spec fn are_old_times(
@@ -243,36 +127,13 @@ pub fn short_rests(
     (last, next) = (after.duties[at - 1], after.duties[at])
     if needs_warning(last, next, amendment, warned) {
       rests.push(ShortRest {
-        last: change_of(last, amendment, warned),
-        next: change_of(next, amendment, warned),
+        last: Change.of(last, old_times.on_loading(last, amendment, warned)),
+        next: Change.of(next, old_times.on_loading(next, amendment, warned)),
       })
     }
   }
 
   rests
-}
-
-// A duty that's handed over wasn't in this crew member's plan, so it's shown as new.
-fn change_from_plan(duty: Duty) -> Change {
-  old_times = if is_handed_over(duty) { none } else { some(duty.planned) }
-  Change { duty_id: duty.id, old_times, new_times: duty.times }
-}
-
-fn Warned.present_change(self, duty: Duty) -> Change {
-  old_times = @old_times.get(duty.id) else return change_from_plan(duty)
-
-  // The email would call it unchanged, though another amendment may have moved it or handed it
-  // over.
-  if old_times == duty.times { return change_from_plan(duty) }
-  Change { duty_id: duty.id, old_times, new_times: duty.times }
-}
-
-spec fn are_own_planned_times(times: Times?, duty: Duty) -> Bool {
-  if is_someone_elses(duty) { times is none } else { times == duty.planned }
-}
-
-spec fn is_before(first: ShortRest, second: ShortRest) -> Bool {
-  first.next.new_times.sign_on < second.next.new_times.sign_on
 }
 
 spec fn are_old_times_now(times: Times?, duty: Duty, noticed: [ShortRest]) -> Bool {
@@ -332,7 +193,10 @@ pub fn still_short(
   for at in 1..present.duties.size {
     (last, next) = (present.duties[at - 1], present.duties[at])
     if warned.covers(last, next) and rest(last.times, next.times) < minimum_rest {
-      rests.push(ShortRest { last: warned.present_change(last), next: warned.present_change(next) })
+      rests.push(ShortRest {
+        last: Change.of(last, old_times.in_email(last, warned)),
+        next: Change.of(next, old_times.in_email(next, warned)),
+      })
     }
   }
 
@@ -409,17 +273,16 @@ pub fn beside_added(after: Diagram, added: [Duty], minimums: Map<Int, Duration>)
       or is_handed_over(next)
       or has_shrunk(rest(last.planned, next.planned), length)
     if length < minimums[amendment_id] and is_unplanned {
-      short = ShortRest { last: change_from_plan(last), next: change_from_plan(next) }
+      short = ShortRest {
+        last: Change.of(last, old_times.from_plan(last)),
+        next: Change.of(next, old_times.from_plan(next)),
+      }
+
       found.push(Blamed { amendment_id, rest: short })
     }
   }
 
   found
-}
-
-fn Warned.as_first_given(self, change: Change) -> Change {
-  old_times = @old_times.get(change.duty_id) else return change
-  Change { ..change, old_times }
 }
 
 spec fn is_gained_from(shown: Change, found: Change, noticed: [ShortRest]) -> Bool {
@@ -467,8 +330,8 @@ pub fn with_gained(noticed: [ShortRest], found: [ShortRest]) -> List<ShortRest> 
     }
 
     gained = ShortRest {
-      last: warned.as_first_given(short.last),
-      next: warned.as_first_given(short.next),
+      last: Change { ..short.last, old_times: old_times.on_gaining(short.last, warned) },
+      next: Change { ..short.next, old_times: old_times.on_gaining(short.next, warned) },
     }
 
     prove stands_for(gained, short, noticed)
