@@ -5,7 +5,7 @@ import ./access { Turn }
 import ./diagram { Duty }
 import ./notices
 import ./outbox
-import ./reporting
+import ./reporting/on_adding
 import ./reporting/short_rest { ShortRest }
 import ./timetable
 
@@ -18,12 +18,12 @@ pub fn add(edit tx: Tx, turn: Turn, crew_id: Str, duties: [Duty]) -> List<Report
   // The planner is shown every rest that's found in the diagram with these duties.
   claim if succeeds {
     any timetable.add_duties returned diagram {
-      reporting.beside_added(diagram, duties, _) returned _
+      on_adding.beside_added(diagram, duties, _) returned _
     }
   }
 
   claim if succeeds {
-    any reporting.beside_added returned rests {
+    any on_adding.beside_added returned rests {
       result.size == rests.size and every at in 0..rests.size {
         result[at].length == rests[at].rest.length()
           and result[at].amendment_id == rests[at].amendment_id
@@ -32,7 +32,7 @@ pub fn add(edit tx: Tx, turn: Turn, crew_id: Str, duties: [Duty]) -> List<Report
   }
 
   after = timetable.add_duties(edit tx, turn, crew_id, duties)
-  found = reporting.beside_added(after, duties, timetable.minimum_rests(edit tx, after))
+  found = on_adding.beside_added(after, duties, timetable.minimum_rests(edit tx, after))
 
   var notice_ids = Map<Int, Int?>()
   for amendment_id, group in found.group_by(blamed => blamed.amendment_id) {

@@ -10,7 +10,7 @@ import ./outbox
 import ./policy
 import ./recompute { AlreadyAmended, Amendment, Shift, TimesNeeded }
 import ./refusals
-import ./reporting
+import ./reporting/on_loading
 import ./reporting/short_rest { ShortRest }
 import ./timetable { max_duties_in_diagram }
 
@@ -151,18 +151,18 @@ fn recompute_diagram(edit tx: Tx, crew_id: Str, amendment: Amendment, arriving: 
 fn warn(edit tx: Tx, crew_id: Str, diagram: Diagram, amendment: Amendment, noticed: [ShortRest]) {
   // Any short rests go into one notice, whose email is queued in the same transaction.
   claim if succeeds {
-    reporting.short_rests(diagram, amendment, noticed) returned _
+    on_loading.short_rests(diagram, amendment, noticed) returned _
   }
 
   claim if succeeds {
-    after reporting.short_rests returned rests {
+    after on_loading.short_rests returned rests {
       rests.is_empty() or notices.add(_, amendment.id, crew_id, rests) returned _
     }
   }
 
   claim after notices.add returned id { outbox.queue(notice_id: id) called }
 
-  rests = reporting.short_rests(diagram, amendment, noticed)
+  rests = on_loading.short_rests(diagram, amendment, noticed)
   if rests.is_empty() { return }
   notice_id = notices.add(edit tx, amendment.id, crew_id, rests)
   outbox.queue(edit tx, amendment.id, notice_id)

@@ -7,7 +7,8 @@ import server/row
 import ./access
 import ./delivery { Delivery, Outcome, Status }
 import ./letter { Letter }
-import ./reporting
+import ./reporting/in_email
+import ./reporting/on_gaining
 import ./reporting/short_rest { ShortRest }
 import ./timetable
 
@@ -103,7 +104,7 @@ pub fn review(edit tx: Tx, id: Int) -> Addressed? {
   claim before timetable.diagram_of(_, _) { last access.lock_amendment returned true }
   claim if succeeds and result is some(to) {
     last timetable.diagram_of returned diagram
-      and reporting.still_short(diagram, to.letter.minimum_rest, _) returned to.letter.rests
+      and in_email.still_short(diagram, to.letter.minimum_rest, _) returned to.letter.rests
       and not to.letter.rests.is_empty()
   }
 
@@ -116,7 +117,7 @@ pub fn review(edit tx: Tx, id: Int) -> Addressed? {
   // An email that's still wanted is dropped only for having no reader, or no rest to list.
   claim before dismiss(_, _) {
     (last find returned found and found.email is none)
-      or (last reporting.still_short returned rests and rests.is_empty())
+      or (last in_email.still_short returned rests and rests.is_empty())
   }
 
   claim if succeeds and result is none {
@@ -138,7 +139,7 @@ pub fn review(edit tx: Tx, id: Int) -> Addressed? {
 
   // One statement reads the whole diagram, so this needn't wait for the timetable's turn.
   diagram = timetable.diagram_of(edit tx, notice.crew_id)
-  rests = reporting.still_short(diagram, minimum_rest, notice.rests.value)
+  rests = in_email.still_short(diagram, minimum_rest, notice.rests.value)
   if rests.is_empty() {
     dismiss(edit tx, id)
     return none
@@ -263,7 +264,7 @@ pub fn gain(edit tx: Tx, id: Int, found: [ShortRest]) -> Bool {
       given == id
         and result == (notice.status is :queued)
         and if result {
-          any reporting.with_gained(kept, gained) returned rests {
+          any on_gaining.with_gained(kept, gained) returned rests {
             kept == notice.rests.value and gained == found and save_rests(_, id, rests) returned _
           }
         } else {
@@ -274,7 +275,7 @@ pub fn gain(edit tx: Tx, id: Int, found: [ShortRest]) -> Bool {
 
   notice = find(edit tx, id)
   if notice.status is not :queued { return false }
-  save_rests(edit tx, id, reporting.with_gained(notice.rests.value, found))
+  save_rests(edit tx, id, on_gaining.with_gained(notice.rests.value, found))
   true
 }
 
