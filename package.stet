@@ -13,7 +13,7 @@ limits src/main.stet
   only src/planners may use members.allowed_by_app
 
   // Only an added duty's rest revives a notice that wasn't needed.
-  only src/adding may use src/notices.revive
+  only src/adding may use src/notices.gain
 
   // Every email goes through the check at the last moment.
   only src/outbox may use server/mail

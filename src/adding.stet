@@ -54,8 +54,11 @@ fn warn(edit tx: Tx, amendment_id: Int, crew_id: Str, rests: [ShortRest]) -> Int
   claim if succeeds {
     any notices.id_of(_, _, _) returned existing {
       if existing is some(id) {
-        (result == some(id) and notices.gain(_, id, rests) returned true)
-          or (result is none and notices.gain(_, id, rests) returned false)
+        any notices.gain(_, given, found) returned gained {
+          given == id
+            and found == rests
+            and result == if gained.has_rests { some(id) } else { none }
+        }
       } else {
         result is some(id)
           and notices.add(_, amendment_id, crew_id, rests) returned id
@@ -64,16 +67,15 @@ fn warn(edit tx: Tx, amendment_id: Int, crew_id: Str, rests: [ShortRest]) -> Int
     }
   }
 
-  // A notice that has sent nothing is first queued again, and gets a job.
-  claim before notices.gain(_, id, _) {
-    notices.id_of(_, amendment_id, crew_id) returned some(id) and notices.revive(_, id) returned _
-  }
+  claim before notices.gain(_, id, _) { notices.id_of(_, amendment_id, crew_id) returned some(id) }
 
+  // A notice that's queued again gets a job.
   claim after notices.revive(_, id) returned true { outbox.queue(notice_id: id) called }
 
   if notices.id_of(edit tx, amendment_id, crew_id) is some(id) {
-    if notices.revive(edit tx, id) { outbox.queue(edit tx, amendment_id, id) }
-    return if notices.gain(edit tx, id, rests) { id } else { none }
+    gained = notices.gain(edit tx, id, rests)
+    if gained.needs_job { outbox.queue(edit tx, amendment_id, id) }
+    return if gained.has_rests { id } else { none }
   }
 
   notice_id = notices.add(edit tx, amendment_id, crew_id, rests)

@@ -76,7 +76,7 @@ pub fn mark_superseded(edit tx: Tx, amendment_id: Int) {
 
 // Gives `step` the delivery, and whether its amendment is current. The amendment is locked first,
 // so this waits for a load that's superseding it, and then sees what that did.
-fn change_delivery(edit tx: Tx, id: Int, step: fn(edit Delivery, Bool) -> Bool) -> Bool {
+fn change_delivery<T>(edit tx: Tx, id: Int, step: fn(edit Delivery, Bool) -> T) -> T {
   amendment_id =
     error.found(tx.one<Int>("select amendment_id from {access.notices()} where id = {id}"))
   is_current = access.lock_amendment(edit tx, amendment_id)
@@ -164,10 +164,7 @@ fn dismiss(edit tx: Tx, id: Int) {
     any save_delivery(_, _, after) returned _ { after.status is not :queued }
   }
 
-  _ = change_delivery(edit tx, id, (state, is_current) => {
-    state.dismiss(is_current)
-    false
-  })
+  change_delivery(edit tx, id, (state, is_current) => state.dismiss(is_current))
 }
 
 // Call this in the turn that removes a crew member. It ends their queued emails, so that coming
@@ -244,26 +241,22 @@ pub fn retry(edit tx: Tx, id: Int) -> Bool {
   is_retried
 }
 
-// Call this when there are rests for the notice to gain. Returns whether it has been queued again,
-// and so needs a job.
-pub fn revive(edit tx: Tx, id: Int) -> Bool {
-  claim before Delivery.revive(_, is_current) { was_found(is_current) }
-  claim if succeeds { Delivery.revive returned result }
-  claim if succeeds and result {
-    any save_delivery(_, _, after) returned _ { after.status is :queued }
+// `needs_job` is true if the notice has been queued again.
+pub data Gained { has_rests: Bool, needs_job: Bool }
+
+// Gives these rests to a notice whose email is queued, or can be queued again.
+pub fn gain(edit tx: Tx, id: Int, found: [ShortRest]) -> Gained {
+  // Reviving comes first, and its lock holds back the email's last check until the commit.
+  claim before find(_, _) {
+    revive(_, id) returned _ and access.lock_amendment returned _
   }
 
-  change_delivery(edit tx, id, (state, is_current) => state.revive(is_current))
-}
-
-// Gives a queued notice these rests, and returns false for any other. Call `revive` first, whose
-// lock holds back the email's last check until this transaction ends.
-pub fn gain(edit tx: Tx, id: Int, found: [ShortRest]) -> Bool {
+  claim if succeeds { revive(_, id) returned result.needs_job }
   claim if succeeds {
     any find(_, given) returned notice {
       given == id
-        and result == (notice.status is :queued)
-        and if result {
+        and result.has_rests == (notice.status is :queued)
+        and if result.has_rests {
           any on_gaining.with_gained(kept, gained) returned rests {
             kept == notice.rests.value and gained == found and save_rests(_, id, rests) returned _
           }
@@ -273,10 +266,24 @@ pub fn gain(edit tx: Tx, id: Int, found: [ShortRest]) -> Bool {
     }
   }
 
+  needs_job = revive(edit tx, id)
   notice = find(edit tx, id)
-  if notice.status is not :queued { return false }
-  save_rests(edit tx, id, on_gaining.with_gained(notice.rests.value, found))
-  true
+  is_queued = notice.status is :queued
+  if is_queued {
+    save_rests(edit tx, id, on_gaining.with_gained(notice.rests.value, found))
+  }
+
+  Gained { has_rests: is_queued, needs_job }
+}
+
+fn revive(edit tx: Tx, id: Int) -> Bool {
+  claim before Delivery.revive(_, is_current) { was_found(is_current) }
+  claim if succeeds { Delivery.revive returned result }
+  claim if succeeds and result {
+    any save_delivery(_, _, after) returned _ { after.status is :queued }
+  }
+
+  change_delivery(edit tx, id, (state, is_current) => state.revive(is_current))
 }
 
 fn save_rests(edit tx: Tx, id: Int, take rests: List<ShortRest>) {
