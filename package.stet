@@ -13,7 +13,10 @@ limits src/main.stet
   only src/planners may use members.allowed_by_app
 
   // Only an added duty's rest revives a notice that wasn't needed.
-  only src/adding may use src/notices.gain
+  only src/adding may use src/deliveries.gain
+
+  // Only the module that works out an email may ask for it to be cleared or dismissed.
+  only src/emails may use src/deliveries.clear, src/deliveries.dismiss
 
   // Every email goes through the check at the last moment.
   only src/outbox may use server/mail

@@ -2,6 +2,7 @@
 // amendment leaves short.
 import server/db { Tx }
 import ./access { Turn }
+import ./deliveries
 import ./diagram { Duty }
 import ./notices
 import ./outbox
@@ -54,7 +55,7 @@ fn warn(edit tx: Tx, amendment_id: Int, crew_id: Str, rests: [ShortRest]) -> Int
   claim if succeeds {
     any notices.id_of(_, _, _) returned existing {
       if existing is some(id) {
-        any notices.gain(_, given, found) returned gained {
+        any deliveries.gain(_, given, found) returned gained {
           given == id
             and found == rests
             and result == if gained.has_rests { some(id) } else { none }
@@ -67,13 +68,15 @@ fn warn(edit tx: Tx, amendment_id: Int, crew_id: Str, rests: [ShortRest]) -> Int
     }
   }
 
-  claim before notices.gain(_, id, _) { notices.id_of(_, amendment_id, crew_id) returned some(id) }
+  claim before deliveries.gain(_, id, _) {
+    notices.id_of(_, amendment_id, crew_id) returned some(id)
+  }
 
   // A notice that's queued again gets a job.
-  claim after notices.revive(_, id) returned true { outbox.queue(notice_id: id) called }
+  claim after deliveries.revive(_, id) returned true { outbox.queue(notice_id: id) called }
 
   if notices.id_of(edit tx, amendment_id, crew_id) is some(id) {
-    gained = notices.gain(edit tx, id, rests)
+    gained = deliveries.gain(edit tx, id, rests)
     if gained.needs_job { outbox.queue(edit tx, amendment_id, id) }
     return if gained.has_rests { id } else { none }
   }

@@ -9,10 +9,10 @@ import server/owned
 import server/verbs { Verbs }
 import ./access
 import ./adding
+import ./deliveries
 import ./diagram { Duty }
 import ./duty_times { WrittenTimes }
 import ./fields { Code, Line }
-import ./notices
 import ./policy
 import ./refusals
 import ./timetable
@@ -43,7 +43,7 @@ fn save_member(_: SignedIn<Text>, edit tx: Tx, id: Code, details: Details) {
 
 fn remove_member(_: SignedIn<Text>, edit tx: Tx, id: Code) {
   claim if succeeds {
-    timetable.remove_diagram(_, _, id) returned _ and notices.dismiss_all_to(_, id) returned _
+    timetable.remove_diagram(_, _, id) returned _ and deliveries.dismiss_all_to(_, id) returned _
   }
 
   turn = access.take_turn(edit tx)
@@ -52,7 +52,7 @@ fn remove_member(_: SignedIn<Text>, edit tx: Tx, id: Code) {
     "update {access.crew_on_record()} set email = null where id = {id} and email is not null"
   )
 
-  notices.dismiss_all_to(edit tx, id)
+  deliveries.dismiss_all_to(edit tx, id)
 }
 
 data Member is Json, Row { id: Text, name: Text, email: Text }

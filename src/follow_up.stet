@@ -8,8 +8,8 @@ import server/http { SignedIn }
 import server/owned
 import server/verbs { Verbs }
 import ./access
+import ./deliveries
 import ./delivery { Status }
-import ./notices
 import ./outbox
 import ./refusals
 
@@ -28,9 +28,9 @@ fn list(_: SignedIn<Text>, filter: Filter, paging: owned.Wanted<100>) -> Page<Su
 }
 
 fn retry(_: SignedIn<Text>, edit tx: Tx, id: Int) {
-  claim after notices.retry returned true { outbox.queue(notice_id: id) called }
+  claim after deliveries.retry returned true { outbox.queue(notice_id: id) called }
 
   notice = error.found(tx.find<Summary>(access.notices(), id))
-  if not notices.retry(edit tx, id) { fail refusals.cannot_retry() }
+  if not deliveries.retry(edit tx, id) { fail refusals.cannot_retry() }
   outbox.queue(edit tx, notice.amendment_id, id)
 }

@@ -4,6 +4,7 @@ import sql { Row }
 import server/db { Tx }
 import server/row
 import ./access { Turn }
+import ./deliveries
 import ./diagram { Diagram, Duty, Overlap }
 import ./notices
 import ./outbox
@@ -112,14 +113,14 @@ data Succession is Row { id: Int, superseded_by: Int? }
 
 // From here until the commit, the lock holds back the emails of the amendment that's superseded.
 fn supersede(edit tx: Tx, turn: Turn, id: Int, by: Int) {
-  claim if succeeds { notices.mark_superseded(_, id) returned _ }
+  claim if succeeds { deliveries.mark_superseded(_, id) returned _ }
 
   found = tx.find_for_update<Succession>(turn.amendments().where("id < {by}"), id)
     else fail refusals.invalid_field("supersedes", "isn't an amendment")
   if found.superseded_by is some(later) { fail refusals.already_superseded(id, by: later) }
 
   tx.save(turn.amendments(), found, Succession { id, superseded_by: by })
-  notices.mark_superseded(edit tx, id)
+  deliveries.mark_superseded(edit tx, id)
 }
 
 fn recompute_diagram(edit tx: Tx, crew_id: Str, amendment: Amendment, arriving: [Duty]) -> Diagram {

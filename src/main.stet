@@ -15,6 +15,7 @@ import ./amendments
 import ./cover
 import ./crew
 import ./database
+import ./deliveries
 import ./follow_up
 import ./notices
 import ./outbox { Mailer }
@@ -25,13 +26,13 @@ import ./refusals
 // A notice begins as queued, and only a Delivery's steps change its status.
 claim never uses access.writable_notices except [
   notices.add,
-  notices.lock_delivery,
-  notices.save_delivery,
+  deliveries.lock_delivery,
+  deliveries.save_delivery,
   notices.save_rests,
 ]
 
 // A notice's rests are only ever added to.
-claim never uses notices.save_rests except [notices.gain]
+claim never uses notices.save_rests except [deliveries.gain]
 
 fn add_routes(edit router: http.Router<Text>, mailer: Mailer) {
   from mailer

@@ -7,8 +7,9 @@ import server/db { Tx }
 import server/jobs
 import server/jobs_sql { Queue }
 import server/mail
+import ./deliveries
 import ./delivery { Outcome }
-import ./notices
+import ./emails
 import ./policy
 
 // A job's owner is its amendment's id, so a large amendment doesn't hold up a small one.
@@ -64,7 +65,7 @@ fn Mailer.try_to_send(self, job: jobs.Job<Int>) -> EndedTry? {
 
   // The rests that get the last check are those in the email.
   claim before mail.try_send_smtp_if(_, _, message) { last Mailer.email returned message }
-  claim before notices.last_check(_, _, _, written) {
+  claim before emails.last_check(_, _, _, written) {
     last Mailer.email(_, to) returned _ and to.letter.rests == written
   }
 
@@ -73,7 +74,7 @@ fn Mailer.try_to_send(self, job: jobs.Job<Int>) -> EndedTry? {
     any mail.try_send_smtp_if returned verdict { is_true_to(ended.outcome, verdict) }
   }
 
-  claim before notices.end_try(_, _, _, outcome) {
+  claim before deliveries.end_try(_, _, _, outcome) {
     any mail.try_send_smtp_if returned verdict { is_true_to(outcome, verdict) }
   }
 
@@ -85,19 +86,19 @@ fn Mailer.try_to_send(self, job: jobs.Job<Int>) -> EndedTry? {
   }
 
   claim if succeeds and result is some(ended) { outcome_of returned ended.outcome }
-  claim before notices.end_try(_, _, _, outcome) { outcome_of returned outcome }
+  claim before deliveries.end_try(_, _, _, outcome) { outcome_of returned outcome }
 
   notice_id = job.value
-  notice = try db.transaction(tx => notices.review(edit tx, notice_id))
+  composed = try db.transaction(tx => emails.compose_or_dismiss(edit tx, notice_id))
   try_id = "{uuid.v4(Random.bytes(16))}"
   var is_stopped = false
-  verdict = mail.try_send_smtp_if(@relay, job.idempotency_key, @email(notice), confirm: () => {
+  verdict = mail.try_send_smtp_if(@relay, job.idempotency_key, @email(composed), confirm: () => {
     claim if succeeds and result {
-      notices.last_check(id: notice_id, try_id: try_id) returned true
+      emails.last_check(id: notice_id, try_id: try_id) returned true
     }
 
     is_stopped =
-      not db.transaction(tx => notices.last_check(edit tx, notice_id, try_id, notice.letter.rests))
+      not db.transaction(tx => emails.last_check(edit tx, notice_id, try_id, composed.letter.rests))
     not is_stopped
   })
 
@@ -109,7 +110,9 @@ fn Mailer.try_to_send(self, job: jobs.Job<Int>) -> EndedTry? {
   if outcome is :deferred {
     // If the database is away, `save_try` waits for it. The next try mustn't find this one still
     // cleared, or it would take the email for one that may have gone.
-    is_queued = db.transaction(tx => notices.end_try(edit tx, notice_id, try_id, outcome)) catch _ {
+    is_queued = db.transaction(
+      tx => deliveries.end_try(edit tx, notice_id, try_id, outcome)
+    ) catch _ {
       false
     }
 
@@ -140,18 +143,18 @@ fn outcome_of(verdict: error.Verdict<Text>, is_overdue: Bool) -> Outcome {
 
 // This runs in the transaction that ends the job, so a notice that's still queued needs another.
 fn save_try(owner: Text, edit tx: Tx, notice_id: Int, ended: EndedTry?) {
-  claim before notices.end_try(_, saved_id, try_id, outcome) {
+  claim before deliveries.end_try(_, saved_id, try_id, outcome) {
     saved_id == notice_id and ended is some(it) and it.id == try_id and it.outcome == outcome
   }
 
-  claim if succeeds and ended is not none { notices.end_try returned _ }
-  claim after notices.end_try returned true { add_job(notice_id: notice_id) called }
+  claim if succeeds and ended is not none { deliveries.end_try returned _ }
+  claim after deliveries.end_try returned true { add_job(notice_id: notice_id) called }
 
   EndedTry { id, outcome } = ended else return
-  if notices.end_try(edit tx, notice_id, id, outcome) { add_job(edit tx, owner, notice_id) }
+  if deliveries.end_try(edit tx, notice_id, id, outcome) { add_job(edit tx, owner, notice_id) }
 }
 
-fn Mailer.email(self, to: notices.Addressed) -> smtp.Mail {
+fn Mailer.email(self, to: emails.Addressed) -> smtp.Mail {
   address = smtp.Address.parse_international(to.email) else panic("only valid addresses are saved")
   smtp.Mail {
     sender: @sender,
