@@ -1,5 +1,6 @@
 // Loading an amendment: one transaction moves the duties, and queues an email to each crew member
 // who is left short of rest.
+import error
 import sql { Row }
 import server/db { Tx }
 import server/row
@@ -61,34 +62,63 @@ pub fn load(edit tx: Tx, turn: Turn, planner_id: Str, draft: Draft) -> Int {
     }
   }
 
+  amendment = save_amendment(edit tx, turn, planner_id, draft)
+  var superseded = Superseded {}
+  if draft.supersedes is some(id) { superseded = supersede(edit tx, turn, id, by: amendment.id) }
+
+  apply(edit tx, turn, amendment, superseded) catch failure {
+    fail match failure {
+      AlreadyAmended(found) => refusals.already_amended(found)
+      TimesNeeded(found) => refusals.times_needed(found.duty_id)
+      Overlap(found) => refusals.overlap(found)
+      error.Error(other) => other
+    }
+  }
+
+  amendment.id
+}
+
+fn save_amendment(edit tx: Tx, turn: Turn, planner_id: Str, draft: Draft) -> Amendment {
   minimum_rest = policy.current().minimum_rest
   id = row.required(tx.execute_one<Int>("""
     insert into {turn.amendments()} (title, loaded_by, minimum_rest_minutes)
     values ({draft.title}, {planner_id}, {minimum_rest / 1m}) returning id
     """))
 
-  amendment = Amendment { id, minimum_rest, shifts: draft.shifts, supersedes: draft.supersedes }
-  var touched = Set<Text>(), warnings = Map<Text, List<ShortRest>>()
-  if draft.supersedes is some(earlier) {
-    supersede(edit tx, turn, earlier, by: id)
-    touched.extend(timetable.crew_shifted_by(edit tx, earlier))
-    for notice in notices.of_amendment(edit tx, earlier) {
-      _ = touched.add(notice.crew_id)
-      warnings[notice.crew_id] = notice.rests.value
-    }
+  Amendment { id, minimum_rest, shifts: draft.shifts, supersedes: draft.supersedes }
+}
+
+// What a superseded amendment leaves to be looked at again: the crew whose duties it shifted, and
+// the rests in each crew member's notice.
+data Superseded { shifted_crew: List<Text> = [], noticed: Map<Text, List<ShortRest>> = Map() }
+
+data Succession is Row { id: Int, superseded_by: Int? }
+
+// From here until the commit, the lock holds back the emails of the amendment that's superseded.
+fn supersede(edit tx: Tx, turn: Turn, id: Int, by: Int) -> Superseded {
+  claim if succeeds { deliveries.mark_superseded(_, id) returned _ }
+
+  found = tx.find_for_update<Succession>(turn.amendments().where("id < {by}"), id)
+    else fail refusals.invalid_field("supersedes", "isn't an amendment")
+  if found.superseded_by is some(later) { fail refusals.already_superseded(id, by: later) }
+
+  tx.save(turn.amendments(), found, Succession { id, superseded_by: by })
+  deliveries.mark_superseded(edit tx, id)
+
+  var superseded = Superseded { shifted_crew: timetable.crew_shifted_by(edit tx, id) }
+  for notice in notices.of_amendment(edit tx, id) {
+    superseded.noticed[notice.crew_id] = notice.rests.value
   }
 
-  listed = timetable.duties_named(edit tx, draft.shifts.keys())
-  recompute.check_hand_overs(listed, amendment) catch refusal {
-    fail match refusal {
-      AlreadyAmended(found) => refusals.already_amended(found)
-      TimesNeeded(found) => refusals.times_needed(found.duty_id)
-    }
-  }
+  superseded
+}
 
+// Recomputes and saves each diagram that the amendment touches, and warns those who are left short.
+fn apply(edit tx: Tx, turn: Turn, amendment: Amendment, superseded: Superseded) {
+  listed = timetable.duties_named(edit tx, amendment.shifts.keys())
+  recompute.check_hand_overs(listed, amendment)
   arrivals = recompute.arrivals(listed, amendment)
-  touched.extend(listed.map(duty => copy duty.planned_crew_id))
-  touched.extend(arrivals.keys())
+  touched = touched_crew(superseded, listed, arrivals)
 
   var changed = List<Duty>()
   for crew_id in touched {
@@ -102,25 +132,23 @@ pub fn load(edit tx: Tx, turn: Turn, planner_id: Str, draft: Draft) -> Int {
 
     after = recompute_diagram(edit tx, crew_id, amendment, arrivals.get(crew_id) else [])
     changed.append(recompute.changed_duties(after))
-    warn(edit tx, crew_id, after, amendment, noticed: warnings.get(crew_id) else [])
+    warn(edit tx, crew_id, after, amendment, superseded.noticed.get(crew_id) else [])
   }
 
-  timetable.save_changed(edit tx, turn, changed, draft.shifts)
-  id
+  timetable.save_changed(edit tx, turn, changed, amendment.shifts)
 }
 
-data Succession is Row { id: Int, superseded_by: Int? }
-
-// From here until the commit, the lock holds back the emails of the amendment that's superseded.
-fn supersede(edit tx: Tx, turn: Turn, id: Int, by: Int) {
-  claim if succeeds { deliveries.mark_superseded(_, id) returned _ }
-
-  found = tx.find_for_update<Succession>(turn.amendments().where("id < {by}"), id)
-    else fail refusals.invalid_field("supersedes", "isn't an amendment")
-  if found.superseded_by is some(later) { fail refusals.already_superseded(id, by: later) }
-
-  tx.save(turn.amendments(), found, Succession { id, superseded_by: by })
-  deliveries.mark_superseded(edit tx, id)
+// If several diagrams would be invalid, the planner hears of the first in this order.
+fn touched_crew(
+  superseded: Superseded,
+  listed: [Duty],
+  arrivals: Map<Text, List<Duty>>,
+) -> Set<Text> {
+  var touched = Set.of(superseded.shifted_crew)
+  touched.extend(superseded.noticed.keys())
+  touched.extend(listed.map(duty => copy duty.planned_crew_id))
+  touched.extend(arrivals.keys())
+  touched
 }
 
 fn recompute_diagram(edit tx: Tx, crew_id: Str, amendment: Amendment, arriving: [Duty]) -> Diagram {
@@ -135,13 +163,7 @@ fn recompute_diagram(edit tx: Tx, crew_id: Str, amendment: Amendment, arriving: 
   }
 
   before = timetable.diagram_of(edit tx, crew_id)
-  after = recompute.amend(before, amendment, arriving) catch refusal {
-    fail match refusal {
-      Overlap(found) => refusals.overlap(found)
-      AlreadyAmended(found) => refusals.already_amended(found)
-    }
-  }
-
+  after = recompute.amend(before, amendment, arriving)
   if after.size() > max_duties_in_diagram {
     fail refusals.diagram_full_on_loading(crew_id, max_duties_in_diagram)
   }

@@ -27,7 +27,15 @@ spec fn is_as_planned(duty: Duty) -> Bool {
     and duty.times == duty.planned
 }
 
-// Fails if another current amendment has shifted the duty, since it can't run at the times of both.
+// Fails if the amendment lists a duty that another current one shifts, since it can't run at the
+// times of both.
+fn check_uncontested(duty: Duty, amendment: Amendment) {
+  other = duty.amendment_id else return
+  if other != amendment.supersedes and amendment.shifts.has(duty.id) {
+    fail AlreadyAmended { duty_id: duty.id, amendment_id: other }
+  }
+}
+
 fn amend_duty(duty: Duty, amendment: Amendment) -> Duty {
   claim fails == is_contested(duty, amendment)
   claim if succeeds {
@@ -58,6 +66,7 @@ fn amend_duty(duty: Duty, amendment: Amendment) -> Duty {
     }
   }
 
+  check_uncontested(duty, amendment)
   var amended = Duty {
     ..duty,
     previous_crew_id: duty.crew_id,
@@ -72,10 +81,6 @@ fn amend_duty(duty: Duty, amendment: Amendment) -> Duty {
   }
 
   if amendment.shifts.get(duty.id) is some(shift) {
-    if amended.amendment_id is some(other) {
-      fail AlreadyAmended { duty_id: duty.id, amendment_id: other }
-    }
-
     amended.amendment_id = amendment.id
     match shift {
       :move(times) => {
@@ -102,6 +107,7 @@ spec fn lacks_times(duty: Duty, amendment: Amendment) -> Bool {
 
 // Fails with TimesNeeded if a duty that has been moved is handed over with no times, since the
 // planner may mean either its present or its planned ones. AlreadyAmended comes before that.
+// Otherwise it's left to `amend`, so that a fault in an earlier diagram comes first.
 pub fn check_hand_overs(listed: [Duty], amendment: Amendment) {
   claim fails == any duty in listed { lacks_times(duty, amendment) }
   claim if fails TimesNeeded(_) {
@@ -112,13 +118,13 @@ pub fn check_hand_overs(listed: [Duty], amendment: Amendment) {
     any duty in listed { is_contested(duty, amendment) }
   }
 
-  for duty in listed {
-    if amendment.shifts.get(duty.id) is some(:hand_over(_, none)) and duty.times != duty.planned {
-      // This fails if another amendment shifts any of them.
-      for other in listed { _ = amend_duty(other, amendment) }
-      fail TimesNeeded { duty_id: duty.id }
-    }
-  }
+  untimed = listed.first_where(duty => needs_times(duty, amendment)) else return
+  for duty in listed { check_uncontested(duty, amendment) }
+  fail TimesNeeded { duty_id: untimed.id }
+}
+
+fn needs_times(duty: Duty, amendment: Amendment) -> Bool {
+  amendment.shifts.get(duty.id) is some(:hand_over(_, none)) and duty.times != duty.planned
 }
 
 spec fn is_in_diagram(duty: Duty, crew_id: Text) -> Bool {
