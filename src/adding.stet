@@ -72,8 +72,10 @@ fn warn(edit tx: Tx, amendment_id: Int, crew_id: Str, rests: [ShortRest]) -> Int
     notices.id_of(_, amendment_id, crew_id) returned some(id)
   }
 
-  // A notice that's queued again gets a job.
-  claim after deliveries.revive(_, id) returned true { outbox.queue(notice_id: id) called }
+  // A notice that's queued again gets a job. A failure rolls back both.
+  claim if succeeds {
+    after deliveries.revive(_, id) returned true { outbox.queue(notice_id: id) called }
+  }
 
   if notices.id_of(edit tx, amendment_id, crew_id) is some(id) {
     gained = deliveries.gain(edit tx, id, rests)
