@@ -1,8 +1,8 @@
 #!/bin/sh
-# The largest amendment, with every diagram full: four million duties. It takes a few minutes.
+# Runs test/full_size.py with every diagram full: four million duties. It takes a few minutes.
 # PROGRAM is the built server's absolute path, and DATABASE_URL names an empty database.
 set -e
-script=$(cd "$(dirname "$0")/../test" && pwd)/largest_amendment.py
+script=$(cd "$(dirname "$0")/../test" && pwd)/full_size.py
 folder=$(mktemp -d)
 trap 'rm -r "$folder"' EXIT
 cd "$folder"

@@ -1,82 +1,18 @@
 #!/usr/bin/env python3
-"""Runs two copies of the built server on one database, beside a real SMTP relay. It loads the
-largest amendment, supersedes it while its emails are going out, and checks what the relay took.
-Then it adds the most duties that can each fall between shifted ones, and corrects them all. It finds
-cover among all the crew, hands over and cancels the most duties, and removes crew while their emails
-are going out.
+"""Gives the built server the largest requests that its limits allow. `main` lists the scenes.
 
 One diagram is full, and the others have a month's roster. To fill them all, and have an amendment
-for each of those shifted duties, pass --full-diagrams, as slow/full_diagrams.sh does.
+for each duty that `add_between_shifts` shifts, pass --full-diagrams, as slow/full_diagrams.sh does.
 """
-import collections, concurrent.futures, datetime, email, email.policy, json, os, re
-import socketserver, subprocess, sys, threading, time, urllib.error, urllib.request
+import collections, concurrent.futures, datetime, sys, time
 
+from harness import call, refused, taken, two_servers, wait_until
+
+ALL_FULL = "--full-diagrams" in sys.argv
 CREW = 2000
 FULL_DIAGRAM = 2000
 MONTH = 31
-PASSWORD = "a password for this test"
-PORTS = [int(os.environ["PORT"]), int(os.environ["PORT"]) + 1]
-
-taken = []  # (amendment id, address) for each email that was completed
-refused = set()  # addresses that the relay doesn't take
-
-
-class Relay(socketserver.StreamRequestHandler):
-    def handle(self):
-        self.wfile.write(b"220 relay\r\n")
-        for line in self.rfile:
-            if line.startswith(b"QUIT"):
-                return
-            if line.startswith(b"RCPT") and re.search(rb"<(.*)>", line)[1].decode() in refused:
-                self.wfile.write(b"550 5.1.1 no such user\r\n")
-                continue
-            if line.startswith(b"DATA"):
-                self.wfile.write(b"354 go on\r\n")
-                if not self.take_email():
-                    return
-            self.wfile.write(b"250 ok\r\n")
-
-    def take_email(self):
-        lines = []
-        for line in self.rfile:
-            if line == b".\r\n":
-                mail = email.message_from_bytes(b"".join(lines), policy=email.policy.default)
-                amendment = int(re.search(r"amendment (\d+)", mail["subject"])[1])
-                taken.append((amendment, mail["to"].addresses[0].addr_spec))
-                return True
-            lines.append(line)
-        return False
-
-
-def call(method, path, body=None, token="", copy=0, expect=(200, 201, 204)):
-    request = urllib.request.Request(
-        f"http://127.0.0.1:{PORTS[copy]}{path}",
-        method=method,
-        data=None if body is None else json.dumps(body).encode(),
-        headers={"content-type": "application/json", "authorization": f"Bearer {token}"},
-    )
-    try:
-        reply = urllib.request.urlopen(request, timeout=300)
-    except urllib.error.HTTPError as refusal:
-        reply = refusal
-    text = reply.read()
-    assert reply.status in expect, (method, path, reply.status, text[:300])
-    return json.loads(text) if text.startswith(b"{") else None
-
-
-def wait_until(condition, seconds):
-    deadline = time.monotonic() + seconds
-    while not condition():
-        assert time.monotonic() < deadline, "it took too long"
-        time.sleep(0.02)
-
-
-def is_up(copy):
-    try:
-        call("GET", "/healthz", copy=copy)
-        return True
-    except (OSError, AssertionError):
-        return False
+FIRST_DAYS = [(member, 0) for member in range(CREW)]
 
 
 def duty_id(member, day):
@@ -89,7 +25,7 @@ def times(day, sign_off="16:00"):
 
 
 def days_of(member):
-    return FULL_DIAGRAM if member == 0 or "--full-diagrams" in sys.argv else MONTH
+    return FULL_DIAGRAM if member == 0 or ALL_FULL else MONTH
 
 
 def add_member(token, member):
@@ -121,6 +57,52 @@ def await_emails(token):
     print(f"the emails took {time.monotonic() - began:.1f} s", flush=True)
 
 
+def addresses(amendment):
+    """Those that have had this amendment's email."""
+    return {address for about, address in taken if about == amendment["id"]}
+
+
+def add_crew(token):
+    with concurrent.futures.ThreadPoolExecutor(4) as pool:
+        list(pool.map(lambda member: add_member(token, member), range(CREW)))
+
+
+def exceed_limits(token):
+    """One more than each limit is refused."""
+    extra = {"duties": [{"id": "extra", **times(FULL_DIAGRAM)}]}
+    assert call("POST", "/crew/0/duties", extra, token, expect=[409])["code"] == "diagram_full"
+    amend(token, FIRST_DAYS + [(0, 1)], "22:00", expect=[400])
+
+
+def supersede_while_sending(token):
+    """Loads the largest amendment, and supersedes it while its emails are going out. Returns the id
+    of the one that's then current."""
+    first = amend(token, FIRST_DAYS, "22:00")
+    wait_until(lambda: len(taken) >= 20, 60)
+    second = amend(token, FIRST_DAYS, "23:00", supersedes=first["id"], copy=1)
+    at_supersede = call("GET", f"/amendments/{first['id']}", token=token)["notices"]
+    await_emails(token)
+
+    cleared = [notice for notice in at_supersede if notice["status"] != "superseded"]
+    print(f"{len(cleared)} of the first amendment's emails went before it was superseded")
+    assert len(at_supersede) == CREW and len(cleared) < CREW
+    assert all(notice["status"] in ("sending", "sent") for notice in cleared)
+    assert addresses(first) == {f"{notice['crew_id']}@example.com" for notice in cleared}
+    assert len(addresses(second)) == CREW
+    return second["id"]
+
+
+def send_longest_email(token, supersedes):
+    """Makes every rest in a full diagram short, and returns that amendment's id."""
+    whole_diagram = [(0, day) for day in range(FULL_DIAGRAM)]
+    loaded = amend(token, whole_diagram, "23:30", supersedes)
+    assert [len(notice["rests"]) for notice in loaded["notices"]] == [FULL_DIAGRAM - 1]
+    assert len(call("GET", "/crew/0", token=token)["duties"]) == FULL_DIAGRAM
+    await_emails(token)
+    assert addresses(loaded) == {"0@example.com"}
+    return loaded["id"]
+
+
 def add_between_shifts(token):
     """Shifts every other day of a diagram, and then adds the days between. Their emails fail, and
     go once those days have been removed and added again."""
@@ -129,7 +111,7 @@ def add_between_shifts(token):
     duties = [{"id": duty_id(member, day), **times(day)} for day in days]
     call("POST", f"/crew/{member}/duties", {"duties": duties[::2]}, token, expect=[204])
     shifts = [{"duty": duty_id(member, day), **times(day, "23:00")} for day in days[::2]]
-    groups = [[shift] for shift in shifts] if "--full-diagrams" in sys.argv else [shifts]
+    groups = [[shift] for shift in shifts] if ALL_FULL else [shifts]
     ids = [call("POST", "/amendments", {"title": "Works", "shifts": group}, token)["id"] for group in groups]
 
     def add(between):
@@ -162,7 +144,7 @@ def cover(token, duty):
         ids += [member["id"] for member in page["items"]]
         after = page.get("next")
     print(f"the slowest page of {len(ids)} crew for cover took {slowest:.2f} s", flush=True)
-    assert slowest < 1 or "--full-diagrams" in sys.argv
+    assert slowest < 1 or ALL_FULL
     return ids
 
 
@@ -191,7 +173,7 @@ def hand_over_most(token, supersedes):
     handed = load(token, shifts, supersedes)
     assert [notice["rests"][0]["last"]["old_times"] for notice in handed["notices"]] == [None] * CREW
     await_emails(token)
-    assert len({address for about, address in taken if about == handed["id"]}) == CREW
+    assert len(addresses(handed)) == CREW
     assert [duty["crew_id"] for duty in call("GET", "/crew/0", token=token)["away"]] == ["1"]
 
     untimed = [{"duty": shift["duty"], "crew": shift["crew"]} for shift in shifts]
@@ -226,84 +208,24 @@ def remove_crew(token):
     stopped = {member for member in leavers[:-1] if statuses[member] not in ("sending", "sent")}
     assert {statuses[member] for member in stopped} == {"not_needed"}
     await_emails(token)
-    emailed = {address for about, address in taken if about == loaded["id"]}
-    assert emailed == {f"{member}@example.com" for member in statuses if member not in stopped}
+    assert addresses(loaded) == {f"{member}@example.com" for member in statuses if member not in stopped}
 
     assert not set(cover(token, "late")) & set(leavers)
     assert not load(token, [], loaded["id"])["notices"]
 
 
-def check():
-    wait_until(lambda: is_up(0) and is_up(1), 60)
-    token = call("POST", "/login", {"name": "admin", "password": PASSWORD})["token"]
-    with concurrent.futures.ThreadPoolExecutor(4) as pool:
-        list(pool.map(lambda member: add_member(token, member), range(CREW)))
-
-    # One more than each limit is refused.
-    extra = {"duties": [{"id": "extra", **times(FULL_DIAGRAM)}]}
-    assert call("POST", "/crew/0/duties", extra, token, expect=[409])["code"] == "diagram_full"
-    first_days = [(member, 0) for member in range(CREW)]
-    amend(token, first_days + [(0, 1)], "22:00", expect=[400])
-
-    first = amend(token, first_days, "22:00")
-    wait_until(lambda: len(taken) >= 20, 60)
-    second = amend(token, first_days, "23:00", supersedes=first["id"], copy=1)
-    at_supersede = call("GET", f"/amendments/{first['id']}", token=token)["notices"]
-    await_emails(token)
-
-    def addresses(amendment):
-        return {address for about, address in taken if about == amendment["id"]}
-
-    cleared = [notice for notice in at_supersede if notice["status"] != "superseded"]
-    print(f"{len(cleared)} of the first amendment's emails went before it was superseded")
-    assert len(at_supersede) == CREW and len(cleared) < CREW
-    assert all(notice["status"] in ("sending", "sent") for notice in cleared)
-    assert addresses(first) == {f"{notice['crew_id']}@example.com" for notice in cleared}
-    assert len(addresses(second)) == CREW
-
-    # The longest email: every rest in a full diagram is short.
-    whole_diagram = [(0, day) for day in range(FULL_DIAGRAM)]
-    third = amend(token, whole_diagram, "23:30", supersedes=second["id"])
-    assert [len(notice["rests"]) for notice in third["notices"]] == [FULL_DIAGRAM - 1]
-    assert len(call("GET", "/crew/0", token=token)["duties"]) == FULL_DIAGRAM
-    await_emails(token)
-    assert addresses(third) == {"0@example.com"}
-
-    add_between_shifts(token)
-    find_cover(token)
-    hand_over_most(token, supersedes=third["id"])
-    remove_crew(token)
-    assert max(collections.Counter(taken).values()) == 1
-
-
 def main():
-    socketserver.ThreadingTCPServer.daemon_threads = True
-    socketserver.ThreadingTCPServer.request_queue_size = 64
-    relay = socketserver.ThreadingTCPServer(("127.0.0.1", 0), Relay)
-    threading.Thread(target=relay.serve_forever, daemon=True).start()
-    settings = {
-        **os.environ,
-        "ADMIN_NAME": "admin",
-        "ADMIN_PASSWORD": PASSWORD,
-        "MAIL_FROM": "planning@example.com",
-        "SMTP": f"127.0.0.1:{relay.server_address[1]}",
-        "SMTP_TLS": "false",
-    }
-    with open("servers.log", "w") as log:
-        servers = [
-            subprocess.Popen([os.environ["PROGRAM"]], env={**settings, "PORT": str(port)}, stderr=log)
-            for port in PORTS
-        ]
-    try:
-        check()
-    except BaseException:
-        with open("servers.log") as log:
-            print(*[line for line in log if "audit:" not in line][-20:], sep="")
-        raise
-    finally:
-        for server in servers:
-            server.terminate()
-            server.wait()
+    """The scenes share one roster, which is slow to build, so each begins where the last left off."""
+    with two_servers() as token:
+        add_crew(token)
+        exceed_limits(token)
+        current = supersede_while_sending(token)
+        current = send_longest_email(token, supersedes=current)
+        add_between_shifts(token)
+        find_cover(token)
+        hand_over_most(token, supersedes=current)
+        remove_crew(token)
+        assert max(collections.Counter(taken).values()) == 1, "someone had an email twice"
 
 
 main()
