@@ -22,7 +22,9 @@ pub fn Warned.of(noticed: [ShortRest]) -> Warned {
 
   claim every id: Text { result.old_times.has(id) == names(noticed, id) }
   claim every id, times in result.old_times { gave_old_times(noticed, id, times) }
-  claim every id: Text { result.shows_as_new(id) == gave_old_times(noticed, id, none) }
+  claim every id: Text {
+    (result.old_times.get(id) is some(none)) == gave_old_times(noticed, id, none)
+  }
 
   var warned = Warned {}
   for found in noticed {
